@@ -1,0 +1,18 @@
+# Notes
+
+## Open questions
+- The spec asks for "a simple move policy" and doesn't name one. The chances are those of two
+  players who follow the policy in README.md, and not those of perfect play. Is that close enough?
+- The spec doesn't mention the doubling cube or gammons, so a win is a win, and neither is counted.
+
+## Rules that always hold
+1. Each side's checkers, on and off the board, total fifteen.
+2. Every move is legal, whether it's listed or simulated, and no legal play is left off the list.
+3. Every play is tried with the same fair dice, and its win count is exactly what playing those
+   games one at a time gives.
+4. Two plays are called too close to separate exactly when their games can't tell them apart.
+5. A play that might still be the best gets as many games as the leader.
+
+## Other rules
+- Two ways of playing a roll that leave the same position are one play.
+- A side with no checkers left is refused, since that game is over.
