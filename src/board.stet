@@ -72,3 +72,9 @@ pub fn Side.after(self, move: Move) -> Side {
   counts[move.to()] += 1
   Side { counts }
 }
+
+pub data Roll { high: Die, low: Die } where high >= low
+
+pub fn Roll.of(first: Die, second: Die) -> Roll {
+  Roll { high: max(first, second), low: min(first, second) }
+}

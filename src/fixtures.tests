@@ -1,4 +1,38 @@
 // Positions for the tests.
-import ./board { Side }
+import ./board { Die, Point, Roll, Side }
 
 pub fn side(points: [u8; 6]) -> Side { Side.of(points) else panic("more than fifteen checkers") }
+
+// Where up to fifteen checkers stand. Tests generate these to get positions of every size.
+pub type Placing = List<Point> where it.size <= 15
+
+pub fn placed(placing: Placing) -> Side {
+  var points = [u8(0); 6]
+  for point in placing { points[point - 1] += 1 }
+  side(points)
+}
+
+// Returns every position that has from 1 to `most` checkers.
+pub fn all_sides(most: Int) -> List<Side> {
+  var placings: List<Placing> = [[]], sides = List<Side>()
+  for _ in 0..most {
+    var longer = List<Placing>()
+    for placing in placings {
+      for point in Int(placing.last() else 1)..7 { longer.push(placing + [Point(point)]) }
+    }
+
+    sides.append(longer.map(placing => placed(placing)))
+    placings = longer
+  }
+
+  sides
+}
+
+pub fn all_rolls() -> List<Roll> {
+  var rolls = List<Roll>()
+  for high in 1..7 {
+    for low in 1..=high { rolls.push(Roll.of(Die(high), Die(low))) }
+  }
+
+  rolls
+}

@@ -1,15 +1,17 @@
 import cli
 import io
 import ./notation
+import ./plays
 import ./report
 
 // Settles a backgammon race in which both sides are bearing off.
 data Options {
   player: Text,    // the checkers of the side that rolled, on points 1 to 6, as in 2,0,3,1,0,4
   opponent: Text,  // the other side's checkers, on its own points 1 to 6
+  roll: Text,      // the player's dice, as in 6-5
 }
 
-Options is cli.Cli { player as "PLAYER", opponent as "OPPONENT" }
+Options is cli.Cli { player as "PLAYER", opponent as "OPPONENT", roll as "ROLL" }
 
 fn refuse(operand: LogLine, mistake: notation.Mistake) -> u8 {
   cli.report(cli.invalid("bearoff", "{operand} {mistake.message}"))
@@ -19,8 +21,10 @@ fn main() -> u8 {
   options = cli.read<Options>("bearoff") catch e { return cli.report(e) }
   player = notation.parse_side(options.player) catch e { return refuse("PLAYER", e) }
   opponent = notation.parse_side(options.opponent) catch e { return refuse("OPPONENT", e) }
+  roll = notation.parse_roll(options.roll) catch e { return refuse("ROLL", e) }
 
-  text = report.position(player, opponent)
+  choices = plays.legal_plays(player, roll)
+  text = "{report.position(player, opponent)}\n{report.choices(roll, choices)}"
   io.write_stdout(text) catch e { return io.report(1, "bearoff: the output was lost: {e}") }
   0
 }

@@ -3,22 +3,27 @@ import server/scenarios { CommandResult, run_command }
 
 fn with_tool(scene: fn()) { scenarios.run(main, autostart: false, scene) }
 
-test "the position is shown as it was understood" with scenarios {
+test "the position and its legal plays are shown" with scenarios {
   expected = """
     Point     1  2  3  4  5  6  Off  Pips
     Player    2  0  3  1  0  4    5    39
     Opponent  0  1  0  0  0  0   14     2
 
+    The player rolled 6-5, and has 1 legal play.
+
+    6/off 6/1
+
     """
   with_tool(() => {
-    expect run_command("2,0,3,1,0,4 0,1,0,0,0,0") == CommandResult { stdout: expected }
+    expect run_command("2,0,3,1,0,4 0,1,0,0,0,0 5-6") == CommandResult { stdout: expected }
   })
 }
 
-table Refusal | arguments: Str            | message: Str {
-  too_many    | "9,9,0,0,0,0 1,0,0,0,0,0" | "PLAYER has more than fifteen checkers"
-  game_over   | "1,0,0,0,0,0 0,0,0,0,0,0" | "OPPONENT has no checkers left"
-  too_short   | "1,0,0 1,0,0,0,0,0"       | "PLAYER must be six counts"
+table Refusal | arguments: Str                | message: Str {
+  too_many    | "9,9,0,0,0,0 1,0,0,0,0,0 6-5" | "PLAYER has more than fifteen checkers"
+  game_over   | "1,0,0,0,0,0 0,0,0,0,0,0 6-5" | "OPPONENT has no checkers left"
+  too_short   | "1,0,0 1,0,0,0,0,0 6-5"       | "PLAYER must be six counts"
+  bad_die     | "1,0,0,0,0,0 1,0,0,0,0,0 7-5" | "ROLL must be two dice"
 }
 
 test "a mistake is named, and exits with 2" with scenarios {

@@ -1,10 +1,11 @@
-// Reads positions as the players type them.
-import ./board { Side }
+// Reads positions and rolls, and writes plays, as the players do.
+import ./board { Die, Move, Roll, Side }
 
 pub table Mistake | message: LogLine {
   not_six_counts  | "must be six counts, from the 1-point to the 6-point, such as 2,0,3,1,0,4"
   too_many        | "has more than fifteen checkers"
   game_over       | "has no checkers left, so the game is over"
+  not_two_dice    | "must be two dice from 1 to 6, such as 6-5 or 65"
 }
 
 pub fn parse_side(text: Str) -> Side {
@@ -22,4 +23,29 @@ pub fn parse_side(text: Str) -> Side {
   side = Side.of(points) else fail Mistake.too_many
   if side.has_finished() { fail Mistake.game_over }
   side
+}
+
+pub fn parse_roll(text: Str) -> Roll {
+  match text.bytes {
+    [first, '-', second] | [first, second] => Roll.of(parse_die(first), parse_die(second))
+    else => fail Mistake.not_two_dice
+  }
+}
+
+fn parse_die(digit: u8) -> Die {
+  if digit is not '1'..='6' { fail Mistake.not_two_dice }
+  digit - '0'
+}
+
+// Writes a play such as "6/2 4/off(3)", where the 3 says how often that move is made.
+pub fn play_text(moves: [Move]) -> Text {
+  var words = List<Text>()
+  for same in moves.chunks_by(move => (move.from, move.to())) {
+    move = same[0]
+    to: Text = if move.to() == 0 { "off" } else { "{move.to()}" }
+    times: Text = if same.size > 1 { "({same.size})" } else { "" }
+    words.push("{move.from}/{to}{times}")
+  }
+
+  words.join(" ")
 }

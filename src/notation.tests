@@ -11,3 +11,13 @@ test "an impossible position is refused" {
   expect parse_side(each("3,3,3,3,3,1", "257,0,0,0,0,0")) fails :too_many
   expect parse_side("0,0,0,0,0,0") fails :game_over
 }
+
+test "a roll is read in either order, with or without a dash" {
+  expect parse_roll(each("6-1", "1-6", "61", "16")) == Roll { high: 6, low: 1 }
+  expect parse_roll(each("", "6", "7-1", "0-1", "6+1", "611", "6-", "6-1-")) fails :not_two_dice
+}
+
+test "a repeated move is written once" {
+  off = Move { from: 4, die: 4 }
+  expect play_text([Move { from: 6, die: 4 }, off, off, off]) == "6/2 4/off(3)"
+}

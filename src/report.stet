@@ -1,6 +1,8 @@
 // Lays out what the command prints.
 import unicode
-import ./board { Side }
+import ./board { Roll, Side }
+import ./notation
+import ./plays { Play }
 
 pub fn position(player: Side, opponent: Side) -> Text {
   heading: List<Text> = ["Point", "1", "2", "3", "4", "5", "6", "Off", "Pips"]
@@ -12,4 +14,11 @@ fn side_row(name: Str, side: Side) -> List<Text> {
   var row: List<Text> = [name]
   for count in side.counts[1..] { row.push("{count}") }
   row + ["{side.counts[0]}", "{side.pips()}"]
+}
+
+pub fn choices(roll: Roll, plays: [Play]) -> Text {
+  count = plays.size.with_noun("legal play", "legal plays")
+  var text = "The player rolled {roll.high}-{roll.low}, and has {count}.\n\n"
+  for play in plays { text.add("{notation.play_text(play.moves)}\n") }
+  text
 }

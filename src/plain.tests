@@ -1,0 +1,37 @@
+// The plain version, written from the rules of the game. It keeps a list of where each checker
+// stands, and calls none of the program's code.
+
+pub type Checkers = List<Int>
+
+pub fn checkers_of(counts: [u8; 7]) -> Checkers {
+  var checkers = List<Int>()
+  for point in 1..7 { checkers.grow_by(counts[point], point) }
+  checkers
+}
+
+// Returns none if the move is illegal.
+pub fn moved(checkers: Checkers, from: Int, die: Int) -> Checkers? {
+  at = try checkers.find(from)
+  if die > from and checkers.any(other => other > from) { return none }
+
+  var rest = copy checkers
+  _ = rest.remove(at)
+  if from > die { rest.push(from - die) }
+  rest.sorted()
+}
+
+pub fn dice_of(first: Int, second: Int) -> List<Int> {
+  if first == second { [first, first, first, first] } else { [first, second] }
+}
+
+// Returns every position that these dice can lead to, if they're played in this order.
+pub fn reachable(checkers: Checkers, dice: [Int]) -> Set<Checkers> {
+  if checkers.is_empty() or dice.is_empty() { return Set.of([checkers]) }
+
+  var ends = Set<Checkers>()
+  for from in 1..7 {
+    if moved(checkers, from, dice[0]) is some(next) { ends.add_all(reachable(next, dice[1..])) }
+  }
+
+  ends
+}
