@@ -35,3 +35,11 @@ pub fn reachable(checkers: Checkers, dice: [Int]) -> Set<Checkers> {
 
   ends
 }
+
+// Plays one die by the policy that README.md gives.
+pub fn after_die(checkers: Checkers, die: Int) -> Checkers {
+  farthest = checkers.max() else return checkers
+  filling = checkers.filter(from => from > die and not checkers.has(from - die))
+  from = if checkers.has(die) { die } else { filling.max() else farthest }
+  moved(checkers, from, die) else panic("the policy chose an illegal move")
+}
