@@ -1,5 +1,7 @@
 // Positions for the tests.
 import ./board { Die, Point, Roll, Side }
+import ./dice { Cup, Rolls }
+import ./plain
 
 pub fn side(points: [u8; 6]) -> Side { Side.of(points) else panic("more than fifteen checkers") }
 
@@ -35,4 +37,10 @@ pub fn all_rolls() -> List<Roll> {
   }
 
   rolls
+}
+
+// Returns enough of a batch's dice for any game.
+pub fn thrown(seed: u64, batch: Int) -> List<Rolls> {
+  var cup = Cup.new(seed, batch)
+  List.filled_by(plain.most_turns, _ => cup.throw())
 }

@@ -1,5 +1,7 @@
 // The plain version, written from the rules of the game. It keeps a list of where each checker
 // stands, and calls none of the program's code.
+import ./board { Side }
+import ./dice { Rolls }
 
 pub type Checkers = List<Int>
 
@@ -42,4 +44,32 @@ pub fn after_die(checkers: Checkers, die: Int) -> Checkers {
   filling = checkers.filter(from => from > die and not checkers.has(from - die))
   from = if checkers.has(die) { die } else { filling.max() else farthest }
   moved(checkers, from, die) else panic("the policy chose an illegal move")
+}
+
+pub fn after_roll(checkers: Checkers, first: Int, second: Int) -> Checkers {
+  var rest = checkers
+  for die in dice_of(max(first, second), min(first, second)) { rest = after_die(rest, die) }
+  rest
+}
+
+// Plays one game, in which the opponent rolls first. `roll` gives the dice of each turn from 0.
+pub fn player_wins(player: Side, opponent: Side, roll: fn(Int) -> (Int, Int)) -> Bool {
+  var sides = [checkers_of(opponent.counts), checkers_of(player.counts)], turn = 0
+  while not sides[0].is_empty() and not sides[1].is_empty() {
+    (first, second) = roll(turn)
+    sides[turn % 2] = after_roll(sides[turn % 2], first, second)
+    turn += 1
+  }
+
+  sides[1].is_empty()
+}
+
+// No game is this long: a side has at most 90 pips, and each roll uses two or more.
+pub const most_turns = 90
+
+// Plays a batch's games one at a time, and returns whether the player won each.
+pub fn batch_wins(player: Side, opponent: Side, turns: [Rolls]) -> List<Bool> {
+  List.filled_by(64, game => {
+    player_wins(player, opponent, turn => (turns[turn].high[game], turns[turn].low[game]))
+  })
 }

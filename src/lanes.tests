@@ -1,0 +1,64 @@
+import random
+import ./board { Point, Roll }
+import ./fixtures { Placing, all_rolls, all_sides, placed, side, thrown }
+import ./plain
+
+fn wins_with(positions: [Side], opponent: Side, turns: [Rolls]) -> List<Games> {
+  var wins = List.filled(positions.size, u64(0)), turn = 0
+  finish_games(positions, opponent, edit wins, () => {
+    turn += 1
+    turns[turn - 1]
+  })
+
+  wins
+}
+
+fn expect_plain_wins(positions: [Side], opponent: Side, turns: [Rolls]) {
+  for i, won in wins_with(positions, opponent, turns) {
+    games = List.filled_by(batch_size, lane => ((won >> lane) & 1) == 1)
+    expect games == plain.batch_wins(positions[i], opponent, turns)
+  }
+}
+
+fn always_rolling(roll: Roll) -> List<Rolls> {
+  List.filled(plain.most_turns, Rolls {
+    high: [roll.high; batch_size],
+    low: [roll.low; batch_size],
+  })
+}
+
+test "every game ends as it does in the plain version" (
+  a: Placing,
+  b: Placing,
+  other: Placing,
+  seed: u64,
+) {
+  if other.is_empty() { return }
+  expect_plain_wins([placed(a), placed(b)], placed(other), thrown(seed, 0))
+}
+
+test "close races of every length end as they do in the plain version" {
+  checkers_each = each(1..16)
+  var rng = random.new(checkers_each)
+  sides =
+    List.filled_by(5, _ => placed(List.filled_by(checkers_each, _ => Point(rng.between(1, 6)))))
+  expect_plain_wins(sides, sides[0], thrown(7, checkers_each))
+}
+
+test "the last few checkers end as they do in the plain version" {
+  for batch, opponent in all_sides(2) {
+    expect_plain_wins(all_sides(2), opponent, thrown(1, batch))
+  }
+}
+
+test "the longest race ends as it does in the plain version, even if one roll repeats" {
+  stacked = side([0, 0, 0, 0, 0, 15])
+  positions = [stacked, side([0, 0, 0, 0, 0, 14]), side([0, 0, 0, 0, 0, 11])]
+  expect_plain_wins(positions, stacked, thrown(1, 0))
+  for roll in all_rolls() { expect_plain_wins(positions, stacked, always_rolling(roll)) }
+}
+
+test "a play that ends the game wins, and otherwise the opponent rolls first" {
+  last = side([1, 0, 0, 0, 0, 0])
+  expect wins_with([side([0, 0, 0, 0, 0, 0]), last], last, thrown(1, 0)) == [u64.max_value(), 0]
+}
