@@ -6,11 +6,9 @@ pub type BatchCount = Int where 1 <= it <= batch_size
 
 // Which games a play won. Game n has the same dice in every record, so any two can be compared
 // game by game, for as long as both went on.
-pub type Record {
-  pub readonly games: Size = 0,
-  pub readonly wins: Size = 0,
-  batches: List<Games> = [],
-}
+pub type Record { pub readonly games: Size, pub readonly wins: Size, batches: List<Games> }
+
+pub fn Record.new() -> Record { Record { games: 0, wins: 0, batches: [] } }
 
 // Adds the first `count` games of the next batch. Only a record's last batch may be partly used.
 pub fn Record.add(edit self, won: Games, count: BatchCount) {

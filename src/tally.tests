@@ -1,7 +1,7 @@
 import random
 
 fn record_of(results: [Bool]) -> Record {
-  var record = Record {}
+  var record = Record()
   for batch in results.chunks(batch_size) {
     var won = u64.max_value()  // The lanes that aren't used mustn't count.
     for lane, is_win in batch {
