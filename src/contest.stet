@@ -4,7 +4,7 @@ import ./dice { Cup, batch_size }
 import ./lanes
 import ./tally { Record, Verdict }
 
-pub type Trials = Size where it >= 1
+pub type Trials = Int where it >= 1
 
 pub data Plan {
   seed: u64,

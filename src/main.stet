@@ -1,14 +1,17 @@
 import cli
 import io
+import ./contest
 import ./notation
 import ./plays
 import ./report
 
 // Settles a backgammon race in which both sides are bearing off.
 data Options {
-  player: Text,    // the checkers of the side that rolled, on points 1 to 6, as in 2,0,3,1,0,4
+  player: Text,  // the checkers of the side that rolled, on points 1 to 6, as in 2,0,3,1,0,4
   opponent: Text,  // the other side's checkers, on its own points 1 to 6
-  roll: Text,      // the player's dice, as in 6-5
+  roll: Text,  // the player's dice, as in 6-5
+  trials: contest.Trials = 1_000_000,  // the most games to play for any one play
+  seed: u64 = 1,  // another seed gives other dice
 }
 
 Options is cli.Cli { player as "PLAYER", opponent as "OPPONENT", roll as "ROLL" }
@@ -24,7 +27,10 @@ fn main() -> u8 {
   roll = notation.parse_roll(options.roll) catch e { return refuse("ROLL", e) }
 
   choices = plays.legal_plays(player, roll)
-  text = "{report.position(player, opponent)}\n{report.choices(roll, choices)}"
+  plan = contest.Plan { seed: options.seed, most_games: options.trials }
+  outcome = contest.run(choices.map(play => play.position), opponent, plan)
+
+  text = "{report.position(player, opponent)}\n{report.results(roll, choices, outcome)}"
   io.write_stdout(text) catch e { return io.report(1, "bearoff: the output was lost: {e}") }
   0
 }

@@ -1,8 +1,10 @@
 // Lays out what the command prints.
 import unicode
 import ./board { Roll, Side }
+import ./contest { Outcome }
 import ./notation
 import ./plays { Play }
+import ./tally { Record }
 
 pub fn position(player: Side, opponent: Side) -> Text {
   heading: List<Text> = ["Point", "1", "2", "3", "4", "5", "6", "Off", "Pips"]
@@ -16,9 +18,122 @@ fn side_row(name: Str, side: Side) -> List<Text> {
   row + ["{side.counts[0]}", "{side.pips()}"]
 }
 
-pub fn choices(roll: Roll, plays: [Play]) -> Text {
+// A play's line in the table. `gap` is how far it trails the leader on the games that both played.
+type Standing { play: read Play, record: read Record, gap: F64 }
+
+// `outcome` has a record for each of `plays`.
+pub fn results(roll: Roll, plays: [Play], outcome: Outcome) -> Text {
+  require plays.size == outcome.records.size
+
+  standings = rank(plays, outcome)
   count = plays.size.with_noun("legal play", "legal plays")
-  var text = "The player rolled {roll.high}-{roll.low}, and has {count}.\n\n"
-  for play in plays { text.add("{notation.play_text(play.moves)}\n") }
-  text
+  """
+    The player rolled {roll.high}-{roll.low}, and has {count}.
+
+    {standings_table(standings)}
+    {advice(standings)}
+    {race_text(outcome)}
+
+    """
+}
+
+// Plays are ranked by their gaps and not their own chances, since one that stopped early may have
+// had a lucky run of dice that the leader shared.
+fn rank(plays: [Play], outcome: Outcome) -> List<Standing> {
+  var standings = List<Standing>()
+  for i, record in outcome.records {
+    gap = tally.duel(outcome.records[outcome.leader], record).gap()
+    standings.insert(if i == outcome.leader { 0 } else { i }, Standing {
+      play: plays[i],
+      record,
+      gap,
+    })
+  }
+
+  standings.sort_by(standing => standing.gap)
+  standings
+}
+
+// Returns the places, counting from 1, of the other plays that this one can't be separated from.
+fn rivals(standings: [Standing], at: Size) -> List<Int> {
+  var places = List<Int>()
+  for i, other in standings {
+    if i != at and tally.duel(standings[at].record, other.record).verdict() == :too_close {
+      places.push(i + 1)
+    }
+  }
+
+  places
+}
+
+fn standings_table(standings: [Standing]) -> Text {
+  var rows: List<List<Text>> = [
+    ["#", "Play", "Wins", "Margin", "Games", "Behind", "Too close to separate from"],
+  ]
+
+  for i, standing in standings {
+    record = standing.record
+    rows.push([
+      "{i + 1}",
+      notation.play_text(standing.play.moves),
+      percent(record.chance()),
+      if standing.play.position.has_finished() { "certain" } else { margin_text(record.margin()) },
+      record.games.with_commas(),
+      if i == 0 { "" } else { percent(standing.gap) },
+      places_text(rivals(standings, i)),
+    ])
+  }
+
+  unicode.format_table(rows, [:right, :left, :right, :right, :right, :right, :left])
+}
+
+fn advice(standings: [Standing]) -> Text {
+  best = notation.play_text(standings[0].play.moves)
+  if standings.size == 1 { return "The only play is {best}." }
+
+  match rivals(standings, 0) {
+    [] => "The best play is {best}."
+    [place] => {
+      other = notation.play_text(standings[place - 1].play.moves)
+      "Too close to separate: {best} and {other}."
+    }
+    places => "Too close to separate: {best} and {places.size} others ({places_text(places)})."
+  }
+}
+
+fn race_text(outcome: Outcome) -> Text {
+  best = outcome.records[outcome.leader]
+  match outcome.race() {
+    :ahead => "The player is ahead, and wins {percent(best.chance())} of the games."
+    :behind => "The opponent is ahead, and wins {percent(1.0 - best.chance())} of the games."
+    :too_close => "The race is too close to say who's ahead."
+  }
+}
+
+// It never rounds to 0% or 100%, which would read as a certainty.
+fn percent(share: F64) -> Text {
+  if 0.0 < share < 0.0001 { return "<0.01%" }
+  if 0.9999 < share < 1.0 { return ">99.99%" }
+  "{(100.0 * share).to_fixed(2)}%"
+}
+
+// A margin is rounded up, so that it's never understated.
+fn margin_text(margin: F64) -> Text { "±{((10_000.0 * margin).ceil() / 100.0).to_fixed(2)}%" }
+
+// Writes rising numbers as in "1, 2, 4-7".
+fn places_text(places: [Int]) -> Text {
+  var words = List<Text>(), start = 0
+  for i, place in places {
+    if places.get(i + 1) == place + 1 { continue }
+
+    if i - start >= 2 {
+      words.push("{places[start]}-{place}")
+    } else {
+      for each_place in places[start..i + 1] { words.push("{each_place}") }
+    }
+
+    start = i + 1
+  }
+
+  words.join(", ")
 }

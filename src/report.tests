@@ -1,0 +1,54 @@
+import ./fixtures { side }
+import ./plays
+
+fn record_of(batches: [u64]) -> Record {
+  var record = Record()
+  for won in batches { record.add(won, 64) }
+  record
+}
+
+// Reports on the plays of 2-1 from the 6-point and the 5-point, given the games that each won.
+fn results_of(records: List<Record>, leader: Size) -> Text {
+  roll = Roll.of(2, 1)
+  results(roll, plays.legal_plays(side([0, 0, 0, 0, 1, 1]), roll), Outcome { records, leader })
+}
+
+test "plays are ranked on their shared games, and each names those that it's too close to" {
+  all = u64.max_value()
+  records = [
+    record_of([0xffff_ffff]),  // Its chance is the highest, but the leader won all of these games.
+    record_of([all, 0, 0]),
+    record_of([all, 1, 0]),
+  ]
+
+  expected = """
+    The player rolled 2-1, and has 3 legal plays.
+
+    #  Play       Wins   Margin  Games  Behind  Too close to separate from
+    1  5/3 3/2  33.85%   ±6.96%    192          2
+    2  6/4 4/3  33.33%   ±6.94%    192   0.52%  1
+    3  6/4 5/4  50.00%  ±11.90%     64  50.00%
+
+    Too close to separate: 5/3 3/2 and 6/4 4/3.
+    The opponent is ahead, and wins 66.15% of the games.
+
+    """
+  expect results_of(records, 2) == expected
+}
+
+test "several equal plays are all too close, and so is an even race" {
+  text = results_of(List.filled(3, record_of([0xffff_ffff])), 0)
+  expect text.contains("Too close to separate: 6/4 5/4 and 2 others (2, 3).")
+  expect text.contains("The race is too close to say who's ahead.")
+}
+
+test "a share is only shown as 0% or 100% if it's exactly that" {
+  expect [0.0, 0.00004, 0.5, 0.99996, 1.0].map(share => percent(share))
+    == ["0.00%", "<0.01%", "50.00%", ">99.99%", "100.00%"]
+  expect margin_text(0.000001) == "±0.01%"
+}
+
+test "runs of three or more places are shortened" {
+  expect places_text([]) == ""
+  expect places_text([1, 2, 4, 5, 6, 7, 9, 11, 12, 13]) == "1, 2, 4-7, 9, 11-13"
+}
