@@ -1,19 +1,10 @@
 import ./board { Roll }
-import ./fixtures { Placing, placed, side, thrown }
+import ./fixtures { Placing, placed, plain_wins, side }
 import ./plain
 import ./plays
 
 fn positions_after(start: Side, roll: Roll) -> List<Side> {
   plays.legal_plays(start, roll).map(play => play.position)
-}
-
-fn plain_wins(position: Side, opponent: Side, seed: u64, games: Size) -> Int {
-  var results = List<Bool>()
-  for batch in 0..games.ceil_div(batch_size) {
-    results.append(plain.batch_wins(position, opponent, thrown(seed, batch)))
-  }
-
-  results[..games].count(is_win => is_win)
 }
 
 fn expect_fair(outcome: Outcome, plan: Plan) {

@@ -1,6 +1,6 @@
 // Positions for the tests.
 import ./board { Die, Point, Roll, Side }
-import ./dice { Cup, Rolls }
+import ./dice { Cup, Rolls, batch_size }
 import ./plain
 
 pub fn side(points: [u8; 6]) -> Side { Side.of(points) else panic("more than fifteen checkers") }
@@ -43,4 +43,14 @@ pub fn all_rolls() -> List<Roll> {
 pub fn thrown(seed: u64, batch: Int) -> List<Rolls> {
   var cup = Cup.new(seed, batch)
   List.filled_by(plain.most_turns, _ => cup.throw())
+}
+
+// Returns how many of a seed's first games the player wins in the plain version.
+pub fn plain_wins(position: Side, opponent: Side, seed: u64, games: Size) -> Int {
+  var results = List<Bool>()
+  for batch in 0..games.ceil_div(batch_size) {
+    results.append(plain.batch_wins(position, opponent, thrown(seed, batch)))
+  }
+
+  results[..games].count(is_win => is_win)
 }

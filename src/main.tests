@@ -1,5 +1,6 @@
 // These tests run the real main on a simulated machine.
 import server/scenarios { CommandResult, run_command }
+import ./fixtures { plain_wins, side }
 
 fn with_tool(scene: fn()) { scenarios.run(main, autostart: false, scene) }
 
@@ -50,4 +51,10 @@ test "a mistake is named, and exits with 2" with scenarios {
     expect run.exit_code == 2 and run.stdout == ""
     expect run.stderr.contains(refusal.message)
   })
+}
+
+test "the win counts that test/run.sh expects of the built program are the plain version's" {
+  opponent = side([2, 2, 2, 3, 3, 3])
+  expect plain_wins(side([1, 2, 2, 3, 2, 3]), opponent, seed: 7, games: 1000) == 604
+  expect plain_wins(side([2, 2, 2, 3, 3, 2]), opponent, seed: 7, games: 1000) == 566
 }

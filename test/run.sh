@@ -1,0 +1,33 @@
+#!/bin/sh
+# Runs the built program, $PROGRAM, which has the real vector instructions and threads.
+set -e
+
+expect_line() {
+  grep -qxF -- "$1" out || { echo "expected the line '$1' in:"; cat out; exit 1; }
+}
+
+# The plain version wins 604 and 566 of these games. src/main.tests checks that.
+"$PROGRAM" 1,2,2,3,3,4 2,2,2,3,3,3 6-5 --trials 1000 --seed 7 > out
+expect_line '1  6/off 5/off  60.40%  ±3.07%  1,000'
+expect_line '2  6/off 6/1    56.60%  ±3.10%  1,000   3.80%'
+
+# This is README.md's example.
+"$PROGRAM" 0,1,0,1,0,1 1,1,0,0,1,0 2-1 > out
+expect_line '1  2/off 4/3  26.33%  ±0.09%  1,000,000          2'
+expect_line '6  6/4 2/1     9.61%  ±0.47%     16,000  16.91%'
+expect_line 'Too close to separate: 2/off 4/3 and 2/off 6/5.'
+
+# The longest race.
+"$PROGRAM" 0,0,0,0,0,15 0,0,0,0,0,15 2-1 > out
+expect_line 'The player rolled 2-1, and has 2 legal plays.'
+grep -q '^The opponent is ahead' out
+
+# Every one of 108 plays loses, so none can drop out, and each gets its million games.
+"$PROGRAM" 2,2,2,3,3,3 1,0,0,0,0,0 1-1 > out
+test "$(grep -c ' 1,000,000 ' out)" = 108
+expect_line 'Too close to separate: 6/5(3) 5/4 and 107 others (2-108).'
+
+code=0
+"$PROGRAM" 9,9,0,0,0,0 1,0,0,0,0,0 6-5 2> out || code=$?
+test "$code" = 2
+expect_line 'bearoff: PLAYER has more than fifteen checkers (see --help)'
