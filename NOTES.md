@@ -16,3 +16,7 @@
 ## Other rules
 - Two ways of playing a roll that leave the same position are one play.
 - A side with no checkers left is refused, since that game is over.
+- A play that takes off the last checker shows "certain" in place of a margin.
+- A share is only printed as 0.00% or 100.00% if it's exactly that, and margins are rounded up.
+- A play that dropped out comes back, and catches up, if a new leader hasn't been shown to beat it.
+- Plays that tie exactly are listed with the larger die and the farthest checker first.
