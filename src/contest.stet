@@ -1,8 +1,9 @@
 // Plays out every choice, and spends further games on those that are close to the best.
+import parallel
 import ./board { Side }
 import ./dice { Cup, batch_size }
 import ./lanes
-import ./tally { Record, Verdict }
+import ./tally { Count, Record, Scores, Tally, Verdict }
 
 pub type Trials = Int where it >= 1
 
@@ -12,11 +13,11 @@ pub data Plan {
   first_round: Trials = 16_000,  // Each later round doubles the games.
 } where first_round % batch_size == 0
 
-pub data Outcome { records: List<Record>, leader: Size } where leader < records.size
+pub data Outcome { scores: Scores, leader: Size } where leader < scores.records.size
 
 // Says whether the player is ahead in the race, after the leading play.
 pub fn Outcome.race(self) -> Verdict {
-  best = @records[@leader]
+  best = @scores.records[@leader]
   tally.judge(best.wins, best.losses())
 }
 
@@ -24,8 +25,8 @@ pub fn Outcome.race(self) -> Verdict {
 // change, so a play that has dropped out may come back.
 pub fn Outcome.contenders(self) -> List<Size> {
   var contenders = List<Size>()
-  for i, record in @records {
-    if tally.duel(@records[@leader], record).verdict() != :ahead { contenders.push(i) }
+  for i in 0..@scores.records.size {
+    if @scores.duel(@leader, i).verdict() != :ahead { contenders.push(i) }
   }
 
   contenders
@@ -36,22 +37,23 @@ pub fn Outcome.contenders(self) -> List<Size> {
 pub fn run(positions: [Side], opponent: Side, plan: Plan) -> Outcome {
   require positions.size > 0
 
-  var outcome = Outcome { records: List.filled(positions.size, Record()), leader: 0 }
+  var outcome = Outcome { scores: Scores.new(positions.size), leader: 0 }
   loop {
     entrants = next_entrants(outcome, plan)
     if entrants.is_empty() { return outcome }
 
-    done = outcome.records[entrants[0]].games
-    end = min(max(2 * done, plan.first_round), plan.most_games)
-    wins = play_round(entrants.map(i => positions[i]), opponent, plan.seed, done, end)
-    for batch in 0..wins.size / entrants.size {
-      count = min(end - done - batch * batch_size, batch_size)
-      for column, i in entrants {
-        outcome.records[i].add(wins[batch * entrants.size + column], count)
-      }
+    start = outcome.scores.records[entrants[0]].games
+    end = start + min(max(start, plan.first_round), plan.most_games - start)
+
+    // No game's result is kept, so those that are further on play again beside any that catch up.
+    var playing = copy entrants
+    for i, record in outcome.scores.records {
+      if record.games > start { playing.push(i) }
     }
 
-    outcome.leader = find_leader(outcome.records)
+    round = play_round(playing.map(i => positions[i]), opponent, plan.seed, start, end)
+    outcome.scores.add(playing, start, end, round)
+    outcome.leader = find_leader(outcome.scores.records)
   }
 }
 
@@ -59,37 +61,33 @@ pub fn run(positions: [Side], opponent: Side, plan: Plan) -> Outcome {
 // back catches up before the others go on.
 fn next_entrants(outcome: Outcome, plan: Plan) -> List<Size> {
   contenders = outcome.contenders()
-  fewest = contenders.map(i => outcome.records[i].games).min() else panic("the leader contends")
+  fewest =
+    contenders.map(i => outcome.scores.records[i].games).min() else panic("the leader contends")
   is_settled = contenders.size == 1 and outcome.race() != :too_close
   if is_settled or fewest == plan.most_games { return [] }
-  contenders.filter(i => outcome.records[i].games == fewest)
+  contenders.filter(i => outcome.scores.records[i].games == fewest)
 }
 
 fn find_leader(records: [Record]) -> Size {
   records.find_min_by(record => (-record.games, -record.wins)) else panic("a roll has a play")
 }
 
-// Batches are handed to the cores in groups, so that handing them out costs little.
-const batches_per_job = 16
+// A round is shared among the cores in this many parts.
+const parts_per_round = 16
 
-// Plays games `start..end`. The result has a row for each batch, and a column for each position.
-fn play_round(
-  positions: [Side],
-  opponent: Side,
-  seed: u64,
-  start: Size,
-  end: Size,
-) -> List<lanes.Games> {
-  require positions.size > 0, start % batch_size == 0
+// Plays games `start..end` from each position.
+fn play_round(positions: [Side], opponent: Side, seed: u64, start: Count, end: Count) -> Tally {
+  require start % batch_size == 0
 
-  width = positions.size
-  var wins = List.filled((end - start).ceil_div(batch_size) * width, u64(0))
-  wins.parallel_chunks(batches_per_job * width, (first, edit rows) => {
-    for at in 0..rows.size by width {
-      var cup = Cup.new(seed, start / batch_size + (first + at) / width)
-      lanes.finish_games(positions, opponent, edit rows[at..at + width], () => cup.throw())
-    }
-  })
-
-  wins
+  parallel.fold(
+    (end - start).ceil_div(batch_size),
+    parts_per_round,
+    Tally.new(positions.size),
+    (edit round, i) => {
+      var cup = Cup.new(seed, start / batch_size + i), wins = List.filled(positions.size, u64(0))
+      lanes.finish_games(positions, opponent, edit wins, () => cup.throw())
+      round.add(wins, u64.max_value() >> max(start + (i + 1) * batch_size - end, 0))
+    },
+    (edit round, take later) => round.join(later),
+  )
 }

@@ -1,5 +1,5 @@
 import ./board { Roll }
-import ./fixtures { Placing, placed, plain_wins, side }
+import ./fixtures { Placing, placed, plain_duel, plain_results, plain_wins, scores_of, side }
 import ./plain
 import ./plays
 
@@ -8,14 +8,14 @@ fn positions_after(start: Side, roll: Roll) -> List<Side> {
 }
 
 fn expect_fair(outcome: Outcome, plan: Plan) {
-  best = outcome.records[outcome.leader]
+  best = outcome.scores.records[outcome.leader]
   expect min(plan.first_round, plan.most_games) <= best.games <= plan.most_games
   if outcome.race() == :too_close { expect best.games == plan.most_games }
 
-  for i, record in outcome.records {
+  for i, record in outcome.scores.records {
     if i == outcome.leader { continue }
     expect min(plan.first_round, plan.most_games) <= record.games <= best.games
-    duel = tally.duel(best, record)
+    duel = outcome.scores.duel(outcome.leader, i)
     expect duel.gap() >= 0.0
     if duel.verdict() != :ahead { expect record.games == plan.most_games }
   }
@@ -25,9 +25,9 @@ test "win counts are the plain version's, over several rounds and a partly used 
   positions = positions_after(side([0, 1, 1, 1, 1, 1]), Roll.of(2, 1))
   opponent = side([0, 1, 1, 1, 1, 0])
   outcome = run(positions, opponent, Plan { seed: 3, most_games: 601, first_round: 64 })
-  expect outcome.records.any(record => record.games == 601)
-  expect outcome.records.any(record => record.games < 601)
-  for i, record in outcome.records {
+  expect outcome.scores.records.any(record => record.games == 601)
+  expect outcome.scores.records.any(record => record.games < 601)
+  for i, record in outcome.scores.records {
     expect record.wins == plain_wins(positions[i], opponent, 3, record.games)
   }
 }
@@ -36,7 +36,7 @@ test "win counts are the plain version's when a round is split into several jobs
   positions = [side([0, 0, 0, 0, 1, 1]), side([0, 1, 0, 0, 0, 1])]
   opponent = side([1, 1, 1, 0, 0, 0])
   outcome = run(positions, opponent, Plan { seed: 5, most_games: 2200 })
-  for i, record in outcome.records {
+  for i, record in outcome.scores.records {
     expect record.games == 2200 and record.wins == plain_wins(positions[i], opponent, 5, 2200)
   }
 }
@@ -60,7 +60,7 @@ test "the extra games go to the closest plays" {
   positions = [side([2, 0, 0, 0, 0, 0]), side([1, 1, 0, 0, 0, 0]), side([0, 0, 0, 0, 0, 2])]
   plan = Plan { seed: 1, most_games: 1000, first_round: 128 }
   outcome = run(positions, side([3, 0, 0, 0, 0, 0]), plan)
-  expect outcome.records.map(record => record.games) == [1000, 1000, 128]
+  expect outcome.scores.records.map(record => record.games) == [1000, 1000, 128]
   expect outcome.contenders() == [0, 1]
 }
 
@@ -68,7 +68,7 @@ test "a clear best play in a clear race needs only one round" {
   positions = [side([0, 0, 0, 0, 0, 2]), side([2, 0, 0, 0, 0, 0])]
   plan = Plan { seed: 1, most_games: 1000, first_round: 128 }
   outcome = run(positions, side([3, 0, 0, 0, 0, 0]), plan)
-  expect outcome.records.map(record => record.games) == [128, 128]
+  expect outcome.scores.records.map(record => record.games) == [128, 128]
   expect outcome.leader == 1 and outcome.race() == :ahead
 }
 
@@ -76,21 +76,36 @@ test "a close race gets extra games even if the play is forced" {
   // The opponent misses with 17 rolls in 36.
   plan = Plan { seed: 1, most_games: 500, first_round: 64 }
   outcome = run([side([1, 0, 0, 0, 0, 0])], side([0, 1, 0, 0, 1, 0]), plan)
-  expect outcome.records[0].games == 500 and outcome.race() == :too_close
-}
-
-fn record_of(batches: [u64]) -> Record {
-  var record = Record()
-  for won in batches { record.add(won, batch_size) }
-  record
+  expect outcome.scores.records[0].games == 500 and outcome.race() == :too_close
 }
 
 test "a play that dropped out catches up if the new leader never beat it" {
   all = u64.max_value()
-  records = [record_of([all, 0, 0, 0]), record_of([0]), record_of([0, all, all, all])]
-  outcome = Outcome { records, leader: find_leader(records) }
+  scores = scores_of([[all, 0, 0, 0], [0], [0, all, all, all]])
+  outcome = Outcome { scores, leader: find_leader(scores.records) }
   expect outcome.leader == 2
   expect next_entrants(outcome, Plan { seed: 1, most_games: 256, first_round: 64 }) == [1]
+}
+
+// Compares every count with the plain version's, which keeps each game's result.
+fn expect_plain_scores(positions: [Side], opponent: Side, seed: u64, scores: Scores) {
+  results = List.filled_by(positions.size, i => {
+    plain_results(positions[i], opponent, seed, scores.records[i].games)
+  })
+
+  for i, first in results {
+    expect scores.records[i].wins == first.count(is_win => is_win)
+    for j, second in results { expect scores.duel(i, j) == plain_duel(first, second) }
+  }
+}
+
+test "every pair's counts are the plain version's, even after a play has caught up" {
+  positions = positions_after(side([0, 1, 1, 1, 1, 1]), Roll.of(2, 1))
+  opponent = side([0, 1, 1, 1, 1, 0])
+
+  // With this seed, plays come back at 256 games and at 512.
+  plan = Plan { seed: 13, most_games: 601, first_round: 64 }
+  expect_plain_scores(positions, opponent, plan.seed, run(positions, opponent, plan).scores)
 }
 
 // Returns the exact chance that a side is still on the board after this many rolls.
@@ -119,7 +134,7 @@ test "the chance that's found is near the exact one" {
   }
 
   plan = Plan { seed: 1, most_games: 16_000 }
-  record = run([side([0, 0, 1, 0, 1, 0])], side([2, 2, 0, 1, 0, 0]), plan).records[0]
+  record = run([side([0, 0, 1, 0, 1, 0])], side([2, 2, 0, 1, 0, 0]), plan).scores.records[0]
   expect (record.chance() - exact).abs() < record.margin() < 0.008
 }
 
@@ -128,6 +143,6 @@ test "two equally good plays aren't separated, though they win different games" 
   positions = [side([0, 1, 0, 1, 0, 0]), side([1, 0, 0, 0, 1, 0])]
   plan = Plan { seed: u64(each(0..20)), most_games: 2048, first_round: 64 }
   outcome = run(positions, side([3, 0, 0, 0, 0, 0]), plan)
-  expect tally.duel(outcome.records[0], outcome.records[1]).only_first > 0
+  expect outcome.scores.duel(0, 1).only_first > 0
   expect outcome.contenders() == [0, 1]
 }

@@ -2,6 +2,7 @@
 import ./board { Die, Point, Roll, Side }
 import ./dice { Cup, Rolls, batch_size }
 import ./plain
+import ./tally { Duel, Scores, Tally }
 
 pub fn side(points: [u8; 6]) -> Side { Side.of(points) else panic("more than fifteen checkers") }
 
@@ -45,12 +46,40 @@ pub fn thrown(seed: u64, batch: Int) -> List<Rolls> {
   List.filled_by(plain.most_turns, _ => cup.throw())
 }
 
-// Returns how many of a seed's first games the player wins in the plain version.
-pub fn plain_wins(position: Side, opponent: Side, seed: u64, games: Size) -> Int {
+// Says which of a seed's first games the player wins in the plain version.
+pub fn plain_results(position: Side, opponent: Side, seed: u64, games: Size) -> List<Bool> {
   var results = List<Bool>()
   for batch in 0..games.ceil_div(batch_size) {
     results.append(plain.batch_wins(position, opponent, thrown(seed, batch)))
   }
 
-  results[..games].count(is_win => is_win)
+  results.truncate(games)
+  results
+}
+
+pub fn plain_wins(position: Side, opponent: Side, seed: u64, games: Size) -> Int {
+  plain_results(position, opponent, seed, games).count(is_win => is_win)
+}
+
+pub fn plain_duel(first: [Bool], second: [Bool]) -> Duel {
+  var duel = Duel { games: min(first.size, second.size), only_first: 0, only_second: 0 }
+  for game in 0..min(first.size, second.size) {
+    if first[game] and not second[game] { duel.only_first += 1 }
+    if second[game] and not first[game] { duel.only_second += 1 }
+  }
+
+  duel
+}
+
+// Takes each play's games in words of 64, with a bit for each that it won.
+pub fn scores_of(words: [List<u64>]) -> Scores {
+  var scores = Scores.new(words.size)
+  for at in 0..(words.map(won => won.size).max() else 0) {
+    plays = List.filled_by(words.size, i => Size(i)).filter(i => at < words[i].size)
+    var round = Tally.new(plays.size)
+    round.add(plays.map(i => words[i][at]), u64.max_value())
+    scores.add(plays, 64 * at, 64 * at + 64, round)
+  }
+
+  scores
 }

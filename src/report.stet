@@ -4,7 +4,7 @@ import ./board { Roll, Side }
 import ./contest { Outcome }
 import ./notation
 import ./plays { Play }
-import ./tally { Record }
+import ./tally { Record, Scores }
 
 pub fn position(player: Side, opponent: Side) -> Text {
   heading: List<Text> = ["Point", "1", "2", "3", "4", "5", "6", "Off", "Pips"]
@@ -19,19 +19,19 @@ fn side_row(name: Str, side: Side) -> List<Text> {
 }
 
 // A play's line in the table. `gap` is how far it trails the leader on the games that both played.
-type Standing { play: read Play, record: read Record, gap: F64 }
+type Standing { index: Size, play: read Play, record: Record, gap: F64 }
 
 // `outcome` has a record for each of `plays`.
 pub fn results(roll: Roll, plays: [Play], outcome: Outcome) -> Text {
-  require plays.size == outcome.records.size
+  require plays.size == outcome.scores.records.size
 
   standings = rank(plays, outcome)
   count = plays.size.with_noun("legal play", "legal plays")
   """
     The player rolled {roll.high}-{roll.low}, and has {count}.
 
-    {standings_table(standings)}
-    {advice(standings)}
+    {standings_table(standings, outcome.scores)}
+    {advice(standings, outcome.scores)}
     {race_text(outcome)}
 
     """
@@ -41,9 +41,10 @@ pub fn results(roll: Roll, plays: [Play], outcome: Outcome) -> Text {
 // had a lucky run of dice that the leader shared.
 fn rank(plays: [Play], outcome: Outcome) -> List<Standing> {
   var standings = List<Standing>()
-  for i, record in outcome.records {
-    gap = tally.duel(outcome.records[outcome.leader], record).gap()
+  for i, record in outcome.scores.records {
+    gap = outcome.scores.duel(outcome.leader, i).gap()
     standings.insert(if i == outcome.leader { 0 } else { i }, Standing {
+      index: i,
       play: plays[i],
       record,
       gap,
@@ -55,10 +56,10 @@ fn rank(plays: [Play], outcome: Outcome) -> List<Standing> {
 }
 
 // Returns the places, counting from 1, of the other plays that this one can't be separated from.
-fn rivals(standings: [Standing], at: Size) -> List<Int> {
+fn rivals(standings: [Standing], scores: Scores, at: Size) -> List<Int> {
   var places = List<Int>()
   for i, other in standings {
-    if i != at and tally.duel(standings[at].record, other.record).verdict() == :too_close {
+    if i != at and scores.duel(standings[at].index, other.index).verdict() == :too_close {
       places.push(i + 1)
     }
   }
@@ -66,7 +67,7 @@ fn rivals(standings: [Standing], at: Size) -> List<Int> {
   places
 }
 
-fn standings_table(standings: [Standing]) -> Text {
+fn standings_table(standings: [Standing], scores: Scores) -> Text {
   var rows: List<List<Text>> = [
     ["#", "Play", "Wins", "Margin", "Games", "Behind", "Too close to separate from"],
   ]
@@ -80,18 +81,18 @@ fn standings_table(standings: [Standing]) -> Text {
       if standing.play.position.has_finished() { "certain" } else { margin_text(record.margin()) },
       record.games.with_commas(),
       if i == 0 { "" } else { percent(standing.gap) },
-      places_text(rivals(standings, i)),
+      places_text(rivals(standings, scores, i)),
     ])
   }
 
   unicode.format_table(rows, [:right, :left, :right, :right, :right, :right, :left])
 }
 
-fn advice(standings: [Standing]) -> Text {
+fn advice(standings: [Standing], scores: Scores) -> Text {
   best = notation.play_text(standings[0].play.moves)
   if standings.size == 1 { return "The only play is {best}." }
 
-  match rivals(standings, 0) {
+  match rivals(standings, scores, 0) {
     [] => "The best play is {best}."
     [place] => {
       other = notation.play_text(standings[place - 1].play.moves)
@@ -102,7 +103,7 @@ fn advice(standings: [Standing]) -> Text {
 }
 
 fn race_text(outcome: Outcome) -> Text {
-  best = outcome.records[outcome.leader]
+  best = outcome.scores.records[outcome.leader]
   match outcome.race() {
     :ahead => "The player is ahead, and wins {percent(best.chance())} of the games."
     :behind => "The opponent is ahead, and wins {percent(1.0 - best.chance())} of the games."

@@ -1,24 +1,19 @@
-import ./fixtures { side }
+import ./fixtures { scores_of, side }
 import ./plays
 
-fn record_of(batches: [u64]) -> Record {
-  var record = Record()
-  for won in batches { record.add(won, 64) }
-  record
-}
-
 // Reports on the plays of 2-1 from the 6-point and the 5-point, given the games that each won.
-fn results_of(records: List<Record>, leader: Size) -> Text {
+fn results_of(records: [List<u64>], leader: Size) -> Text {
   roll = Roll.of(2, 1)
-  results(roll, plays.legal_plays(side([0, 0, 0, 0, 1, 1]), roll), Outcome { records, leader })
+  outcome = Outcome { scores: scores_of(records), leader }
+  results(roll, plays.legal_plays(side([0, 0, 0, 0, 1, 1]), roll), outcome)
 }
 
 test "plays are ranked on their shared games, and each names those that it's too close to" {
   all = u64.max_value()
-  records = [
-    record_of([0xffff_ffff]),  // Its chance is the highest, but the leader won all of these games.
-    record_of([all, 0, 0]),
-    record_of([all, 1, 0]),
+  records: List<List<u64>> = [
+    [0xffff_ffff],  // Its chance is the highest, but the leader won all of these games.
+    [all, 0, 0],
+    [all, 1, 0],
   ]
 
   expected = """
@@ -37,7 +32,7 @@ test "plays are ranked on their shared games, and each names those that it's too
 }
 
 test "several equal plays are all too close, and so is an even race" {
-  text = results_of(List.filled(3, record_of([0xffff_ffff])), 0)
+  text = results_of([[0xffff_ffff], [0xffff_ffff], [0xffff_ffff]], 0)
   expect text.contains("Too close to separate: 6/4 5/4 and 2 others (2, 3).")
   expect text.contains("The race is too close to say who's ahead.")
 }

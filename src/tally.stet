@@ -1,28 +1,103 @@
-// Keeps a play's results, and says what they do and don't show.
-import ./dice { batch_size }
+// Counts the plays' results, and says what they do and don't show.
 import ./lanes { Games }
 
-pub type BatchCount = Int where 1 <= it <= batch_size
+pub type Count = Int where it >= 0
 
-// Which games a play won. Game n has the same dice in every record, so any two can be compared
-// game by game, for as long as both went on.
-pub type Record { pub readonly games: Size, pub readonly wins: Size, batches: List<Games> }
-
-pub fn Record.new() -> Record { Record { games: 0, wins: 0, batches: [] } }
-
-// Adds the first `count` games of the next batch. Only a record's last batch may be partly used.
-pub fn Record.add(edit self, won: Games, count: BatchCount) {
-  require @games % batch_size == 0
-
-  counted = won & first_games(count)
-  @batches.push(counted)
-  @games += count
-  @wins += counted.count_ones()
+// How some plays did on the same games. It only keeps counts, so its size doesn't depend on how
+// many games there were.
+pub type Tally {
+  plays: Size,
+  all_won: Count,
+  both_won: List<Count>,  // For each pair, out of the other games. `pair_at` says where.
 }
 
-fn first_games(count: BatchCount) -> Games { u64.max_value() >> (batch_size - count) }
+// A play is paired with itself too, which counts its wins.
+fn pair_at(a: Size, b: Size) -> Size { max(a, b) * (max(a, b) + 1) / 2 + min(a, b) }
 
-pub fn Record.losses(self) -> Size { @games - @wins }
+pub fn Tally.new(plays: Size) -> Tally {
+  Tally { plays, all_won: 0, both_won: List.filled(pair_at(plays, 0), Count(0)) }
+}
+
+// Adds the games in `counted`. `wins` has those that each play won.
+pub simd fn Tally.add(edit self, wins: [Games], counted: Games) {
+  require wins.size == @plays
+
+  var by_all = counted, by_any: Games = 0
+  for won in wins {
+    by_all &= won
+    by_any |= won
+  }
+
+  @all_won += by_all.count_ones()
+  split = by_any & ~by_all & counted
+  if split == 0 { return }
+
+  for a, won in wins {
+    for b in 0..=a {
+      @both_won[pair_at(a, b)] += (won & wins[b] & split).count_ones()
+    }
+  }
+}
+
+// Adds a tally of the same plays on other games.
+pub fn Tally.join(edit self, other: Tally) {
+  require other.plays == @plays
+
+  @all_won += other.all_won
+  for at, count in other.both_won { @both_won[at] += count }
+}
+
+pub fn Tally.wins(self, play: Size) -> Count { @all_won + @both_won[pair_at(play, play)] }
+
+// Returns how many games `play` won and `other` lost.
+pub fn Tally.won_alone(self, play: Size, other: Size) -> Count {
+  @both_won[pair_at(play, play)] - @both_won[pair_at(play, other)]
+}
+
+// Every play's results so far. Game n has the same dice for all of them, so any two can be compared
+// game by game, for as long as both went on.
+pub type Scores {
+  pub readonly records: List<Record>,
+  won_alone: List<Count>,  // A row for each play, and a column for the one that lost.
+}
+
+pub fn Scores.new(plays: Size) -> Scores {
+  Scores {
+    records: List.filled(plays, Record { games: 0, wins: 0 }),
+    won_alone: List.filled(plays * plays, Count(0)),
+  }
+}
+
+// Adds a tally of games `start..end` for `plays`. Some may have had those games already, and are
+// only there to be compared with the others. Every play that has had them must be there.
+pub fn Scores.add(edit self, plays: [Size], start: Count, end: Count, round: Tally) {
+  require plays.size == round.plays
+
+  is_new = plays.map(play => @records[play].games == start)
+  for a, play in plays {
+    if is_new[a] {
+      @records[play] = Record { games: end, wins: @records[play].wins + round.wins(a) }
+    }
+
+    for b, other in plays {
+      if is_new[a] or is_new[b] {
+        @won_alone[play * @records.size + other] += round.won_alone(a, b)
+      }
+    }
+  }
+}
+
+pub fn Scores.duel(self, first: Size, second: Size) -> Duel {
+  Duel {
+    games: min(@records[first].games, @records[second].games),
+    only_first: @won_alone[first * @records.size + second],
+    only_second: @won_alone[second * @records.size + first],
+  }
+}
+
+pub data Record { games: Count, wins: Count }
+
+pub fn Record.losses(self) -> Count { @games - @wins }
 
 pub fn Record.chance(self) -> F64 {
   require @games > 0
@@ -42,20 +117,7 @@ pub fn Record.margin(self) -> F64 {
 }
 
 // Two plays on the games that both played. Those that both won or both lost don't tell them apart.
-pub data Duel { games: Size, only_first: Size, only_second: Size }
-
-pub simd fn duel(first: Record, second: Record) -> Duel {
-  games = min(first.games, second.games)
-  var only_first = 0, only_second = 0
-  for batch in 0..games.ceil_div(batch_size) {
-    shared = first_games(min(games - batch * batch_size, batch_size))
-    (a, b) = (first.batches[batch] & shared, second.batches[batch] & shared)
-    only_first += (a & ~b).count_ones()
-    only_second += (b & ~a).count_ones()
-  }
-
-  Duel { games, only_first, only_second }
-}
+pub data Duel { games: Count, only_first: Count, only_second: Count }
 
 // Returns how much more often the first play won, as a share of the games.
 pub fn Duel.gap(self) -> F64 {
@@ -73,7 +135,7 @@ pub type Verdict = ahead | behind | too_close
 const deviations = 4
 
 // Says whether one count is further from the other than tosses of a fair coin would explain.
-pub fn judge(ours: Size, theirs: Size) -> Verdict {
+pub fn judge(ours: Count, theirs: Count) -> Verdict {
   claim (result == :too_close) == ((ours - theirs) * (ours - theirs) <= 16 * (ours + theirs))
 
   // It never favors the side that won less, or decides on a handful of games.
@@ -81,6 +143,6 @@ pub fn judge(ours: Size, theirs: Size) -> Verdict {
   claim if result == :behind { theirs > ours + 16 }
 
   lead = i128(ours) - theirs
-  if lead * lead <= i128(ours + theirs) * deviations * deviations { return :too_close }
+  if lead * lead <= (i128(ours) + theirs) * deviations * deviations { return :too_close }
   if lead > 0 { :ahead } else { :behind }
 }

@@ -1,17 +1,26 @@
 import random
+import ./fixtures { plain_duel }
 
-fn record_of(results: [Bool]) -> Record {
-  var record = Record()
-  for batch in results.chunks(batch_size) {
-    var won = u64.max_value()  // The lanes that aren't used mustn't count.
-    for lane, is_win in batch {
-      if not is_win { won ^= u64(1) << lane }
-    }
+// Tallies games `start..end` of each play's results, in two parts that it joins.
+fn tally_of(results: [List<Bool>], start: Size, end: Size) -> Tally {
+  var parts = [Tally.new(results.size), Tally.new(results.size)]
+  for first in start..end by 64 {
+    count = min(end - first, 64)
+    wins = results.map(games => {
+      var won = u64.max_value()  // The lanes that aren't used mustn't count.
+      for lane in 0..count {
+        if not games[first + lane] { won ^= u64(1) << lane }
+      }
 
-    record.add(won, batch.size)
+      won
+    })
+
+    parts[first / 64 % 2].add(wins, u64.max_value() >> (64 - count))
   }
 
-  record
+  var whole = parts[0]
+  whole.join(parts[1])
+  whole
 }
 
 fn tosses(edit rng: random.Rng, count: Size) -> List<Bool> {
@@ -27,14 +36,27 @@ test "a duel counts the games that both played and only one won" (
   a = tosses(edit rng, a_size)
   b = tosses(edit rng, b_size)
 
-  var expected = Duel { games: min(a.size, b.size), only_first: 0, only_second: 0 }
-  for game in 0..expected.games {
-    if a[game] and not b[game] { expected.only_first += 1 }
-    if b[game] and not a[game] { expected.only_second += 1 }
-  }
+  shared = min(a.size, b.size)
+  var scores = Scores.new(2)
+  scores.add([0, 1], 0, shared, tally_of([a, b], 0, shared))
+  scores.add([0], shared, a.size, tally_of([a], shared, a.size))
+  scores.add([1], shared, b.size, tally_of([b], shared, b.size))
+  expect scores.duel(0, 1) == plain_duel(a, b)
+  expect scores.records[0] == Record { games: a.size, wins: a.count(is_win => is_win) }
+}
 
-  expect duel(record_of(a), record_of(b)) == expected
-  expect record_of(a).wins == a.count(is_win => is_win)
+test "a play that catches up is compared with those that went on, and they count once" (seed: u64) {
+  var rng = random.new(seed)
+  results = List.filled_by(3, _ => tosses(edit rng, 200))
+
+  var scores = Scores.new(3)
+  scores.add([0, 1, 2], 0, 100, tally_of(results, 0, 100))
+  scores.add([0, 2], 100, 200, tally_of([results[0], results[2]], 100, 200))
+  scores.add([1, 0, 2], 100, 200, tally_of([results[1], results[0], results[2]], 100, 200))
+  for i, first in results {
+    expect scores.records[i] == Record { games: 200, wins: first.count(is_win => is_win) }
+    for j, second in results { expect scores.duel(i, j) == plain_duel(first, second) }
+  }
 }
 
 test "a lead counts once it's over four standard deviations" {
@@ -45,12 +67,13 @@ test "a lead counts once it's over four standard deviations" {
   expect judge(5201, 4799) == :ahead
   expect judge(4799, 5201) == :behind
   expect judge(1 << 56, 0) == :ahead
+  expect judge(Int.max_value(), Int.max_value()) == :too_close
 }
 
 test "the margin reaches the farther end of Wilson's interval" {
   // The intervals for 50, 10 and 0 of 100 are 40.38 to 59.62, 5.52 to 17.44, and 0 to 3.70.
   for (wins, expected) in [(50, "0.0962"), (10, "0.0744"), (0, "0.0370"), (100, "0.0370")] {
-    expect record_of(List.filled_by(100, game => game < wins)).margin().to_fixed(4) == expected
+    expect Record { games: 100, wins }.margin().to_fixed(4) == expected
   }
 }
 
@@ -58,7 +81,7 @@ test "the margin reaches the farther end of Wilson's interval" {
 fn miss_rate(chance: F64) -> F64 {
   var missed = 0.0, probability = (1.0 - chance).powi(256)
   for wins in 0..=256 {
-    record = record_of(List.filled_by(256, game => game < wins))
+    record = Record { games: 256, wins }
     if (record.chance() - chance).abs() > record.margin() { missed += probability }
     probability *= F64(256 - wins) / F64(wins + 1) * chance / (1.0 - chance)
   }
