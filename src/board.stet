@@ -50,6 +50,8 @@ pub fn Side.of(points: [u8; 6]) -> Side? {
 
 pub fn Side.has_finished(self) -> Bool { @counts[0] == checkers }
 
+pub fn Side.on_board(self) -> Int { checkers - @counts[0] }
+
 pub fn Side.pips(self) -> Int {
   var pips = 0
   for point, count in @counts { pips += point * count }

@@ -2,6 +2,7 @@
 import parallel
 import ./board { Side }
 import ./dice { Cup, batch_size }
+import ./forced
 import ./lanes
 import ./tally { Count, Record, Scores, Tally, Verdict }
 
@@ -78,6 +79,10 @@ const parts_per_round = 16
 // Plays games `start..end` from each position.
 fn play_round(positions: [Side], opponent: Side, seed: u64, start: Count, end: Count) -> Tally {
   require start % batch_size == 0
+
+  if forced.winner(positions, opponent) is some(winner) {
+    return Tally.new(positions.size, all_won: if winner == :player { end - start } else { 0 })
+  }
 
   parallel.fold(
     (end - start).ceil_div(batch_size),

@@ -64,6 +64,15 @@ test "the extra games go to the closest plays" {
   expect outcome.contenders() == [0, 1]
 }
 
+test "a forced race takes any number of games" {
+  positions = [side([2, 0, 0, 0, 0, 0]), side([1, 1, 0, 0, 0, 0])]
+  most_games = Int.max_value()
+  (left, wins) = each((u8(5), most_games), (u8(2), 0))
+  outcome = run(positions, side([left, 0, 0, 0, 0, 0]), Plan { seed: 1, most_games })
+  expect outcome.scores.records.all(record => record == Record { games: most_games, wins })
+  expect outcome.contenders() == [0, 1]
+}
+
 test "a clear best play in a clear race needs only one round" {
   positions = [side([0, 0, 0, 0, 0, 2]), side([2, 0, 0, 0, 0, 0])]
   plan = Plan { seed: 1, most_games: 1000, first_round: 128 }

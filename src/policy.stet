@@ -1,6 +1,6 @@
 // How a simulated player uses one die. It's written for one game, but without branches or indexes
 // that depend on the position, so that a loop over lanes becomes vector code.
-import ./board { Counts, has_moved, is_legal, total }
+import ./board { Counts, Die, Move, Point, Side, has_moved, is_legal, total }
 
 // A die, or 0 in a lane that sits out while others play the rest of their doubles.
 pub type Step = u8 where it <= 6
@@ -75,4 +75,9 @@ pub inline fn play(counts: Counts, die: Step) -> Counts {
   }
 
   next
+}
+
+pub fn after_die(side: Side, die: Die) -> Side {
+  if side.has_finished() { return side }
+  side.after(Move { from: Point(choose(side.counts, die)), die })
 }

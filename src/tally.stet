@@ -14,8 +14,8 @@ pub type Tally {
 // A play is paired with itself too, which counts its wins.
 fn pair_at(a: Size, b: Size) -> Size { max(a, b) * (max(a, b) + 1) / 2 + min(a, b) }
 
-pub fn Tally.new(plays: Size) -> Tally {
-  Tally { plays, all_won: 0, both_won: List.filled(pair_at(plays, 0), Count(0)) }
+pub fn Tally.new(plays: Size, all_won: Count = 0) -> Tally {
+  Tally { plays, all_won, both_won: List.filled(pair_at(plays, 0), Count(0)) }
 }
 
 // Adds the games in `counted`. `wins` has those that each play won.
