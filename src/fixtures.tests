@@ -2,6 +2,7 @@
 import ./board { Die, Point, Roll, Side }
 import ./dice { Cup, Rolls, batch_size }
 import ./plain
+import ./planes { Lane, Plane }
 import ./tally { Duel, Scores, Tally }
 
 pub fn side(points: [u8; 6]) -> Side { Side.of(points) else panic("more than fifteen checkers") }
@@ -82,4 +83,20 @@ pub fn scores_of(words: [List<u64>]) -> Scores {
   }
 
   scores
+}
+
+pub fn plane_where(is_set: fn(Lane) -> Bool) -> Plane {
+  var words = [u32(0); 16]
+  for lane in 0..512 {
+    if is_set(lane) { words[lane % 16] |= u32(1) << (lane / 16) }
+  }
+
+  words
+}
+
+// Reads one lane's number, given a plane for each of its bits from the lowest up.
+pub fn number_in(digits: [Plane], lane: Lane) -> Int {
+  var number = 0
+  for bit, digit in digits { number += Int(planes.has(digit, lane)) << bit }
+  number
 }

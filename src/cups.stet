@@ -1,0 +1,133 @@
+// Throws one side's dice in 512 lanes at once.
+//
+// Games are numbered from 0, and come in batches of 64. Each batch has a generator, which gives a
+// key for each turn, and a game's roll is a hash of that key and its place in the batch. So the
+// dice depend only on the seed and the game's number, and every play gets the same ones.
+import random
+import cpu/simd512
+import ./planes { Plane, Word, lane_count, no_lanes, plane, word_count }
+
+pub const batch_size = 64
+
+// The opponent rolls first.
+pub type Seat = opponent | player
+
+// One turn's roll in each lane. A die is a number of three bits, from 0 for a 1 to 5 for a 6.
+pub data Rolls { first: [Plane; 3], second: [Plane; 3] }
+
+// Several `random.Rng`s, laid out so that they can be stepped together.
+type Generators<n> { a: [u64; n], b: [u64; n], c: [u64; n], d: [u64; n] }
+
+inline fn Generators.of<n>(seed: u64, batch: fn(Int) -> Int) -> Generators<n> {
+  var a = [u64(0); n], b = [u64(0); n], c = [u64(0); n], d = [u64(0); n]
+  for i in 0..n {
+    (a[i], b[i], c[i], d[i]) = random.stream(seed, batch(i)).stand_in()
+  }
+
+  Generators { a, b, c, d }
+}
+
+inline fn Generators.key<n>(self, i: Int) -> u64 { (@b[i] *% 5).rotate_left(7) *% 9 }
+
+inline fn Generators.step<n>(edit self, i: Int) {
+  (a, b, c, d) = (@a[i], @b[i], @c[i], @d[i])
+  @a[i] = a ^ d ^ b
+  @b[i] = b ^ c ^ a
+  @c[i] = c ^ a ^ (b <<% 17)
+  @d[i] = (d ^ b).rotate_left(45)
+}
+
+// The two halves of each generator's key.
+type Keys<n> { starts: [u32; n], salts: [u32; n] }
+
+// The sides take turns, so each uses every other key.
+inline fn Generators.next_keys<n>(edit self, seat: Seat) -> Keys<n> {
+  var starts = [u32(0); n], salts = [u32(0); n]
+  for i in 0..n {
+    theirs = @key(i)
+    @step(i)
+    key = if seat == :opponent { theirs } else { @key(i) }
+    @step(i)
+    (starts[i], salts[i]) = (u32.wrap(key), u32.wrap(key >> 32))
+  }
+
+  Keys { starts, salts }
+}
+
+const batches_per_block = lane_count / batch_size
+
+// The dice of 512 games in a row.
+pub type BlockCups { by_seat: [Generators<batches_per_block>; 2] }
+
+pub inline fn BlockCups.new(seed: u64, first_batch: Int) -> BlockCups {
+  generators = Generators.of<batches_per_block>(seed, i => first_batch + i)
+  BlockCups { by_seat: [generators, generators] }
+}
+
+// Returns the rolls of this side's next turn.
+pub simd fn BlockCups.throw(edit self, seat: Seat) -> Rolls {
+  simd512.enable()
+  keys = @by_seat[Int(seat)].next_keys(seat)
+  rolls_of((bit, k) => {
+    lane = bit * word_count + k
+    batch = bit / (batch_size / word_count)
+    hash(keys.starts[batch] +% offset(lane % batch_size), keys.salts[batch])
+  })
+}
+
+inline fn offset(place_in_batch: Int) -> u32 { u32(place_in_batch) *% 0x9e37_79b9 }
+
+// This is MurmurHash3's finalizer with a salt added halfway. Each step can be undone, so a uniform
+// `word` gives a uniform result.
+inline fn hash(word: u32, salt: u32) -> u32 {
+  var bits = (word ^ (word >> 16)) *% 0x85eb_ca6b +% salt
+  bits = (bits ^ (bits >> 13)) *% 0xc2b2_ae35
+  bits ^ (bits >> 16)
+}
+
+// Reads 29 of the bits as a fraction, and multiplies it by 36. The whole part, which is the two
+// dice as digits in base 6, ends up in the top six bits.
+inline fn times_36(bits: u32) -> u32 {
+  fraction = bits & 0x1fff_ffff
+  fraction * 4 + fraction / 2
+}
+
+// `hashed` gives the random bits for the lane at each bit of each word.
+inline fn rolls_of(hashed: fn(Int, Word) -> u32) -> Rolls {
+  // Each lane gets a byte, and transposing eight rows of those gives a plane for each of its bits.
+  var rows = [no_lanes; 8]
+  for row in 0..8 {
+    for byte in 0..4 {
+      for k in 0..word_count {
+        rows[row][k] |= (times_36(hashed(8 * byte + row, k)) & 0xff00_0000) >> (24 - 8 * byte)
+      }
+    }
+  }
+
+  swap_bits(edit rows, 4, 0x0f0f_0f0f)
+  swap_bits(edit rows, 2, 0x3333_3333)
+  swap_bits(edit rows, 1, 0x5555_5555)
+
+  // The number is in rows 2 to 7. Dividing it by 6 is long division by 3 of all but its lowest bit.
+  var first = [no_lanes; 3], ones = rows[6], twos = rows[7]
+  for bit in reverse 0..3 {
+    (next, had_one, had_two) = (rows[bit + 3], ones, twos)
+    first[bit] = plane(k => had_two[k] | (had_one[k] & next[k]))
+    ones = plane(k => ~had_one[k] & (had_two[k] ^ next[k]))
+    twos = plane(k => (had_one[k] & ~next[k]) | (had_two[k] & next[k]))
+  }
+
+  Rolls { first, second: [rows[2], ones, twos] }
+}
+
+// One of the three stages of transposing 8 by 8 bits.
+inline fn swap_bits(edit rows: [Plane; 8], distance: Int, low_bits: u32) {
+  for row in 0..8 {
+    if (row & distance) == 0 {
+      (upper, lower) = (rows[row], rows[row + distance])
+      rows[row] = plane(k => (upper[k] & low_bits) | ((lower[k] <<% distance) & ~low_bits))
+      rows[row + distance] =
+        plane(k => ((upper[k] >> distance) & low_bits) | (lower[k] & ~low_bits))
+    }
+  }
+}

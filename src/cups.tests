@@ -1,0 +1,36 @@
+import ./dice { Cup }
+import ./fixtures { number_in }
+import ./planes { Lane }
+
+// Returns the higher die and then the lower.
+fn roll_in(rolls: Rolls, lane: Lane) -> (Int, Int) {
+  (first, second) = (number_in(rolls.first, lane) + 1, number_in(rolls.second, lane) + 1)
+  (max(first, second), min(first, second))
+}
+
+test "a block gets the plain version's dice, whichever side throws first" (
+  seed: u64,
+  first_batch: Size,
+) {
+  var cups = BlockCups.new(seed, first_batch)
+  ours = List.filled_by(3, _ => cups.throw(:player))
+  theirs = List.filled_by(3, _ => cups.throw(:opponent))
+
+  for batch in 0..batches_per_block {
+    var cup = Cup.new(seed, first_batch + batch)
+    for turn in 0..6 {
+      plain = cup.throw()
+      rolls = if turn % 2 == 0 { theirs[turn / 2] } else { ours[turn / 2] }
+      for game in 0..batch_size {
+        expect roll_in(rolls, batch * batch_size + game) == (plain.high[game], plain.low[game])
+      }
+    }
+  }
+}
+
+test "the dice change at exactly each 36th of the fraction" {
+  number = each(1..36)
+  edge = u32((number << 29).ceil_div(36))
+  expect times_36(edge) >> 26 == number and times_36(edge - 1) >> 26 == number - 1
+  expect times_36(u32.max_value()) >> 26 == 35
+}
