@@ -1,0 +1,62 @@
+import arrays
+import ./board { Die }
+import ./fixtures { Placing, all_rolls, all_sides, number_in, placed, plane_where, side }
+import ./plain
+import ./planes { Lane, lane_count }
+import ./policy
+
+// Puts each side in a lane, and leaves any other lanes empty.
+fn boards_of(sides: [Side]) -> Boards {
+  var counts = [[no_lanes; 4]; 6]
+  for lane, side in sides {
+    for point in 0..6 {
+      for bit in 0..4 {
+        counts[point][bit][lane % 16] |= u32((side.counts[point + 1] >> bit) & 1) << (lane / 16)
+      }
+    }
+  }
+
+  Boards { counts }
+}
+
+fn Boards.side_in(self, lane: Lane) -> Side {
+  side(arrays.map(@counts, count => u8(number_in(count, lane))))
+}
+
+// Plays a die in each lane, starting from `first` in lane 0.
+fn expect_policy(sides: [Side], first: Int) {
+  var boards = boards_of(sides)
+  boards.play(arrays.map([0, 1, 2, 3, 4, 5], face => {
+    plane_where(lane => (first + lane) % 6 == face)
+  }))
+
+  for lane, before in sides {
+    expect boards.side_in(lane) == policy.after_die(before, Die((first + lane) % 6 + 1))
+  }
+}
+
+test "every lane starts with the same checkers" (placing: Placing, lane: Lane) {
+  expect Boards.of(placed(placing)).side_in(lane) == placed(placing)
+}
+
+test "every die is played as the policy says, in every position" {
+  set_time_limit(120s)
+  sides = all_sides(15) + [side([0, 0, 0, 0, 0, 0])]
+  expect sides.size == 54_264
+  for some_sides in sides.chunks(lane_count) {
+    for first in 0..6 { expect_policy(some_sides, first) }
+  }
+}
+
+test "a side can't miss exactly when every roll takes off all that it has" {
+  sides =
+    all_sides(4) + [side([0, 0, 0, 0, 0, 0]), side([8, 0, 0, 0, 0, 0]), side([0, 0, 0, 0, 0, 8])]
+  remaining = boards_of(sides).remaining()
+  for lane, side in sides {
+    checkers = plain.checkers_of(side.counts)
+    could_miss =
+      all_rolls().any(roll => not plain.after_roll(checkers, roll.high, roll.low).is_empty())
+    expect planes.has(remaining.any_checker, lane) == not checkers.is_empty()
+    expect planes.has(remaining.could_miss, lane) == could_miss
+  }
+}
