@@ -1,0 +1,47 @@
+import ./cups { BlockCups }
+import ./fixtures { number_in }
+import ./planes { Lane }
+
+type FewestPairs = Int where 1 <= it <= 8
+
+// A pair of one lane's dice, and the turn that it belongs to.
+data Dealt { high: Int, low: Int, turn: Int }
+
+fn plain_pairs(turns: [Rolls], lane: Lane) -> List<Dealt> {
+  var pairs = List<Dealt>()
+  for i, rolls in turns {
+    (first, second) = (number_in(rolls.first, lane), number_in(rolls.second, lane))
+    pair = Dealt { high: max(first, second), low: min(first, second), turn: i + 1 }
+    pairs.grow_by(if first == second { 2 } else { 1 }, pair)
+  }
+
+  pairs
+}
+
+test "a lane gets its own rolls in order, each double twice, and knows its turn" (
+  seed: u64,
+  fewest_pairs: FewestPairs,
+  lane: Lane,
+) {
+  var cups = BlockCups.new(seed, 0), dealer = Dealer.new(), used = 0
+  turns = List.filled_by(46, _ => cups.throw(:player))
+  pairs = plain_pairs(turns, lane)
+
+  dealer.restart(fewest_pairs)
+  for at, expected in pairs[..45] {
+    is_mid_double = at > 0 and pairs[at - 1].turn == expected.turn
+    expect planes.has(dealer.mid_double, lane) == is_mid_double
+
+    soonest = expected.turn + (Int(is_mid_double) + max(fewest_pairs - 1 - at, 0)) / 2
+    expect number_in(dealer.soonest_finish(), lane) == soonest
+
+    if dealer.needs_throw(all_lanes) {
+      dealer.add(turns[used])
+      used += 1
+    }
+
+    pair = dealer.deal()
+    expect number_in(pair.high, lane) == 1 << expected.high
+    expect number_in(pair.low, lane) == 1 << expected.low
+  }
+}
