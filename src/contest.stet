@@ -1,9 +1,11 @@
 // Plays out every choice, and spends further games on those that are close to the best.
 import parallel
+import cpu/simd512
 import ./board { Side }
-import ./dice { Cup, batch_size }
+import ./cups { BlockCups, batch_size }
 import ./forced
-import ./lanes
+import ./lanes { Race }
+import ./planes { lane_count }
 import ./tally { Count, Record, Scores, Tally, Verdict }
 
 pub type Trials = Int where it >= 1
@@ -84,15 +86,32 @@ fn play_round(positions: [Side], opponent: Side, seed: u64, start: Count, end: C
     return Tally.new(positions.size, all_won: if winner == :player { end - start } else { 0 })
   }
 
-  parallel.fold(
-    (end - start).ceil_div(batch_size),
-    parts_per_round,
-    Tally.new(positions.size),
-    (edit round, i) => {
-      var cup = Cup.new(seed, start / batch_size + i), wins = List.filled(positions.size, u64(0))
-      lanes.finish_games(positions, opponent, edit wins, () => cup.throw())
-      round.add(wins, u64.max_value() >> max(start + (i + 1) * batch_size - end, 0))
-    },
-    (edit round, take later) => round.join(later),
-  )
+  part_size = (end - start).ceil_div(parts_per_round).round_up(lane_count)
+  parts = parallel.filled_by((end - start).ceil_div(part_size), part => {
+    first = start + part * part_size
+    play_games(positions, opponent, seed, first, first + min(part_size, end - first))
+  })
+
+  var round = Tally.new(positions.size)
+  for part in parts { round.join(part) }
+  round
+}
+
+simd fn play_games(
+  positions: [Side],
+  opponent: Side,
+  seed: u64,
+  start: Count,
+  end: Count,
+) -> Tally {
+  simd512.enable()
+  var race = Race.new(positions, opponent), round = Tally.new(positions.size)
+  for first in start..end by lane_count {
+    var cups = BlockCups.new(seed, first / batch_size)
+    games = planes.first_lanes(min(end - first, lane_count))
+    race.finish(games, seat => cups.throw(seat))
+    round.add(race.wins, games)
+  }
+
+  round
 }

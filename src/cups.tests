@@ -1,4 +1,4 @@
-import ./dice { Cup }
+import ./plain_dice { Cup }
 import ./fixtures { number_in }
 import ./planes { Lane }
 

@@ -1,6 +1,6 @@
 // Positions for the tests.
 import ./board { Die, Point, Roll, Side }
-import ./dice { Cup, Rolls, batch_size }
+import ./plain_dice { Cup, Rolls, batch_size }
 import ./plain
 import ./planes { Lane, Plane }
 import ./tally { Duel, Scores, Tally }
@@ -78,7 +78,8 @@ pub fn scores_of(words: [List<u64>]) -> Scores {
   for at in 0..(words.map(won => won.size).max() else 0) {
     plays = List.filled_by(words.size, i => Size(i)).filter(i => at < words[i].size)
     var round = Tally.new(plays.size)
-    round.add(plays.map(i => words[i][at]), u64.max_value())
+    wins = plays.map(i => plane_where(lane => lane < 64 and ((words[i][at] >> lane) & 1) == 1))
+    round.add(wins, planes.first_lanes(64))
     scores.add(plays, 64 * at, 64 * at + 64, round)
   }
 

@@ -1,107 +1,133 @@
-// Finishes a batch of games side by side, one in each lane.
-import masks
-import ./board { Counts, Side, checkers, total }
-import ./dice { Rolls, batch_size }
-import ./policy { Step, is_legal_step }
+// Finishes 512 games side by side, one in each lane.
+//
+// The two sides never touch, so each is played by itself, and only as far as it takes to see which
+// finishes first. Every position gets the same dice, so they all share one opponent.
+import cpu/simd512
+import ./board { Side }
+import ./boards { Boards }
+import ./cups { Rolls, Seat }
+import ./pairs { Dealer, Pair, Turns }
+import ./planes { Plane, all_lanes, no_lanes, plane }
 
-// A set of a batch's games, with a bit for each lane.
-pub type Games = u64
+// In a lane that's `open`, `turn` is the soonest that the side could finish. In any other, it's the
+// turn in which it does.
+data Finish { open: Plane, turn: Turns }
 
-type Row = [u8; batch_size]
-
-// One side's checkers in every game. There's a row for each entry of `Counts`.
-type Boards { rows: [Row; 7] }
-  claim every lane in 0..batch_size { total(column(@rows, lane)) == 15 }
-
-inline fn column(rows: [Row; 7], lane: masks.Lane64) -> Counts {
-  [
-    rows[0][lane],
-    rows[1][lane],
-    rows[2][lane],
-    rows[3][lane],
-    rows[4][lane],
-    rows[5][lane],
-    rows[6][lane],
-  ]
+// Closes the lanes that aren't `still_open`, and moves the turn on in those that `go_on`.
+inline fn Finish.update(edit self, go_on: Plane, still_open: Plane, soonest: Turns) {
+  for bit in 0..6 { @turn[bit] = planes.choose(go_on, soonest[bit], @turn[bit]) }
+  @open = still_open
 }
 
-inline fn Boards.of(side: Side) -> Boards {
-  claim every lane in 0..batch_size { column(result.rows, lane) == side.counts }
+const unstarted = Finish { open: all_lanes, turn: [no_lanes; 6] }
 
-  var rows = [[u8(0); batch_size]; 7]
-  for point in 0..7 { rows[point] = [side.counts[point]; batch_size] }
-  Boards { rows }
+type Runner { boards: Boards, finish: Finish }
+
+// The positions that share one side's dice.
+type Team {
+  starts: List<Side>,
+  fewest_pairs: Size,
+  dealer: Dealer = Dealer.new(),
+
+  // No checker is moved until a side is near enough to the end for it to matter. Until then, there
+  // are no runners, and the dice wait here.
+  unplayed: List<Pair> = [],
+  runners: List<Runner> = [],
+  slowest: Finish = unstarted,
 }
 
-inline fn Boards.finished(self) -> Games { masks.bitmask_x64(lane => @rows[0][lane] == checkers) }
+fn Team.new(starts: [Side]) -> Team {
+  fewest = starts.map(side => side.on_board()).min() else panic("a team has a position")
+  Team { starts: copy starts, fewest_pairs: max(fewest.ceil_div(2), 1) }
+}
 
-// This is the only place where a simulated checker moves.
-inline fn Boards.play_die(edit self, dice: [Step; batch_size]) {
-  claim every lane in 0..batch_size {
-    is_legal_step(column(old @rows, lane), column(@rows, lane), dice[lane])
+simd fn Team.restart(edit self) {
+  simd512.enable()
+  @dealer.restart(@fewest_pairs)
+  @unplayed.clear()
+  @runners.clear()
+  @slowest = Finish { open: all_lanes, turn: @dealer.soonest_finish() }
+  if @dealer.is_near_end() { @move_checkers() }
+}
+
+simd fn Team.advance(edit self) {
+  simd512.enable()
+  @unplayed.push(@dealer.deal())
+  if @dealer.is_near_end() { @move_checkers() } else { @slowest.turn = @dealer.soonest_finish() }
+}
+
+simd fn Team.move_checkers(edit self) {
+  simd512.enable()
+  if @runners.is_empty() {
+    for side in @starts {
+      @runners.push(Runner { boards: Boards.of(side), finish: unstarted })
+    }
   }
 
-  for lane in 0..batch_size {
-    invariant every done in 0..lane {
-      is_legal_step(column(old @rows, done), column(@rows, done), dice[done])
+  soonest = @dealer.soonest_finish()
+  var any_go_on = no_lanes, any_open = no_lanes
+  for edit runner in @runners {
+    for pair in @unplayed {
+      runner.boards.play(pair.high)
+      runner.boards.play(pair.low)
     }
 
-    invariant every left in lane..batch_size { column(@rows, left) == column(old @rows, left) }
+    // If the next turn can't miss, there's no need to throw its dice.
+    remaining = runner.boards.remaining()
+    go_on = plane(k => runner.finish.open[k] & remaining.any_checker[k])
+    open = plane(k => go_on[k] & (remaining.could_miss[k] | @dealer.mid_double[k]))
+    runner.finish.update(go_on, open, soonest)
+    any_go_on = plane(k => any_go_on[k] | go_on[k])
+    any_open = plane(k => any_open[k] | open[k])
+  }
 
-    counts = policy.play(column(@rows, lane), dice[lane])
-    for point in 0..7 { @rows[point][lane] = counts[point] }
+  @unplayed.clear()
+  @slowest.update(any_go_on, any_open, soonest)
+}
+
+// It's used for one block of games after another, to save allocating.
+pub type Race {
+  ours: Team,
+  theirs: Team,
+  pub readonly wins: List<Plane>,  // The games that the player won from each position.
+}
+
+pub fn Race.new(positions: [Side], opponent: Side) -> Race {
+  require positions.size > 0, not opponent.has_finished()
+
+  Race {
+    ours: Team.new(positions),
+    theirs: Team.new([opponent]),
+    wins: List.filled(positions.size, no_lanes),
   }
 }
 
-inline fn Boards.play_roll(edit self, rolls: Rolls) {
-  var high = [Step(0); batch_size], low = copy high, doubled = copy high
-  for lane in 0..batch_size {
-    high[lane] = rolls.high[lane]
-    low[lane] = rolls.low[lane]
-    doubled[lane] = if high[lane] == low[lane] { high[lane] } else { 0 }
-  }
-
-  @play_die(high)
-  @play_die(low)
-  @play_die(doubled)
-  @play_die(doubled)
-}
-
-// One of the player's turns. `open` is the games in which the opponent hasn't finished before it.
-type Turn { rolls: Rolls, open: Games }
-
-// Sets `wins[i]` to the games that the player wins from `positions[i]`. The opponent rolls first,
-// and `throw` gives each turn's dice in order.
-//
-// The two sides never touch, and every position gets the same dice, so the opponent's half of the
-// games is played only once.
-pub simd fn finish_games(
-  positions: [Side],
-  opponent: Side,
-  edit wins: [Games],
-  throw: fn() -> Rolls,
-) {
-  require wins.size == positions.size, not opponent.has_finished()
-
-  var turns = List<Turn>(), theirs = Boards.of(opponent)
+// Sets `wins` for the lanes in `games`. `throw` gives a side's next turn. The opponent rolls first,
+// so the player has to finish in fewer turns.
+pub inline fn Race.finish(edit self, games: Plane, throw: fn(Seat) -> Rolls) {
+  @ours.restart()
+  @theirs.restart()
   loop {
-    theirs.play_roll(throw())
-    open = ~theirs.finished()
-    if open == 0 { break }
-    turns.push(Turn { rolls: throw(), open })
+    (ours, theirs) = (@ours.slowest, @theirs.slowest)
+    leads = planes.less(ours.turn, theirs.turn)
+
+    // A game waits for a side that seems to be winning it, but hasn't finished.
+    waiting_for_us = planes.count(plane(k => games[k] & ours.open[k] & leads[k]))
+    waiting_for_them = planes.count(plane(k => games[k] & theirs.open[k] & ~leads[k]))
+    if waiting_for_us + waiting_for_them == 0 { break }
+
+    seat: Seat = if waiting_for_us > waiting_for_them { :player } else { :opponent }
+    undecided = plane(k => games[k] & ((leads[k] & ours.open[k]) | (~leads[k] & theirs.open[k])))
+    edit team = if seat == :player { @ours } else { @theirs }
+    if team.dealer.needs_throw(plane(k => undecided[k] & team.slowest.open[k])) {
+      team.dealer.add(throw(seat))
+    }
+
+    team.advance()
   }
 
-  for i, position in positions { wins[i] = games_won(position, turns) }
-}
-
-inline fn games_won(position: Side, turns: [Turn]) -> Games {
-  var ours = Boards.of(position)
-  var won = ours.finished()
-  for turn in turns {
-    if (turn.open & ~won) == 0 { break }
-    ours.play_roll(turn.rolls)
-    won |= ours.finished() & turn.open
+  if @ours.runners.is_empty() { @wins.fill(no_lanes) }
+  for i, runner in @ours.runners {
+    @wins[i] = planes.less(runner.finish.turn, @theirs.slowest.turn)
   }
-
-  won
 }

@@ -1,27 +1,36 @@
+import arrays
 import random
-import ./board { Point, Roll }
-import ./fixtures { Placing, all_rolls, all_sides, placed, side, thrown }
+import ./board { Die, Point, Roll }
+import ./fixtures { Placing, all_rolls, all_sides, placed, plane_where, side, thrown }
 import ./plain
+import ./plain_dice { batch_size }
 
-fn wins_with(positions: [Side], opponent: Side, turns: [Rolls]) -> List<Games> {
-  var wins = List.filled(positions.size, u64(0)), turn = 0
-  finish_games(positions, opponent, edit wins, () => {
-    turn += 1
-    turns[turn - 1]
+// Puts one batch's dice in the first lanes. The others get 1s.
+fn planes_of(dice: [Die; batch_size]) -> [Plane; 3] {
+  arrays.map([0, 1, 2], bit => {
+    plane_where(lane => lane < batch_size and (((dice[lane] - 1) >> bit) & 1) == 1)
   })
-
-  wins
 }
 
-fn expect_plain_wins(positions: [Side], opponent: Side, turns: [Rolls]) {
-  for i, won in wins_with(positions, opponent, turns) {
-    games = List.filled_by(batch_size, lane => ((won >> lane) & 1) == 1)
+fn wins_with(positions: [Side], opponent: Side, turns: [plain_dice.Rolls]) -> List<List<Bool>> {
+  var race = Race.new(positions, opponent), next_turn = [0, 1]
+  race.finish(planes.first_lanes(batch_size), seat => {
+    rolls = turns[next_turn[Int(seat)]]
+    next_turn[Int(seat)] += 2
+    Rolls { first: planes_of(rolls.low), second: planes_of(rolls.high) }
+  })
+
+  race.wins.map(won => List.filled_by(batch_size, lane => planes.has(won, lane)))
+}
+
+fn expect_plain_wins(positions: [Side], opponent: Side, turns: [plain_dice.Rolls]) {
+  for i, games in wins_with(positions, opponent, turns) {
     expect games == plain.batch_wins(positions[i], opponent, turns)
   }
 }
 
-fn always_rolling(roll: Roll) -> List<Rolls> {
-  List.filled(plain.most_turns, Rolls {
+fn always_rolling(roll: Roll) -> List<plain_dice.Rolls> {
+  List.filled(plain.most_turns, plain_dice.Rolls {
     high: [roll.high; batch_size],
     low: [roll.low; batch_size],
   })
@@ -60,5 +69,6 @@ test "the longest race ends as it does in the plain version, even if one roll re
 
 test "a play that ends the game wins, and otherwise the opponent rolls first" {
   last = side([1, 0, 0, 0, 0, 0])
-  expect wins_with([side([0, 0, 0, 0, 0, 0]), last], last, thrown(1, 0)) == [u64.max_value(), 0]
+  expect wins_with([side([0, 0, 0, 0, 0, 0]), last], last, thrown(1, 0))
+    == [List.filled(batch_size, true), List.filled(batch_size, false)]
 }

@@ -1,7 +1,7 @@
 // The plain version, written from the rules of the game. It keeps a list of where each checker
 // stands, and calls none of the program's code.
 import ./board { Side }
-import ./dice { Rolls }
+import ./plain_dice { Rolls }
 
 pub type Checkers = List<Int>
 

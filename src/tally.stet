@@ -1,5 +1,6 @@
 // Counts the plays' results, and says what they do and don't show.
-import ./lanes { Games }
+import cpu/simd512
+import ./planes { Plane, no_lanes, plane }
 
 pub type Count = Int where it >= 0
 
@@ -19,22 +20,23 @@ pub fn Tally.new(plays: Size, all_won: Count = 0) -> Tally {
 }
 
 // Adds the games in `counted`. `wins` has those that each play won.
-pub simd fn Tally.add(edit self, wins: [Games], counted: Games) {
+pub simd fn Tally.add(edit self, wins: [Plane], counted: Plane) {
   require wins.size == @plays
 
-  var by_all = counted, by_any: Games = 0
+  simd512.enable()
+  var by_all = counted, by_any = no_lanes
   for won in wins {
-    by_all &= won
-    by_any |= won
+    by_all = plane(k => by_all[k] & won[k])
+    by_any = plane(k => by_any[k] | won[k])
   }
 
-  @all_won += by_all.count_ones()
-  split = by_any & ~by_all & counted
-  if split == 0 { return }
+  @all_won += planes.count(by_all)
+  split = plane(k => by_any[k] & ~by_all[k] & counted[k])
+  if planes.is_empty(split) { return }
 
   for a, won in wins {
-    for b in 0..=a {
-      @both_won[pair_at(a, b)] += (won & wins[b] & split).count_ones()
+    for b, other in wins[..a + 1] {
+      @both_won[pair_at(a, b)] += planes.count(plane(k => won[k] & other[k] & split[k]))
     }
   }
 }

@@ -1,21 +1,15 @@
 import random
-import ./fixtures { plain_duel }
+import ./fixtures { plain_duel, plane_where }
 
 // Tallies games `start..end` of each play's results, in two parts that it joins.
 fn tally_of(results: [List<Bool>], start: Size, end: Size) -> Tally {
   var parts = [Tally.new(results.size), Tally.new(results.size)]
   for first in start..end by 64 {
     count = min(end - first, 64)
-    wins = results.map(games => {
-      var won = u64.max_value()  // The lanes that aren't used mustn't count.
-      for lane in 0..count {
-        if not games[first + lane] { won ^= u64(1) << lane }
-      }
 
-      won
-    })
-
-    parts[first / 64 % 2].add(wins, u64.max_value() >> (64 - count))
+    // The lanes that aren't used mustn't count.
+    wins = results.map(games => plane_where(lane => lane >= count or games[first + lane]))
+    parts[first / 64 % 2].add(wins, planes.first_lanes(count))
   }
 
   var whole = parts[0]
