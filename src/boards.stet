@@ -9,10 +9,12 @@ pub type Faces = [Plane; 6]
 // How many checkers each lane has on each point, in four bits. The rest of the fifteen are off.
 pub type Boards { counts: [[Plane; 4]; 6] }
 
-pub inline fn Boards.of(side: Side) -> Boards {
-  var counts = [[no_lanes; 4]; 6]
-  for point in 0..6 { counts[point] = planes.spread<4>(side.counts[point + 1]) }
-  Boards { counts }
+pub fn Boards.empty() -> Boards { Boards { counts: [[no_lanes; 4]; 6] } }
+
+pub inline fn Boards.set_up(edit self, side: Side) {
+  for point in 0..6 {
+    planes.spread<4>(edit @counts[point], side.counts[point + 1])
+  }
 }
 
 inline fn Boards.occupied(self) -> Points {

@@ -36,7 +36,10 @@ fn expect_policy(sides: [Side], first: Int) {
 }
 
 test "every lane starts with the same checkers" (placing: Placing, lane: Lane) {
-  expect Boards.of(placed(placing)).side_in(lane) == placed(placing)
+  var boards = Boards.empty()
+  boards.set_up(side([1, 2, 4, 8, 0, 0]))
+  boards.set_up(placed(placing))
+  expect boards.side_in(lane) == placed(placing)
 }
 
 test "every die is played as the policy says, in every position" {

@@ -3,6 +3,7 @@
 // Games are numbered from 0, and come in batches of 64. Each batch has a generator, which gives a
 // key for each turn, and a game's roll is a hash of that key and its place in the batch. So the
 // dice depend only on the seed and the game's number, and every play gets the same ones.
+import hint
 import random
 import cpu/simd512
 import ./planes { Plane, Word, lane_count, no_lanes, plane, word_count }
@@ -65,24 +66,51 @@ pub inline fn BlockCups.new(seed: u64, first_batch: Int) -> BlockCups {
 }
 
 // Returns the rolls of this side's next turn.
-pub simd fn BlockCups.throw(edit self, seat: Seat) -> Rolls {
+pub inline fn BlockCups.throw(edit self, seat: Seat) -> Rolls {
+  block_rolls(@by_seat[Int(seat)].next_keys(seat))
+}
+
+simd fn block_rolls(keys: Keys<batches_per_block>) -> Rolls {
   simd512.enable()
-  keys = @by_seat[Int(seat)].next_keys(seat)
-  rolls_of((bit, k) => {
-    lane = bit * word_count + k
-    batch = bit / (batch_size / word_count)
-    hash(keys.starts[batch] +% offset(lane % batch_size), keys.salts[batch])
+  hint.no_inline()
+  rolls_of(bit => {
+    first_lane = bit * word_count
+    batch = first_lane / batch_size
+    Inputs {
+      words: plane(k => keys.starts[batch] +% offset((first_lane + k) % batch_size)),
+      salts: [keys.salts[batch]; word_count],
+    }
   })
 }
 
 inline fn offset(place_in_batch: Int) -> u32 { u32(place_in_batch) *% 0x9e37_79b9 }
 
+// What's hashed for sixteen lanes in a row.
+type Inputs { words: [u32; word_count], salts: [u32; word_count] }
+
 // This is MurmurHash3's finalizer with a salt added halfway. Each step can be undone, so a uniform
-// `word` gives a uniform result.
-inline fn hash(word: u32, salt: u32) -> u32 {
-  var bits = (word ^ (word >> 16)) *% 0x85eb_ca6b +% salt
-  bits = (bits ^ (bits >> 13)) *% 0xc2b2_ae35
-  bits ^ (bits >> 16)
+// word gives a uniform result. Multiplying is slow to finish, so each step is done for eight
+// vectors before the next.
+inline fn hashes(inputs: fn(Int) -> Inputs) -> [[u32; word_count]; 8] {
+  var bits = [[u32(0); word_count]; 8]
+  for i in 0..8 {
+    words = inputs(i).words
+    bits[i] = plane(k => (words[k] ^ (words[k] >> 16)) *% 0x85eb_ca6b)
+  }
+
+  for i in 0..8 {
+    salts = inputs(i).salts
+    for k in 0..word_count {
+      salted = bits[i][k] +% salts[k]
+      bits[i][k] = (salted ^ (salted >> 13)) *% 0xc2b2_ae35
+    }
+  }
+
+  for i in 0..8 {
+    for k in 0..word_count { bits[i][k] ^= bits[i][k] >> 16 }
+  }
+
+  bits
 }
 
 // Reads 29 of the bits as a fraction, and multiplies it by 36. The whole part, which is the two
@@ -92,14 +120,15 @@ inline fn times_36(bits: u32) -> u32 {
   fraction * 4 + fraction / 2
 }
 
-// `hashed` gives the random bits for the lane at each bit of each word.
-inline fn rolls_of(hashed: fn(Int, Word) -> u32) -> Rolls {
+// `inputs` gives those of the lanes that have a certain bit of each word.
+inline fn rolls_of(inputs: fn(Int) -> Inputs) -> Rolls {
   // Each lane gets a byte, and transposing eight rows of those gives a plane for each of its bits.
   var rows = [no_lanes; 8]
-  for row in 0..8 {
-    for byte in 0..4 {
+  for byte in 0..4 {
+    bits = hashes(row => inputs(8 * byte + row))
+    for row in 0..8 {
       for k in 0..word_count {
-        rows[row][k] |= (times_36(hashed(8 * byte + row, k)) & 0xff00_0000) >> (24 - 8 * byte)
+        rows[row][k] |= (times_36(bits[row][k]) >> (24 - 8 * byte)) & (0xff << (8 * byte))
       }
     }
   }

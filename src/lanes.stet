@@ -2,6 +2,7 @@
 //
 // The two sides never touch, so each is played by itself, and only as far as it takes to see which
 // finishes first. Every position gets the same dice, so they all share one opponent.
+import hint
 import cpu/simd512
 import ./board { Side }
 import ./boards { Boards }
@@ -21,47 +22,55 @@ inline fn Finish.update(edit self, go_on: Plane, still_open: Plane, soonest: Tur
 
 const unstarted = Finish { open: all_lanes, turn: [no_lanes; 6] }
 
-type Runner { boards: Boards, finish: Finish }
+type Runner { start: Side, boards: Boards, finish: Finish }
 
 // The positions that share one side's dice.
 type Team {
-  starts: List<Side>,
+  runners: List<Runner>,
   fewest_pairs: Size,
   dealer: Dealer = Dealer.new(),
-
-  // No checker is moved until a side is near enough to the end for it to matter. Until then, there
-  // are no runners, and the dice wait here.
-  unplayed: List<Pair> = [],
-  runners: List<Runner> = [],
   slowest: Finish = unstarted,
+
+  // No checker is moved until a side is near enough to the end for it to matter. Until then, the
+  // runners aren't set up, and the dice wait here.
+  is_set_up: Bool = false,
+  unplayed: List<Pair> = [],
 }
 
 fn Team.new(starts: [Side]) -> Team {
   fewest = starts.map(side => side.on_board()).min() else panic("a team has a position")
-  Team { starts: copy starts, fewest_pairs: max(fewest.ceil_div(2), 1) }
+  Team {
+    runners: starts.map(start => Runner { start, boards: Boards.empty(), finish: unstarted }),
+    fewest_pairs: max(fewest.ceil_div(2), 1),
+  }
 }
 
 simd fn Team.restart(edit self) {
   simd512.enable()
+  hint.no_inline()
   @dealer.restart(@fewest_pairs)
+  @is_set_up = false
   @unplayed.clear()
-  @runners.clear()
   @slowest = Finish { open: all_lanes, turn: @dealer.soonest_finish() }
   if @dealer.is_near_end() { @move_checkers() }
 }
 
 simd fn Team.advance(edit self) {
   simd512.enable()
+  hint.no_inline()
   @unplayed.push(@dealer.deal())
   if @dealer.is_near_end() { @move_checkers() } else { @slowest.turn = @dealer.soonest_finish() }
 }
 
 simd fn Team.move_checkers(edit self) {
   simd512.enable()
-  if @runners.is_empty() {
-    for side in @starts {
-      @runners.push(Runner { boards: Boards.of(side), finish: unstarted })
+  if not @is_set_up {
+    for edit runner in @runners {
+      runner.boards.set_up(runner.start)
+      runner.finish = unstarted
     }
+
+    @is_set_up = true
   }
 
   soonest = @dealer.soonest_finish()
@@ -126,8 +135,12 @@ pub inline fn Race.finish(edit self, games: Plane, throw: fn(Seat) -> Rolls) {
     team.advance()
   }
 
-  if @ours.runners.is_empty() { @wins.fill(no_lanes) }
   for i, runner in @ours.runners {
-    @wins[i] = planes.less(runner.finish.turn, @theirs.slowest.turn)
+    finish = runner.finish
+    @wins[i] = if @ours.is_set_up {
+      planes.less(finish.turn, @theirs.slowest.turn)
+    } else {
+      no_lanes
+    }
   }
 }

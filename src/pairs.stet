@@ -34,7 +34,7 @@ pub inline fn Dealer.restart(edit self, fewest_pairs: Size) {
   @thrown.clear()
   (@unthrown, @mid_double) = (all_lanes, no_lanes)
   (@dealt, @fewest_pairs) = (0, fewest_pairs)
-  @half_turns = planes.spread<7>(u8(fewest_pairs + 1))
+  planes.spread<7>(edit @half_turns, u8(fewest_pairs + 1))
 }
 
 // Says whether the next pair could be the side's last.

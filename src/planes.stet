@@ -1,5 +1,6 @@
 // A plane has one bit for each of 512 lanes, so one vector instruction acts on 512 games. A small
 // number in each lane takes a plane for each of its bits.
+import masks
 
 pub const lane_count = 512
 pub const word_count = 16
@@ -29,11 +30,7 @@ pub inline fn count(lanes: Plane) -> Size {
   total
 }
 
-pub inline fn is_empty(lanes: Plane) -> Bool {
-  var bits: u32 = 0
-  for k in 0..word_count { bits |= lanes[k] }
-  bits == 0
-}
+pub inline fn is_empty(lanes: Plane) -> Bool { masks.bitmask_x16(k => lanes[k] != 0) == 0 }
 
 pub inline fn first_lanes(lanes: Size) -> Plane {
   require lanes <= lane_count
@@ -47,11 +44,11 @@ pub inline fn choose(lanes: Plane, chosen: Plane, rest: Plane) -> Plane {
 }
 
 // Puts the same number in every lane. Here and below, the lowest bit's plane comes first.
-pub inline fn spread<bits>(number: u8) -> [Plane; bits] {
-  var digits = [no_lanes; bits]
-  for bit in 0..bits { digits[bit] = plane(_ => 0 -% ((u32(number) >> bit) & 1)) }
-  digits
+pub inline fn spread<bits>(edit digits: [Plane; bits], number: u8) {
+  for bit in 0..bits { digits[bit] = by_bit[(number >> bit) & 1] }
 }
+
+const by_bit = [no_lanes, all_lanes]
 
 // Returns the lanes in which `a` is less than `b`.
 pub inline fn less<bits>(a: [Plane; bits], b: [Plane; bits]) -> Plane {

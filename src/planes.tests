@@ -18,6 +18,9 @@ test "numbers are compared in each lane" {
   limit = each(0..8)
   var numbers = [no_lanes; 3]
   for bit in 0..3 { numbers[bit] = plane_where(lane => ((lane >> bit) & 1) == 1) }
-  expect number_in(spread<3>(u8(limit)), 100) == limit
-  expect less(numbers, spread<3>(u8(limit))) == plane_where(lane => lane % 8 < limit)
+
+  var limits = [no_lanes; 3]
+  spread<3>(edit limits, u8(limit))
+  expect number_in(limits, 100) == limit
+  expect less(numbers, limits) == plane_where(lane => lane % 8 < limit)
 }
