@@ -1,12 +1,8 @@
 // Plays out every choice, and spends further games on those that are close to the best.
-import parallel
-import cpu/simd512
 import ./board { Side }
-import ./cups { BlockCups, batch_size }
-import ./forced
-import ./lanes { Race }
-import ./planes { lane_count }
-import ./tally { Count, Record, Scores, Tally, Verdict }
+import ./cups { batch_size }
+import ./rounds
+import ./tally { Count, Record, Scores, Verdict }
 
 pub type Trials = Int where it >= 1
 
@@ -54,7 +50,7 @@ pub fn run(positions: [Side], opponent: Side, plan: Plan) -> Outcome {
       if record.games > start { playing.push(i) }
     }
 
-    round = play_round(playing.map(i => positions[i]), opponent, plan.seed, start, end)
+    round = rounds.play(playing.map(i => positions[i]), opponent, plan.seed, start, end)
     outcome.scores.add(playing, start, end, round)
     outcome.leader = find_leader(outcome.scores.records)
   }
@@ -73,45 +69,4 @@ fn next_entrants(outcome: Outcome, plan: Plan) -> List<Size> {
 
 fn find_leader(records: [Record]) -> Size {
   records.find_min_by(record => (-record.games, -record.wins)) else panic("a roll has a play")
-}
-
-// A round is shared among the cores in this many parts.
-const parts_per_round = 16
-
-// Plays games `start..end` from each position.
-fn play_round(positions: [Side], opponent: Side, seed: u64, start: Count, end: Count) -> Tally {
-  require start % batch_size == 0
-
-  if forced.winner(positions, opponent) is some(winner) {
-    return Tally.new(positions.size, all_won: if winner == :player { end - start } else { 0 })
-  }
-
-  part_size = (end - start).ceil_div(parts_per_round).round_up(lane_count)
-  parts = parallel.filled_by((end - start).ceil_div(part_size), part => {
-    first = start + part * part_size
-    play_games(positions, opponent, seed, first, first + min(part_size, end - first))
-  })
-
-  var round = Tally.new(positions.size)
-  for part in parts { round.join(part) }
-  round
-}
-
-simd fn play_games(
-  positions: [Side],
-  opponent: Side,
-  seed: u64,
-  start: Count,
-  end: Count,
-) -> Tally {
-  simd512.enable()
-  var race = Race.new(positions, opponent), round = Tally.new(positions.size)
-  for first in start..end by lane_count {
-    var cups = BlockCups.new(seed, first / batch_size)
-    games = planes.first_lanes(min(end - first, lane_count))
-    race.finish(games, seat => cups.throw(seat))
-    round.add(race.wins, games)
-  }
-
-  round
 }

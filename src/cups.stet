@@ -10,6 +10,8 @@ import ./planes { Plane, Word, lane_count, no_lanes, plane, word_count }
 
 pub const batch_size = 64
 
+pub type Game = Int where it >= 0
+
 // The opponent rolls first.
 pub type Seat = opponent | player
 
@@ -19,35 +21,40 @@ pub data Rolls { first: [Plane; 3], second: [Plane; 3] }
 // Several `random.Rng`s, laid out so that they can be stepped together.
 type Generators<n> { a: [u64; n], b: [u64; n], c: [u64; n], d: [u64; n] }
 
-inline fn Generators.of<n>(seed: u64, batch: fn(Int) -> Int) -> Generators<n> {
-  var a = [u64(0); n], b = [u64(0); n], c = [u64(0); n], d = [u64(0); n]
+inline fn Generators.blank<n>() -> Generators<n> {
+  Generators { a: [0; n], b: [0; n], c: [0; n], d: [0; n] }
+}
+
+// Each side has generators of its own, and uses every other key.
+inline fn seed_both<n>(edit by_seat: [Generators<n>; 2], seed: u64, batch: fn(Int) -> Int) {
   for i in 0..n {
-    (a[i], b[i], c[i], d[i]) = random.stream(seed, batch(i)).stand_in()
+    (a, b, c, d) = random.stream(seed, batch(i)).stand_in()
+    by_seat[0].put(i, a, b, c, d)
+    by_seat[1].put(i, a, b, c, d)
   }
 
-  Generators { a, b, c, d }
+  for i in 0..n { by_seat[1].step(i) }
+}
+
+inline fn Generators.put<n>(edit self, i: Int, a: u64, b: u64, c: u64, d: u64) {
+  (@a[i], @b[i], @c[i], @d[i]) = (a, b, c, d)
 }
 
 inline fn Generators.key<n>(self, i: Int) -> u64 { (@b[i] *% 5).rotate_left(7) *% 9 }
 
 inline fn Generators.step<n>(edit self, i: Int) {
   (a, b, c, d) = (@a[i], @b[i], @c[i], @d[i])
-  @a[i] = a ^ d ^ b
-  @b[i] = b ^ c ^ a
-  @c[i] = c ^ a ^ (b <<% 17)
-  @d[i] = (d ^ b).rotate_left(45)
+  @put(i, a ^ d ^ b, b ^ c ^ a, c ^ a ^ (b <<% 17), (d ^ b).rotate_left(45))
 }
 
 // The two halves of each generator's key.
 type Keys<n> { starts: [u32; n], salts: [u32; n] }
 
-// The sides take turns, so each uses every other key.
-inline fn Generators.next_keys<n>(edit self, seat: Seat) -> Keys<n> {
+inline fn Generators.next_keys<n>(edit self) -> Keys<n> {
   var starts = [u32(0); n], salts = [u32(0); n]
   for i in 0..n {
-    theirs = @key(i)
+    key = @key(i)
     @step(i)
-    key = if seat == :opponent { theirs } else { @key(i) }
     @step(i)
     (starts[i], salts[i]) = (u32.wrap(key), u32.wrap(key >> 32))
   }
@@ -61,13 +68,14 @@ const batches_per_block = lane_count / batch_size
 pub type BlockCups { by_seat: [Generators<batches_per_block>; 2] }
 
 pub inline fn BlockCups.new(seed: u64, first_batch: Int) -> BlockCups {
-  generators = Generators.of<batches_per_block>(seed, i => first_batch + i)
-  BlockCups { by_seat: [generators, generators] }
+  var by_seat = [Generators.blank<batches_per_block>(); 2]
+  seed_both(edit by_seat, seed, i => first_batch + i)
+  BlockCups { by_seat }
 }
 
 // Returns the rolls of this side's next turn.
 pub inline fn BlockCups.throw(edit self, seat: Seat) -> Rolls {
-  block_rolls(@by_seat[Int(seat)].next_keys(seat))
+  block_rolls(@by_seat[Int(seat)].next_keys())
 }
 
 simd fn block_rolls(keys: Keys<batches_per_block>) -> Rolls {
@@ -80,6 +88,31 @@ simd fn block_rolls(keys: Keys<batches_per_block>) -> Rolls {
       words: plane(k => keys.starts[batch] +% offset((first_lane + k) % batch_size)),
       salts: [keys.salts[batch]; word_count],
     }
+  })
+}
+
+// The dice of any 512 games. They cost about three times as much, since no two share a key.
+pub type ScatteredCups { offsets: [u32; lane_count], by_seat: [Generators<lane_count>; 2] }
+
+pub inline fn ScatteredCups.blank() -> ScatteredCups {
+  ScatteredCups { offsets: [0; lane_count], by_seat: [Generators.blank<lane_count>(); 2] }
+}
+
+// Starts the dice of these games, one for each lane.
+pub simd fn ScatteredCups.fill(edit self, seed: u64, games: [Game; lane_count]) {
+  simd512.enable()
+  hint.no_inline()
+  seed_both(edit @by_seat, seed, lane => games[lane] / batch_size)
+  for lane in 0..lane_count { @offsets[lane] = offset(games[lane] % batch_size) }
+}
+
+pub simd fn ScatteredCups.throw(edit self, seat: Seat) -> Rolls {
+  simd512.enable()
+  hint.no_inline()
+  keys = @by_seat[Int(seat)].next_keys()
+  rolls_of(bit => Inputs {
+    words: plane(k => keys.starts[bit * word_count + k] +% @offsets[bit * word_count + k]),
+    salts: plane(k => keys.salts[bit * word_count + k]),
   })
 }
 

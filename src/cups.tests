@@ -34,3 +34,18 @@ test "the dice change at exactly each 36th of the fraction" {
   expect times_36(edge) >> 26 == number and times_36(edge - 1) >> 26 == number - 1
   expect times_36(u32.max_value()) >> 26 == 35
 }
+
+test "scattered games get the plain version's dice" (seed: u64, most: Size) {
+  var rng = random.new(seed), games = [Game(0); lane_count], cups = ScatteredCups.blank()
+  for edit game in games { game = rng.below(most + 1) }
+  cups.fill(seed, games)
+  turns = [cups.throw(:opponent), cups.throw(:player), cups.throw(:opponent), cups.throw(:player)]
+
+  for lane, game in games {
+    var cup = Cup.new(seed, game / batch_size)
+    for rolls in turns {
+      plain = cup.throw()
+      expect roll_in(rolls, lane) == (plain.high[game % batch_size], plain.low[game % batch_size])
+    }
+  }
+}

@@ -111,9 +111,10 @@ pub fn Race.new(positions: [Side], opponent: Side) -> Race {
   }
 }
 
-// Sets `wins` for the lanes in `games`. `throw` gives a side's next turn. The opponent rolls first,
-// so the player has to finish in fewer turns.
-pub inline fn Race.finish(edit self, games: Plane, throw: fn(Seat) -> Rolls) {
+// Plays the lanes in `games` until at most `spare` are undecided, and returns those. It sets `wins`
+// for the others. `throw` gives a side's next turn. The opponent rolls first, so the player has to
+// finish in fewer turns.
+pub inline fn Race.finish(edit self, games: Plane, spare: Size, throw: fn(Seat) -> Rolls) -> Plane {
   @ours.restart()
   @theirs.restart()
   loop {
@@ -123,10 +124,13 @@ pub inline fn Race.finish(edit self, games: Plane, throw: fn(Seat) -> Rolls) {
     // A game waits for a side that seems to be winning it, but hasn't finished.
     waiting_for_us = planes.count(plane(k => games[k] & ours.open[k] & leads[k]))
     waiting_for_them = planes.count(plane(k => games[k] & theirs.open[k] & ~leads[k]))
-    if waiting_for_us + waiting_for_them == 0 { break }
+    undecided = plane(k => games[k] & ((leads[k] & ours.open[k]) | (~leads[k] & theirs.open[k])))
+    if waiting_for_us + waiting_for_them <= spare {
+      @find_wins()
+      return undecided
+    }
 
     seat: Seat = if waiting_for_us > waiting_for_them { :player } else { :opponent }
-    undecided = plane(k => games[k] & ((leads[k] & ours.open[k]) | (~leads[k] & theirs.open[k])))
     edit team = if seat == :player { @ours } else { @theirs }
     if team.dealer.needs_throw(plane(k => undecided[k] & team.slowest.open[k])) {
       team.dealer.add(throw(seat))
@@ -134,7 +138,9 @@ pub inline fn Race.finish(edit self, games: Plane, throw: fn(Seat) -> Rolls) {
 
     team.advance()
   }
+}
 
+inline fn Race.find_wins(edit self) {
   for i, runner in @ours.runners {
     finish = runner.finish
     @wins[i] = if @ours.is_set_up {

@@ -12,20 +12,34 @@ fn planes_of(dice: [Die; batch_size]) -> [Plane; 3] {
   })
 }
 
-fn wins_with(positions: [Side], opponent: Side, turns: [plain_dice.Rolls]) -> List<List<Bool>> {
+// Returns none for each game that's left undecided.
+fn wins_with(
+  positions: [Side],
+  opponent: Side,
+  turns: [plain_dice.Rolls],
+  spare: Size = 0,
+) -> List<List<Bool?>> {
   var race = Race.new(positions, opponent), next_turn = [0, 1]
-  race.finish(planes.first_lanes(batch_size), seat => {
+  undecided = race.finish(planes.first_lanes(batch_size), spare, seat => {
     rolls = turns[next_turn[Int(seat)]]
     next_turn[Int(seat)] += 2
     Rolls { first: planes_of(rolls.low), second: planes_of(rolls.high) }
   })
 
-  race.wins.map(won => List.filled_by(batch_size, lane => planes.has(won, lane)))
+  expect planes.count(undecided) <= spare
+  race.wins.map(won => List.filled_by(batch_size, lane => {
+    if planes.has(undecided, lane) { none } else { planes.has(won, lane) }
+  }))
 }
 
 fn expect_plain_wins(positions: [Side], opponent: Side, turns: [plain_dice.Rolls]) {
-  for i, games in wins_with(positions, opponent, turns) {
-    expect games == plain.batch_wins(positions[i], opponent, turns)
+  expected = positions.map(position => plain.batch_wins(position, opponent, turns))
+  for spare in [0, 30] {
+    for i, games in wins_with(positions, opponent, turns, spare) {
+      for game, result in games {
+        if result is some(is_win) { expect is_win == expected[i][game] }
+      }
+    }
   }
 }
 
@@ -69,6 +83,6 @@ test "the longest race ends as it does in the plain version, even if one roll re
 
 test "a play that ends the game wins, and otherwise the opponent rolls first" {
   last = side([1, 0, 0, 0, 0, 0])
-  expect wins_with([side([0, 0, 0, 0, 0, 0]), last], last, thrown(1, 0))
-    == [List.filled(batch_size, true), List.filled(batch_size, false)]
+  wins = wins_with([side([0, 0, 0, 0, 0, 0]), last], last, thrown(1, 0))
+  expect wins[0].all(result => result == true) and wins[1].all(result => result == false)
 }
