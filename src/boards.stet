@@ -9,32 +9,55 @@ pub type Faces = [Plane; 6]
 // How many checkers each lane has on each point, in four bits. The rest of the fifteen are off.
 pub type Boards { counts: [[Plane; 4]; 6] }
 
+// A small position needs fewer points, or fewer bits for each count, and so fewer instructions. The
+// methods of Boards take those two numbers, and ignore the other planes. The cheapest comes first.
+pub table Circuit | points: Int | bits: Int {
+  three_points    | 3           | 3
+  four_points     | 4           | 3
+  three_checkers  | 6           | 2
+  seven_checkers  | 6           | 3
+  full            | 6           | 4
+}
+
+// Checkers only move down, but they can all end up on one point.
+fn Circuit.fits(self, side: Side) -> Bool {
+  side.on_board() < 1 << @bits and side.counts[@points + 1..].all(count => count == 0)
+}
+
+pub fn smallest_circuit(sides: [Side]) -> Circuit {
+  Circuit.all.first_where(circuit => sides.all(side => circuit.fits(side)))
+    else panic("the full circuit fits any side")
+}
+
 pub fn Boards.empty() -> Boards { Boards { counts: [[no_lanes; 4]; 6] } }
 
-pub inline fn Boards.set_up(edit self, side: Side) {
-  for point in 0..6 {
-    planes.spread<4>(edit @counts[point], side.counts[point + 1])
+pub inline fn Boards.set_up<points, bits>(edit self, side: Side) {
+  for point in 0..points {
+    for bit in 0..bits {
+      @counts[point][bit] = planes.of_bit(side.counts[point + 1], bit)
+    }
   }
 }
 
-inline fn Boards.occupied(self) -> Points {
+inline fn Boards.occupied<points, bits>(self) -> Points {
   var held = [no_lanes; 6]
-  for point in 0..6 {
-    count = @counts[point]
-    held[point] = plane(k => count[0][k] | count[1][k] | count[2][k] | count[3][k])
+  for point in 0..points {
+    for bit in 0..bits {
+      held[point] = plane(k => held[point][k] | @counts[point][bit][k])
+    }
   }
 
   held
 }
 
 // Returns the point that each lane moves from, as `policy.choose` does for one game.
-inline fn choose(held: Points, die: Faces) -> Points {
+inline fn choose<points>(held: Points, die: Faces) -> Points {
   var from = [no_lanes; 6], has_chosen = no_lanes
-  for point in 0..6 {
+  for point in 0..points {
     has_chosen = plane(k => has_chosen[k] | (held[point][k] & die[point][k]))
   }
 
-  for point in reverse 1..6 {
+  for point in reverse 1..points {
     var fills_gap = no_lanes
     for face in 0..point {
       fills_gap = plane(k => fills_gap[k] | (die[face][k] & ~held[point - face - 1][k]))
@@ -45,7 +68,7 @@ inline fn choose(held: Points, die: Faces) -> Points {
   }
 
   // This adds the die's own point, or else the farthest if nothing has been chosen.
-  for point in reverse 0..6 {
+  for point in reverse 0..points {
     from[point] = plane(k => from[point][k] | (held[point][k] & (die[point][k] | ~has_chosen[k])))
     has_chosen = plane(k => has_chosen[k] | held[point][k])
   }
@@ -54,17 +77,17 @@ inline fn choose(held: Points, die: Faces) -> Points {
 }
 
 // This is the only place where a simulated checker moves.
-pub inline fn Boards.play(edit self, die: Faces) {
-  from = choose(@occupied(), die)
-  for point in 0..6 {
+pub inline fn Boards.play<points, bits>(edit self, die: Faces) {
+  from = choose<points>(@occupied<points, bits>(), die)
+  for point in 0..points {
     // A count changes where a checker leaves or lands. It borrows in the one case and carries in
     // the other.
     var flips = copy from[point]
-    for face in 0..5 - point {
+    for face in 0..points - 1 - point {
       flips = plane(k => flips[k] | (die[face][k] & from[point + face + 1][k]))
     }
 
-    for bit in 0..4 {
+    for bit in 0..bits {
       for k in 0..word_count {
         was = @counts[point][bit][k]
         @counts[point][bit][k] = was ^ flips[k]
@@ -80,10 +103,10 @@ pub data Remaining {
 }
 
 // Every roll takes off one or two checkers that have three pips between them, and nothing more.
-pub inline fn Boards.remaining(self) -> Remaining {
+pub inline fn Boards.remaining<points, bits>(self) -> Remaining {
   var others = no_lanes
-  for point in 0..6 {
-    for bit in 0..4 {
+  for point in 0..points {
+    for bit in 0..bits {
       if (point + 1) << bit > 3 { others = plane(k => others[k] | @counts[point][bit][k]) }
     }
   }

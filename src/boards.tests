@@ -24,9 +24,9 @@ fn Boards.side_in(self, lane: Lane) -> Side {
 }
 
 // Plays a die in each lane, starting from `first` in lane 0.
-fn expect_policy(sides: [Side], first: Int) {
+fn expect_policy_from<points, bits>(sides: [Side], first: Int) {
   var boards = boards_of(sides)
-  boards.play(arrays.map([0, 1, 2, 3, 4, 5], face => {
+  boards.play<points, bits>(arrays.map([0, 1, 2, 3, 4, 5], face => {
     plane_where(lane => (first + lane) % 6 == face)
   }))
 
@@ -37,24 +37,40 @@ fn expect_policy(sides: [Side], first: Int) {
 
 test "every lane starts with the same checkers" (placing: Placing, lane: Lane) {
   var boards = Boards.empty()
-  boards.set_up(side([1, 2, 4, 8, 0, 0]))
-  boards.set_up(placed(placing))
+  boards.set_up<6, 4>(side([1, 2, 4, 8, 0, 0]))
+  boards.set_up<6, 4>(placed(placing))
   expect boards.side_in(lane) == placed(placing)
 }
 
-test "every die is played as the policy says, in every position" {
+fn expect_policy<points, bits>(all: [Side], circuit: Circuit) {
+  expect (circuit.points, circuit.bits) == (points, bits)
+  for sides in all.filter(side => circuit.fits(side)).chunks(lane_count) {
+    for first in 0..6 { expect_policy_from<points, bits>(sides, first) }
+    expect boards_of(sides).remaining<points, bits>() == boards_of(sides).remaining<6, 4>()
+  }
+}
+
+test "every die is played as the policy says, in every position, by each circuit that fits" {
   set_time_limit(120s)
   sides = all_sides(15) + [side([0, 0, 0, 0, 0, 0])]
-  expect sides.size == 54_264
-  for some_sides in sides.chunks(lane_count) {
-    for first in 0..6 { expect_policy(some_sides, first) }
-  }
+  expect sides.count(side => Circuit.full.fits(side)) == 54_264
+  expect_policy<3, 3>(sides, :three_points)
+  expect_policy<4, 3>(sides, :four_points)
+  expect_policy<6, 2>(sides, :three_checkers)
+  expect_policy<6, 3>(sides, :seven_checkers)
+  expect_policy<6, 4>(sides, :full)
+}
+
+test "a circuit has to fit every side" {
+  expect smallest_circuit([side([3, 2, 2, 0, 0, 0])]) == :three_points
+  expect smallest_circuit([side([3, 2, 2, 0, 0, 0]), side([0, 0, 0, 0, 1, 0])]) == :seven_checkers
+  expect smallest_circuit([side([3, 3, 2, 0, 0, 0])]) == :full
 }
 
 test "a side can't miss exactly when every roll takes off all that it has" {
   sides =
     all_sides(4) + [side([0, 0, 0, 0, 0, 0]), side([8, 0, 0, 0, 0, 0]), side([0, 0, 0, 0, 0, 8])]
-  remaining = boards_of(sides).remaining()
+  remaining = boards_of(sides).remaining<6, 4>()
   for lane, side in sides {
     checkers = plain.checkers_of(side.counts)
     could_miss =

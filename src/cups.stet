@@ -121,9 +121,9 @@ inline fn offset(place_in_batch: Int) -> u32 { u32(place_in_batch) *% 0x9e37_79b
 // What's hashed for sixteen lanes in a row.
 type Inputs { words: [u32; word_count], salts: [u32; word_count] }
 
-// This is MurmurHash3's finalizer with a salt added halfway. Each step can be undone, so a uniform
-// word gives a uniform result. Multiplying is slow to finish, so each step is done for eight
-// vectors before the next.
+// This is MurmurHash3's finalizer with a salt added halfway, up to its last step. Each step can be
+// undone, so a uniform word gives a uniform result. Multiplying is slow to finish, so each step is
+// done for eight vectors before the next.
 inline fn hashes(inputs: fn(Int) -> Inputs) -> [[u32; word_count]; 8] {
   var bits = [[u32(0); word_count]; 8]
   for i in 0..8 {
@@ -139,19 +139,17 @@ inline fn hashes(inputs: fn(Int) -> Inputs) -> [[u32; word_count]; 8] {
     }
   }
 
-  for i in 0..8 {
-    for k in 0..word_count { bits[i][k] ^= bits[i][k] >> 16 }
-  }
-
   bits
 }
 
-// Reads 29 of the bits as a fraction, and multiplies it by 36. The whole part, which is the two
-// dice as digits in base 6, ends up in the top six bits.
-inline fn times_36(bits: u32) -> u32 {
-  fraction = bits & 0x1fff_ffff
-  fraction * 4 + fraction / 2
-}
+const fraction_mask: u32 = (1 << 29) - 1
+
+// Does the hash's last step, and keeps 29 bits. In this order, those take one instruction.
+inline fn fraction(bits: u32) -> u32 { (bits & fraction_mask) ^ (bits >> 16) }
+
+// Multiplies a fraction of 29 bits by 36. The whole part, which is the two dice as digits in base
+// 6, ends up in the top six bits.
+inline fn times_36(part: u32) -> u32 { part * 4 + part / 2 }
 
 // `inputs` gives those of the lanes that have a certain bit of each word.
 inline fn rolls_of(inputs: fn(Int) -> Inputs) -> Rolls {
@@ -161,7 +159,7 @@ inline fn rolls_of(inputs: fn(Int) -> Inputs) -> Rolls {
     bits = hashes(row => inputs(8 * byte + row))
     for row in 0..8 {
       for k in 0..word_count {
-        rows[row][k] |= (times_36(bits[row][k]) >> (24 - 8 * byte)) & (0xff << (8 * byte))
+        rows[row][k] |= (times_36(fraction(bits[row][k])) >> (24 - 8 * byte)) & (0xff << (8 * byte))
       }
     }
   }

@@ -32,7 +32,7 @@ test "the dice change at exactly each 36th of the fraction" {
   number = each(1..36)
   edge = u32((number << 29).ceil_div(36))
   expect times_36(edge) >> 26 == number and times_36(edge - 1) >> 26 == number - 1
-  expect times_36(u32.max_value()) >> 26 == 35
+  expect times_36(fraction_mask) >> 26 == 35
 }
 
 test "scattered games get the plain version's dice" (seed: u64, most: Size) {

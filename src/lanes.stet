@@ -5,7 +5,7 @@
 import hint
 import cpu/simd512
 import ./board { Side }
-import ./boards { Boards }
+import ./boards { Boards, Circuit }
 import ./cups { Rolls, Seat }
 import ./pairs { Dealer, Pair, Turns }
 import ./planes { Plane, all_lanes, no_lanes, plane }
@@ -27,6 +27,7 @@ type Runner { start: Side, boards: Boards, finish: Finish }
 // The positions that share one side's dice.
 type Team {
   runners: List<Runner>,
+  circuit: Circuit,
   fewest_pairs: Size,
   dealer: Dealer = Dealer.new(),
   slowest: Finish = unstarted,
@@ -41,6 +42,7 @@ fn Team.new(starts: [Side]) -> Team {
   fewest = starts.map(side => side.on_board()).min() else panic("a team has a position")
   Team {
     runners: starts.map(start => Runner { start, boards: Boards.empty(), finish: unstarted }),
+    circuit: boards.smallest_circuit(starts),
     fewest_pairs: max(fewest.ceil_div(2), 1),
   }
 }
@@ -62,11 +64,22 @@ simd fn Team.advance(edit self) {
   if @dealer.is_near_end() { @move_checkers() } else { @slowest.turn = @dealer.soonest_finish() }
 }
 
-simd fn Team.move_checkers(edit self) {
+inline fn Team.move_checkers(edit self) {
+  match @circuit {
+    :three_points => @move_within<3, 3>()
+    :four_points => @move_within<4, 3>()
+    :three_checkers => @move_within<6, 2>()
+    :seven_checkers => @move_within<6, 3>()
+    :full => @move_within<6, 4>()
+  }
+}
+
+simd fn Team.move_within<points, bits>(edit self) {
+  hint.no_inline()
   simd512.enable()
   if not @is_set_up {
     for edit runner in @runners {
-      runner.boards.set_up(runner.start)
+      runner.boards.set_up<points, bits>(runner.start)
       runner.finish = unstarted
     }
 
@@ -77,12 +90,12 @@ simd fn Team.move_checkers(edit self) {
   var any_go_on = no_lanes, any_open = no_lanes
   for edit runner in @runners {
     for pair in @unplayed {
-      runner.boards.play(pair.high)
-      runner.boards.play(pair.low)
+      runner.boards.play<points, bits>(pair.high)
+      runner.boards.play<points, bits>(pair.low)
     }
 
     // If the next turn can't miss, there's no need to throw its dice.
-    remaining = runner.boards.remaining()
+    remaining = runner.boards.remaining<points, bits>()
     go_on = plane(k => runner.finish.open[k] & remaining.any_checker[k])
     open = plane(k => go_on[k] & (remaining.could_miss[k] | @dealer.mid_double[k]))
     runner.finish.update(go_on, open, soonest)

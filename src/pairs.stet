@@ -34,7 +34,7 @@ pub inline fn Dealer.restart(edit self, fewest_pairs: Size) {
   @thrown.clear()
   (@unthrown, @mid_double) = (all_lanes, no_lanes)
   (@dealt, @fewest_pairs) = (0, fewest_pairs)
-  planes.spread<7>(edit @half_turns, u8(fewest_pairs + 1))
+  for bit in 0..7 { @half_turns[bit] = planes.of_bit(u8(fewest_pairs + 1), bit) }
 }
 
 // Says whether the next pair could be the side's last.

@@ -43,14 +43,12 @@ pub inline fn choose(lanes: Plane, chosen: Plane, rest: Plane) -> Plane {
   plane(k => (lanes[k] & chosen[k]) | (~lanes[k] & rest[k]))
 }
 
-// Puts the same number in every lane. Here and below, the lowest bit's plane comes first.
-pub inline fn spread<bits>(edit digits: [Plane; bits], number: u8) {
-  for bit in 0..bits { digits[bit] = by_bit[(number >> bit) & 1] }
-}
-
 const by_bit = [no_lanes, all_lanes]
 
-// Returns the lanes in which `a` is less than `b`.
+// Returns the plane for one bit of a number that's the same in every lane.
+pub inline fn of_bit(number: u8, bit: Int) -> Plane { by_bit[(number >> bit) & 1] }
+
+// Returns the lanes in which `a` is less than `b`. The lowest bit's plane comes first.
 pub inline fn less<bits>(a: [Plane; bits], b: [Plane; bits]) -> Plane {
   var lanes = no_lanes
   for bit in 0..bits {

@@ -20,7 +20,7 @@ test "numbers are compared in each lane" {
   for bit in 0..3 { numbers[bit] = plane_where(lane => ((lane >> bit) & 1) == 1) }
 
   var limits = [no_lanes; 3]
-  spread<3>(edit limits, u8(limit))
+  for bit in 0..3 { limits[bit] = of_bit(u8(limit), bit) }
   expect number_in(limits, 100) == limit
   expect less(numbers, limits) == plane_where(lane => lane % 8 < limit)
 }
