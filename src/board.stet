@@ -80,3 +80,15 @@ pub data Roll { high: Die, low: Die } where high >= low
 pub fn Roll.of(first: Die, second: Die) -> Roll {
   Roll { high: max(first, second), low: min(first, second) }
 }
+
+// These are in the order 1-1, 2-1, 2-2, 3-1 and so on.
+pub const all_rolls: List<Roll> = list_rolls()
+
+fn list_rolls() -> List<Roll> {
+  var rolls = List<Roll>()
+  for high in 1..7 {
+    for low in 1..=high { rolls.push(Roll.of(Die(high), Die(low))) }
+  }
+
+  rolls
+}

@@ -1,7 +1,7 @@
 // Plays out every choice, and spends further games on those that are close to the best.
 import ./board { Side }
 import ./cups { batch_size }
-import ./rounds
+import ./rounds { Match }
 import ./tally { Count, Record, Scores, Verdict }
 
 pub type Trials = Int where it >= 1
@@ -50,8 +50,8 @@ pub fn run(positions: [Side], opponent: Side, plan: Plan) -> Outcome {
       if record.games > start { playing.push(i) }
     }
 
-    round = rounds.play(playing.map(i => positions[i]), opponent, plan.seed, start, end)
-    outcome.scores.add(playing, start, end, round)
+    games = Match { positions: playing.map(i => positions[i]), opponent, seed: plan.seed }
+    outcome.scores.add(playing, start, end, games.play(start, end))
     outcome.leader = find_leader(outcome.scores.records)
   }
 }

@@ -62,7 +62,7 @@ inline fn Generators.next_keys<n>(edit self) -> Keys<n> {
   Keys { starts, salts }
 }
 
-const batches_per_block = lane_count / batch_size
+pub const batches_per_block = lane_count / batch_size
 
 // The dice of 512 games in a row.
 pub type BlockCups { by_seat: [Generators<batches_per_block>; 2] }

@@ -1,41 +1,46 @@
 // Finds the races that end the same way whatever the dice, so that their games needn't be played.
-import ./board { Die, Side }
+import ./board { Side, all_rolls }
+import ./cups { Seat }
 import ./policy
 
-pub type Winner = player | opponent
+// One seat wins any game in which all of its `sides` finish within `turns`.
+pub data Target { seat: Seat, sides: List<Side>, turns: Int }
 
-// Returns the side that wins every game from all of `positions`, if the opponent rolls first.
-pub fn winner(positions: [Side], opponent: Side) -> Winner? {
-  soonest = positions.map(position => fewest_turns(position)).min() else return none
-  if always_finish([opponent], soonest) { return :opponent }
-  if always_finish(positions, fewest_turns(opponent) - 1) { return :player }
-  none
+// Returns each seat's target. The opponent rolls first, so it wins if both take equally many turns.
+pub fn targets(positions: [Side], opponent: Side) -> [Target; 2] {
+  soonest = positions.map(position => fewest_turns(position)).min() else panic("a roll has a play")
+  [
+    Target { seat: :opponent, sides: [opponent], turns: soonest },
+    Target { seat: :player, sides: copy positions, turns: fewest_turns(opponent) - 1 },
+  ]
 }
 
 // No roll takes off more than four checkers.
 fn fewest_turns(side: Side) -> Int { side.on_board().ceil_div(4) }
 
-// Says whether the policy takes off all of each side's checkers in this many turns, with any dice.
-fn always_finish(sides: [Side], turns: Int) -> Bool {
-  // Rolls of 2-1 only move three pips. Few positions pass this test, so the search is small.
-  if sides.any(side => side.pips() > 3 * turns) { return false }
-
-  var reached = Set.of(sides)
-  for _ in 0..turns {
-    var next = Set<Side>()
-    for side in reached {
-      for high in 1..7 {
-        for low in 1..=high { next.add(after_roll(side, Die(high), Die(low))) }
-      }
-    }
-
-    reached = next
+// Returns the seat that wins every game from all of `positions`.
+pub fn winner(positions: [Side], opponent: Side) -> Seat? {
+  var search = Search.new()
+  for target in targets(positions, opponent) {
+    if target.sides.all(side => search.always_finishes(side, target.turns)) { return target.seat }
   }
 
-  reached.all(side => side.has_finished())
+  none
 }
 
-fn after_roll(side: Side, high: Die, low: Die) -> Side {
-  after = policy.after_die(policy.after_die(side, high), low)
-  if high == low { policy.after_die(policy.after_die(after, high), low) } else { after }
+pub type Search { known: Map<(Side, Int), Bool> }
+
+pub fn Search.new() -> Search { Search { known: Map() } }
+
+// Says whether the policy takes off all of a side's checkers in this many turns, with any dice.
+pub fn Search.always_finishes(edit self, side: Side, turns: Int) -> Bool {
+  if side.has_finished() { return true }
+
+  // Rolls of 2-1 only move three pips. Few positions pass this test, so the search is small.
+  if side.pips() > 3 * turns { return false }
+  if @known.get((side, turns)) is some(answer) { return answer }
+
+  answer = all_rolls.all(roll => @always_finishes(policy.after_roll(side, roll), turns - 1))
+  @known[(side, turns)] = answer
+  answer
 }

@@ -108,7 +108,7 @@ inline fn Dealer.advance_clock(edit self, whole_turn: Plane) {
   @dealt += 1
 }
 
-inline fn sorted(first: [Plane; 3], second: [Plane; 3]) -> Pair {
+pub inline fn sorted(first: [Plane; 3], second: [Plane; 3]) -> Pair {
   swapped = planes.less(first, second)
   var high = [no_lanes; 3], low = [no_lanes; 3]
   for bit in 0..3 {

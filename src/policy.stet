@@ -1,5 +1,5 @@
 // How a simulated player uses one die, in one game. boards.stet has the same policy for 512.
-import ./board { Counts, Die, Move, Point, Side, is_legal, total }
+import ./board { Counts, Die, Move, Point, Roll, Side, is_legal, total }
 
 // Returns the point to move from. In order of preference, it takes a checker off the die's own
 // point, moves the farthest one that lands on an empty point, or moves the farthest.
@@ -23,4 +23,9 @@ fn choose(counts: Counts, die: Die) -> Point {
 pub fn after_die(side: Side, die: Die) -> Side {
   if side.has_finished() { return side }
   side.after(Move { from: choose(side.counts, die), die })
+}
+
+pub fn after_roll(side: Side, roll: Roll) -> Side {
+  after = after_die(after_die(side, roll.high), roll.low)
+  if roll.high == roll.low { after_die(after_die(after, roll.high), roll.low) } else { after }
 }

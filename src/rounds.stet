@@ -6,28 +6,37 @@ import ./board { Side }
 import ./cups { BlockCups, Game, ScatteredCups, batch_size }
 import ./forced
 import ./lanes { Race }
-import ./planes { lane_count, plane }
+import ./planes { all_lanes, first_lanes, lane_count, plane }
+import ./sieves { Sieve }
 import ./stragglers { Stragglers }
 import ./tally { Tally }
 
-// Plays games `start..end` from each position.
-pub fn play(positions: [Side], opponent: Side, seed: u64, start: Game, end: Game) -> Tally {
+// The games are from each of `positions`, with the opponent to roll.
+pub data Match { positions: List<Side>, opponent: Side, seed: u64 }
+
+// Building a sieve takes as long as playing about this many games would without one.
+const least_sifted_games = 400_000
+
+// Plays games `start..end`.
+pub fn Match.play(self, start: Game, end: Game) -> Tally {
   require start % batch_size == 0
 
-  if forced.winner(positions, opponent) is some(winner) {
-    return Tally.new(positions.size, all_won: if winner == :player { end - start } else { 0 })
+  var round = Tally.new(@positions.size)
+  if forced.winner(@positions, @opponent) is some(winner) {
+    round.add_won_by(winner, end - start)
+    return round
   }
 
-  part_count = parts_for(positions, opponent, end - start)
-  if part_count == 1 { return play_part(positions, opponent, seed, start, end) }
+  sieve = if end - start >= least_sifted_games { sieves.find(@positions, @opponent) } else { none }
+  part_count = @parts_for(end - start)
+  if part_count == 1 { return @play_part(sieve, start, end) }
 
   part_size = (end - start).ceil_div(part_count).round_up(lane_count)
   parts = parallel.filled_by((end - start).ceil_div(part_size), part => {
     first = start + part * part_size
-    play_part(positions, opponent, seed, first, first + min(part_size, end - first))
+    @play_part(sieve, first, first + min(part_size, end - first))
   })
 
-  var round = Tally.new(positions.size)
   for part in parts { round.join(part) }
   round
 }
@@ -36,9 +45,9 @@ pub fn play(positions: [Side], opponent: Side, seed: u64, start: Game, end: Game
 const least_shared_work = 3_000_000
 
 // Returns how many parts to share a round out in. It doesn't affect any result.
-fn parts_for(positions: [Side], opponent: Side, games: Game) -> Int {
-  turns = min(positions[0].pips(), opponent.pips()) / 8 + 1
-  boards = positions.size + 5  // The opponent and the dice take about as long as five.
+fn Match.parts_for(self, games: Game) -> Int {
+  turns = min(@positions[0].pips(), @opponent.pips()) / 8 + 1
+  boards = @positions.size + 5  // The opponent and the dice take about as long as five.
   shares = games / (least_shared_work / (turns * boards))
   if shares == 0 { 1 } else { 4 * min(shares, 8) }
 }
@@ -47,47 +56,47 @@ fn parts_for(positions: [Side], opponent: Side, games: Game) -> Int {
 // they're set aside, and played from the start with those of other blocks.
 const most_stragglers = 24
 
-simd fn play_part(positions: [Side], opponent: Side, seed: u64, start: Game, end: Game) -> Tally {
+// One core's work.
+type Part { seed: u64, race: Race, stragglers: Stragglers, tally: Tally }
+
+simd fn Match.play_part(self, sieve: Sieve?, start: Game, end: Game) -> Tally {
   simd512.enable()
-  var race = Race.new(positions, opponent), round = Tally.new(positions.size)
-  var stragglers = Stragglers.new()
+  var part = Part {
+    seed: @seed,
+    race: Race.new(@positions, @opponent),
+    stragglers: Stragglers.new(),
+    tally: Tally.new(@positions.size),
+  }
+
+  var scratch = sieve.map(it => it.scratch()) else []
   spare = if end - start >= 64 * lane_count { most_stragglers } else { 0 }
   for first in start..end by lane_count {
-    var cups = BlockCups.new(seed, first / batch_size)
-    games = if end - first < lane_count {
-      planes.first_lanes(end - first)
+    var cups = BlockCups.new(@seed, first / batch_size)
+    games = if end - first < lane_count { first_lanes(end - first) } else { all_lanes }
+    if sieve is some(it) {
+      doubtful = it.doubtful(edit cups, edit scratch)
+      part.tally.add_won_by(it.favorite, planes.count(plane(k => games[k] & ~doubtful[k])))
+      part.stragglers.add(plane(k => games[k] & doubtful[k]), first)
     } else {
-      planes.all_lanes
+      undecided = part.race.finish(games, spare, seat => cups.throw(seat))
+      part.tally.add(part.race.wins, plane(k => games[k] & ~undecided[k]))
+      part.stragglers.add(undecided, first)
     }
 
-    undecided = race.finish(games, spare, seat => cups.throw(seat))
-    round.add(race.wins, plane(k => games[k] & ~undecided[k]))
-
-    stragglers.add(undecided, first)
-    if stragglers.size >= lane_count {
-      play_stragglers(edit race, seed, edit stragglers, edit round)
-    }
+    if part.stragglers.size >= lane_count { part.play_stragglers() }
   }
 
-  if stragglers.size > 0 {
-    play_stragglers(edit race, seed, edit stragglers, edit round)
-  }
-
-  round
+  if part.stragglers.size > 0 { part.play_stragglers() }
+  part.tally
 }
 
-// Plays as many of the games as there are lanes, and takes them off the list.
-simd fn play_stragglers(
-  edit race: Race,
-  seed: u64,
-  edit stragglers: Stragglers,
-  edit round: Tally,
-) {
+// Plays as many of them as there are lanes.
+simd fn Part.play_stragglers(edit self) {
   simd512.enable()
   hint.no_inline()
   var numbers = [Game(0); lane_count], cups = ScatteredCups.blank()
-  games = planes.first_lanes(stragglers.take_some(edit numbers))
-  cups.fill(seed, numbers)
-  _ = race.finish(games, 0, seat => cups.throw(seat))
-  round.add(race.wins, games)
+  games = first_lanes(@stragglers.take_some(edit numbers))
+  cups.fill(@seed, numbers)
+  _ = @race.finish(games, 0, seat => cups.throw(seat))
+  @tally.add(@race.wins, games)
 }

@@ -1,5 +1,6 @@
 // Counts the plays' results, and says what they do and don't show.
 import cpu/simd512
+import ./cups { Seat }
 import ./planes { Plane, no_lanes, plane }
 
 pub type Count = Int where it >= 0
@@ -15,8 +16,8 @@ pub type Tally {
 // A play is paired with itself too, which counts its wins.
 fn pair_at(a: Size, b: Size) -> Size { max(a, b) * (max(a, b) + 1) / 2 + min(a, b) }
 
-pub fn Tally.new(plays: Size, all_won: Count = 0) -> Tally {
-  Tally { plays, all_won, both_won: List.filled(pair_at(plays, 0), Count(0)) }
+pub fn Tally.new(plays: Size) -> Tally {
+  Tally { plays, all_won: 0, both_won: List.filled(pair_at(plays, 0), Count(0)) }
 }
 
 // Adds the games in `counted`. `wins` has those that each play won.
@@ -39,6 +40,11 @@ pub simd fn Tally.add(edit self, wins: [Plane], counted: Plane) {
       @both_won[pair_at(a, b)] += planes.count(plane(k => won[k] & other[k] & split[k]))
     }
   }
+}
+
+// Adds games that one seat won from every position.
+pub fn Tally.add_won_by(edit self, winner: Seat, games: Count) {
+  if winner == :player { @all_won += games }
 }
 
 // Adds a tally of the same plays on other games.
