@@ -49,7 +49,10 @@ fn Match.parts_for(self, games: Game) -> Int {
   turns = min(@positions[0].pips(), @opponent.pips()) / 8 + 1
   boards = @positions.size + 5  // The opponent and the dice take about as long as five.
   shares = games / (least_shared_work / (turns * boards))
-  if shares == 0 { 1 } else { 4 * min(shares, 8) }
+
+  // More parts keep the cores busy to the end, but each has a count for every pair of plays.
+  most_shares = if @positions.size > 40 { 2 } else { 8 }
+  if shares == 0 { 1 } else { 4 * min(shares, most_shares) }
 }
 
 // A block's last few games would each cost a whole vector's work. So once this few are undecided,
@@ -87,7 +90,7 @@ simd fn Match.play_part(self, sieve: Sieve?, start: Game, end: Game) -> Tally {
   }
 
   if part.stragglers.size > 0 { part.play_stragglers() }
-  part.tally
+  take part.tally
 }
 
 // Plays as many of them as there are lanes.

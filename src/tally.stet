@@ -10,15 +10,15 @@ pub type Count = Int where it >= 0
 pub type Tally {
   plays: Size,
   all_won: Count,
-  both_won: List<Count>,  // For each pair, out of the other games. `pair_at` says where.
+
+  // For each pair, out of the other games. `pair_at` says where. It's empty until two plays differ.
+  both_won: List<Count>,
 }
 
 // A play is paired with itself too, which counts its wins.
 fn pair_at(a: Size, b: Size) -> Size { max(a, b) * (max(a, b) + 1) / 2 + min(a, b) }
 
-pub fn Tally.new(plays: Size) -> Tally {
-  Tally { plays, all_won: 0, both_won: List.filled(pair_at(plays, 0), Count(0)) }
-}
+pub fn Tally.new(plays: Size) -> Tally { Tally { plays, all_won: 0, both_won: [] } }
 
 // Adds the games in `counted`. `wins` has those that each play won.
 pub simd fn Tally.add(edit self, wins: [Plane], counted: Plane) {
@@ -35,6 +35,7 @@ pub simd fn Tally.add(edit self, wins: [Plane], counted: Plane) {
   split = plane(k => by_any[k] & ~by_all[k] & counted[k])
   if planes.is_empty(split) { return }
 
+  @both_won.grow_to(pair_at(@plays, 0), 0)
   for a, won in wins {
     for b, other in wins[..a + 1] {
       @both_won[pair_at(a, b)] += planes.count(plane(k => won[k] & other[k] & split[k]))
@@ -52,14 +53,19 @@ pub fn Tally.join(edit self, other: Tally) {
   require other.plays == @plays
 
   @all_won += other.all_won
+  @both_won.grow_to(max(@both_won.size, other.both_won.size), 0)
   for at, count in other.both_won { @both_won[at] += count }
 }
 
-pub fn Tally.wins(self, play: Size) -> Count { @all_won + @both_won[pair_at(play, play)] }
+fn Tally.both(self, a: Size, b: Size) -> Count {
+  if @both_won.is_empty() { 0 } else { @both_won[pair_at(a, b)] }
+}
+
+pub fn Tally.wins(self, play: Size) -> Count { @all_won + @both(play, play) }
 
 // Returns how many games `play` won and `other` lost.
 pub fn Tally.won_alone(self, play: Size, other: Size) -> Count {
-  @both_won[pair_at(play, play)] - @both_won[pair_at(play, other)]
+  @both(play, play) - @both(play, other)
 }
 
 // Every play's results so far. Game n has the same dice for all of them, so any two can be compared
