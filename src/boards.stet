@@ -1,6 +1,6 @@
 // One side's checkers in 512 games, and the policy as a circuit that moves them all at once.
-import ./board { Side }
-import ./planes { Plane, no_lanes, plane, word_count }
+import ./board { Counts, Side, has_moved, is_legal, total }
+import ./planes { Lane, Plane, has, lane_count, no_lanes, plane, word_count }
 
 // A plane for each point, or for each face of a die, from 1 up. A lane has one face.
 pub type Points = [Plane; 6]
@@ -29,9 +29,49 @@ pub fn smallest_circuit(sides: [Side]) -> Circuit {
     else panic("the full circuit fits any side")
 }
 
+spec fn count_in<bits>(count: [Plane; 4], lane: Lane) -> u8 {
+  u8(has(count[0], lane))
+    + 2 * u8(has(count[1], lane))
+    + 4 * u8(bits > 2 and has(count[2], lane))
+    + 8 * u8(bits > 3 and has(count[3], lane))
+}
+
+// One lane's counts, as a circuit reads them. They total over fifteen if the board has too many.
+spec fn column<points, bits>(counts: [[Plane; 4]; 6], lane: Lane) -> Counts {
+  (a, b) = (count_in<bits>(counts[0], lane), count_in<bits>(counts[1], lane))
+  c = count_in<bits>(counts[2], lane)
+  d = if points > 3 { count_in<bits>(counts[3], lane) } else { 0 }
+  e = if points > 4 { count_in<bits>(counts[4], lane) } else { 0 }
+  f = if points > 5 { count_in<bits>(counts[5], lane) } else { 0 }
+  [15 - min(a + b + c + d + e + f, 15), a, b, c, d, e, f]
+}
+
+spec fn is_within<bits>(counts: Counts) -> Bool {
+  total(counts) == 15 and 15 - counts[0] < 1 << bits
+}
+
+spec fn shows(die: Faces, lane: Lane, number: Int) -> Bool {
+  every face in 0..6 { has(die[face], lane) == (face + 1 == number) }
+}
+
+spec fn is_legal_step(before: Counts, after: Counts, die: Int) -> Bool {
+  if before[0] == 15 {
+    after == before
+  } else {
+    any from in 1..7 {
+      is_legal(before, from, die) and has_moved(before, after, from, die)
+    }
+  }
+}
+
 pub fn Boards.empty() -> Boards { Boards { counts: [[no_lanes; 4]; 6] } }
 
 pub inline fn Boards.set_up<points, bits>(edit self, side: Side) {
+  tested claim if is_within<bits>(side.counts)
+      and side.counts[points + 1..].all(count => count == 0) {
+    every lane in 0..lane_count { column<points, bits>(@counts, lane) == side.counts }
+  }
+
   for point in 0..points {
     for bit in 0..bits {
       @counts[point][bit] = planes.of_bit(side.counts[point + 1], bit)
@@ -78,6 +118,15 @@ inline fn choose<points>(held: Points, die: Faces) -> Points {
 
 // This is the only place where a simulated checker moves.
 pub inline fn Boards.play<points, bits>(edit self, die: Faces) {
+  tested claim every lane in 0..lane_count {
+    before = column<points, bits>(old @counts, lane)
+    after = column<points, bits>(@counts, lane)
+    every number in 1..7 {
+      not (is_within<bits>(before) and shows(die, lane, number))
+        or (total(after) == 15 and is_legal_step(before, after, number))
+    }
+  }
+
   from = choose<points>(@occupied<points, bits>(), die)
   for point in 0..points {
     // A count changes where a checker leaves or lands. It borrows in the one case and carries in
