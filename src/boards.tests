@@ -1,4 +1,3 @@
-import arrays
 import ./board { Die }
 import ./fixtures { Placing, all_rolls, all_sides, number_in, placed, plane_where, side }
 import ./plain
@@ -20,15 +19,16 @@ fn boards_of(sides: [Side]) -> Boards {
 }
 
 fn Boards.side_in(self, lane: Lane) -> Side {
-  side(arrays.map(@counts, count => u8(number_in(count, lane))))
+  var points = [u8(0); 6]
+  for i, count in @counts { points[i] = u8(number_in(count, lane)) }
+  side(points)
 }
 
 // Plays a die in each lane, starting from `first` in lane 0.
 fn expect_policy_from<points, bits>(sides: [Side], first: Int) {
-  var boards = boards_of(sides)
-  boards.play<points, bits>(arrays.map([0, 1, 2, 3, 4, 5], face => {
-    plane_where(lane => (first + lane) % 6 == face)
-  }))
+  var boards = boards_of(sides), die = [no_lanes; 6]
+  for face in 0..6 { die[face] = plane_where(lane => (first + lane) % 6 == face) }
+  boards.play<points, bits>(die)
 
   for lane, before in sides {
     expect boards.side_in(lane) == policy.after_die(before, Die((first + lane) % 6 + 1))

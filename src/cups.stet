@@ -3,9 +3,7 @@
 // Games are numbered from 0, and come in batches of 64. Each batch has a generator, which gives a
 // key for each turn, and a game's roll is a hash of that key and its place in the batch. So the
 // dice depend only on the seed and the game's number, and every play gets the same ones.
-import hint
 import random
-import cpu/simd512
 import ./planes { Plane, Word, lane_count, no_lanes, plane, word_count }
 
 pub const batch_size = 64
@@ -79,8 +77,6 @@ pub inline fn BlockCups.throw(edit self, seat: Seat) -> Rolls {
 }
 
 simd fn block_rolls(keys: Keys<batches_per_block>) -> Rolls {
-  simd512.enable()
-  hint.no_inline()
   rolls_of(bit => {
     first_lane = bit * word_count
     batch = first_lane / batch_size
@@ -100,15 +96,11 @@ pub inline fn ScatteredCups.blank() -> ScatteredCups {
 
 // Starts the dice of these games, one for each lane.
 pub simd fn ScatteredCups.fill(edit self, seed: u64, games: [Game; lane_count]) {
-  simd512.enable()
-  hint.no_inline()
   seed_both(edit @by_seat, seed, lane => games[lane] / batch_size)
   for lane in 0..lane_count { @offsets[lane] = offset(games[lane] % batch_size) }
 }
 
 pub simd fn ScatteredCups.throw(edit self, seat: Seat) -> Rolls {
-  simd512.enable()
-  hint.no_inline()
   keys = @by_seat[Int(seat)].next_keys()
   rolls_of(bit => Inputs {
     words: plane(k => keys.starts[bit * word_count + k] +% @offsets[bit * word_count + k]),

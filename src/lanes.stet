@@ -2,8 +2,6 @@
 //
 // The two sides never touch, so each is played by itself, and only as far as it takes to see which
 // finishes first. Every position gets the same dice, so they all share one opponent.
-import hint
-import cpu/simd512
 import ./board { Side }
 import ./boards { Boards, Circuit }
 import ./cups { Rolls, Seat }
@@ -48,8 +46,6 @@ fn Team.new(starts: [Side]) -> Team {
 }
 
 simd fn Team.restart(edit self) {
-  simd512.enable()
-  hint.no_inline()
   @dealer.restart(@fewest_pairs)
   @is_set_up = false
   @unplayed.clear()
@@ -58,8 +54,6 @@ simd fn Team.restart(edit self) {
 }
 
 simd fn Team.advance(edit self) {
-  simd512.enable()
-  hint.no_inline()
   @unplayed.push(@dealer.deal())
   if @dealer.is_near_end() { @move_checkers() } else { @slowest.turn = @dealer.soonest_finish() }
 }
@@ -75,8 +69,6 @@ inline fn Team.move_checkers(edit self) {
 }
 
 simd fn Team.move_within<points, bits>(edit self) {
-  hint.no_inline()
-  simd512.enable()
   if not @is_set_up {
     for edit runner in @runners {
       runner.boards.set_up<points, bits>(runner.start)

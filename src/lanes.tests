@@ -1,4 +1,3 @@
-import arrays
 import random
 import ./board { Die, Point, Roll }
 import ./fixtures { Placing, all_rolls, all_sides, placed, plane_where, side, thrown }
@@ -7,9 +6,12 @@ import ./plain_dice { batch_size }
 
 // Puts one batch's dice in the first lanes. The others get 1s.
 fn planes_of(dice: [Die; batch_size]) -> [Plane; 3] {
-  arrays.map([0, 1, 2], bit => {
-    plane_where(lane => lane < batch_size and (((dice[lane] - 1) >> bit) & 1) == 1)
-  })
+  var digits = [no_lanes; 3]
+  for bit, edit digit in digits {
+    digit = plane_where(lane => lane < batch_size and (((dice[lane] - 1) >> bit) & 1) == 1)
+  }
+
+  digits
 }
 
 // Returns none for each game that's left undecided.

@@ -1,7 +1,5 @@
 // Plays a range of games from some positions, and tallies them.
-import hint
 import parallel
-import cpu/simd512
 import ./board { Side }
 import ./cups { BlockCups, Game, ScatteredCups, batch_size }
 import ./forced
@@ -63,7 +61,6 @@ const most_stragglers = 24
 type Part { seed: u64, race: Race, stragglers: Stragglers, tally: Tally }
 
 simd fn Match.play_part(self, sieve: Sieve?, start: Game, end: Game) -> Tally {
-  simd512.enable()
   var part = Part {
     seed: @seed,
     race: Race.new(@positions, @opponent),
@@ -95,8 +92,6 @@ simd fn Match.play_part(self, sieve: Sieve?, start: Game, end: Game) -> Tally {
 
 // Plays as many of them as there are lanes.
 simd fn Part.play_stragglers(edit self) {
-  simd512.enable()
-  hint.no_inline()
   var numbers = [Game(0); lane_count], cups = ScatteredCups.blank()
   games = first_lanes(@stragglers.take_some(edit numbers))
   cups.fill(@seed, numbers)

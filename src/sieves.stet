@@ -1,7 +1,5 @@
 // In a race that's all but over, the favorite's first few rolls usually put the result beyond
 // doubt. A sieve finds the games in which they don't, and only those have to be played.
-import hint
-import cpu/simd512
 import ./board { Side, all_rolls }
 import ./cups { BlockCups, Seat, batches_per_block }
 import ./forced { Search, Target }
@@ -71,8 +69,6 @@ pub fn Sieve.scratch(self) -> List<Plane> { List.filled(first_test + @tests.size
 
 // Returns the games in a block that the favorite isn't yet sure to win from every position.
 pub simd fn Sieve.doubtful(self, edit cups: BlockCups, edit slots: [Plane]) -> Plane {
-  simd512.enable()
-  hint.no_inline()
   for turn in 0..@throws {
     rolls = cups.throw(@favorite)
     pair = pairs.sorted(rolls.first, rolls.second)

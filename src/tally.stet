@@ -1,5 +1,4 @@
 // Counts the plays' results, and says what they do and don't show.
-import cpu/simd512
 import ./cups { Seat }
 import ./planes { Plane, no_lanes, plane }
 
@@ -24,7 +23,6 @@ pub fn Tally.new(plays: Size) -> Tally { Tally { plays, all_won: 0, both_won: []
 pub simd fn Tally.add(edit self, wins: [Plane], counted: Plane) {
   require wins.size == @plays
 
-  simd512.enable()
   var by_all = counted, by_any = no_lanes
   for won in wins {
     by_all = plane(k => by_all[k] & won[k])
