@@ -36,16 +36,25 @@ After the first play, both sides follow one policy. They play the larger die fir
 
 **The margins cover the luck of the dice, and not the policy's mistakes.** In 1,500 random close races, the policy's chances differed from those of always playing for the fewest rolls by half a percentage point on average, and by five at worst.
 
-Games run 64 at a time, one in each SIMD lane, on all cores. On four cores, a usual position takes about 10 ms, and one whose 108 plays all get a million games about 0.1 s. Each game's result is kept as a bit, so allow about 200 MB for each billion games.
+## Speed
+Games run 512 at a time, one in each SIMD lane. Each lane has a small count of the checkers on each point, kept as one bit in each of several vectors, so the policy is a circuit of about 120 instructions for all 512. Long rounds use all the cores.
+
+A game is only played until its winner is certain, which never changes a count:
+- If no dice can change a race's winner, its games are counted without being played (src/forced.stet).
+- If a race is all but over, only the games that the favorite's first rolls leave in doubt are played (src/sieves.stet).
+- The last few undecided games of each 512 are set aside, and played together with others (src/stragglers.stet).
+
+On four cores with AVX-512, a usual position takes under 1 ms, over half of which is starting the program. Plays that tie take 0.02 to 0.3 s for a hundred million games, or about twice that with only AVX2. It needs 2 to 4 MB, however many games there are. `python3 bench/load.py PROGRAM` times 1,200 varied endings.
 
 ## What's proved, and what's tested
 Proved, for every position:
-- Each side's checkers, on and off the board, total fifteen, in every lane after every die.
-- Each die that's played in a lane moves exactly one checker, legally, unless that side has finished. The moves that lead to each listed play's position are legal too.
+- In a position that's read or that a listed play leads to, the side's checkers, on and off the board, total fifteen. The moves that lead to each listed play's position are legal.
+- The policy, as it's written for one game, always chooses a legal move. That version finds the games that needn't be played, and the lanes have their own.
 - Given how many games each of two plays alone won, they're called too close exactly when the lead is within four standard deviations, and the one that won fewer is never called better.
 
 Only tested:
-- Win counts match a plain version that plays one game at a time with the same dice. That also covers the policy, which dice a roll gives, and whose turn it is.
+- In every lane, each die moves exactly one checker, legally, unless that side has finished, and the side's checkers total fifteen. The lanes are compared with the one-game policy for every die in all 54,264 positions.
+- Win counts match a plain version that plays one game at a time with the same dice. That also covers the policy, which dice a roll gives, whose turn it is, and the games that aren't played to the end.
 - The list of plays is complete, and the moves that are printed lead to the positions that are played out.
 - The dice are fair, the games are counted correctly, and the margins are right.
 - A play only stops getting games when the leader has been shown to beat it, or at the limit.
