@@ -32,7 +32,7 @@ test "win counts are the plain version's, over several rounds and a partly used 
   }
 }
 
-test "win counts are the plain version's when a round is split into several jobs" {
+test "win counts are the plain version's when a round has several blocks" {
   positions = [side([0, 0, 0, 0, 1, 1]), side([0, 1, 0, 0, 0, 1])]
   opponent = side([1, 1, 1, 0, 0, 0])
   outcome = run(positions, opponent, Plan { seed: 5, most_games: 2200 })

@@ -12,11 +12,17 @@ import ./tally { Tally }
 // The games are from each of `positions`, with the opponent to roll.
 pub data Match { positions: List<Side>, opponent: Side, seed: u64 }
 
-// Building a sieve takes as long as playing about this many games would without one.
-const least_sifted_games = 400_000
+// When a shortcut begins to pay. These don't affect any result, and tests lower them.
+pub data Thresholds {
+  // Building a sieve takes as long as playing about this many games would without one.
+  sifted_games: Int = 400_000,
+
+  // Starting the threads takes longer than this much work, which is counted in turns on one board.
+  shared_work: Int = 3_000_000,
+}
 
 // Plays games `start..end`.
-pub fn Match.play(self, start: Game, end: Game) -> Tally {
+pub fn Match.play(self, start: Game, end: Game, least: Thresholds = Thresholds {}) -> Tally {
   require start % batch_size == 0
 
   var round = Tally.new(@positions.size)
@@ -25,8 +31,8 @@ pub fn Match.play(self, start: Game, end: Game) -> Tally {
     return round
   }
 
-  sieve = if end - start >= least_sifted_games { sieves.find(@positions, @opponent) } else { none }
-  part_count = @parts_for(end - start)
+  sieve = if end - start >= least.sifted_games { sieves.find(@positions, @opponent) } else { none }
+  part_count = @parts_for(end - start, least.shared_work)
   if part_count == 1 { return @play_part(sieve, start, end) }
 
   part_size = (end - start).ceil_div(part_count).round_up(lane_count)
@@ -39,11 +45,8 @@ pub fn Match.play(self, start: Game, end: Game) -> Tally {
   round
 }
 
-// Starting the threads takes longer than this much work, which is counted in turns on one board.
-const least_shared_work = 3_000_000
-
 // Returns how many parts to share a round out in. It doesn't affect any result.
-fn Match.parts_for(self, games: Game) -> Int {
+fn Match.parts_for(self, games: Game, least_shared_work: Int) -> Int {
   turns = min(@positions[0].pips(), @opponent.pips()) / 8 + 1
   boards = @positions.size + 5  // The opponent and the dice take about as long as five.
   shares = games / (least_shared_work / (turns * boards))
