@@ -1,0 +1,82 @@
+// The plain version of a game, for claims to refer to. Nothing here runs, and it calls none of the
+// code that it judges.
+import ./board { Counts, Roll }
+
+// One side's checkers on points 1 to 6.
+pub spec data Board { p1: Int, p2: Int, p3: Int, p4: Int, p5: Int, p6: Int }
+
+pub spec fn board_of(counts: Counts) -> Board {
+  Board { p1: counts[1], p2: counts[2], p3: counts[3], p4: counts[4], p5: counts[5], p6: counts[6] }
+}
+
+pub spec fn Board.on(self, point: Int) -> Int {
+  match point {
+    1 => @p1
+    2 => @p2
+    3 => @p3
+    4 => @p4
+    5 => @p5
+    6 => @p6
+    else => 0
+  }
+}
+
+pub spec fn Board.checkers(self) -> Int { @p1 + @p2 + @p3 + @p4 + @p5 + @p6 }
+
+pub spec fn Board.pips(self) -> Int { @p1 + 2 * @p2 + 3 * @p3 + 4 * @p4 + 5 * @p5 + 6 * @p6 }
+
+pub spec fn Board.is_valid(self) -> Bool {
+  @p1 >= 0 and @p2 >= 0 and @p3 >= 0 and @p4 >= 0 and @p5 >= 0 and @p6 >= 0 and @checkers() <= 15
+}
+
+spec fn Board.fills_gap(self, from: Int, die: Int) -> Bool {
+  from > die and @on(from) > 0 and @on(from - die) == 0
+}
+
+// The policy in README.md. It gives 0 if there's no checker left.
+pub spec fn Board.choice(self, die: Int) -> Int {
+  if @on(die) > 0 { return die }
+  if @fills_gap(6, die) { return 6 }
+  if @fills_gap(5, die) { return 5 }
+  if @fills_gap(4, die) { return 4 }
+  if @fills_gap(3, die) { return 3 }
+  if @fills_gap(2, die) { return 2 }
+  if @p6 > 0 { return 6 }
+  if @p5 > 0 { return 5 }
+  if @p4 > 0 { return 4 }
+  if @p3 > 0 { return 3 }
+  if @p2 > 0 { return 2 }
+  Int(@p1 > 0)
+}
+
+pub spec fn Board.moved(self, from: Int, die: Int) -> Board {
+  Board {
+    p1: @p1 - Int(from == 1) + Int(from == 1 + die),
+    p2: @p2 - Int(from == 2) + Int(from == 2 + die),
+    p3: @p3 - Int(from == 3) + Int(from == 3 + die),
+    p4: @p4 - Int(from == 4) + Int(from == 4 + die),
+    p5: @p5 - Int(from == 5) + Int(from == 5 + die),
+    p6: @p6 - Int(from == 6),
+  }
+}
+
+pub spec fn Board.after_die(self, die: Int) -> Board {
+  opaque
+
+  claim if @is_valid() and 1 <= die <= 6 {
+    result.is_valid()
+      and @checkers() - 1 <= result.checkers() <= @checkers()
+      and (result.pips() < @pips() or @checkers() == 0)
+  }
+
+  @moved(@choice(die), die)
+}
+
+// A double has two pairs of dice.
+pub spec fn Board.after_pair(self, roll: Roll) -> Board {
+  @after_die(roll.high).after_die(roll.low)
+}
+
+pub spec fn Board.after_roll(self, roll: Roll) -> Board {
+  if roll.high == roll.low { @after_pair(roll).after_pair(roll) } else { @after_pair(roll) }
+}
