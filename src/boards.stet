@@ -1,6 +1,8 @@
 // One side's checkers in 512 games, and the policy as a circuit that moves them all at once.
 import ./board { Counts, Side, has_moved, is_legal, total }
-import ./planes { Lane, Plane, has, lane_count, no_lanes, plane, word_count }
+import ./planes {
+  Lane, Plane, both, differing, either, has, lane_count, no_lanes, outside, without,
+}
 
 // A plane for each point, or for each face of a die, from 1 up. A lane has one face.
 pub type Points = [Plane; 6]
@@ -82,9 +84,7 @@ pub inline fn Boards.set_up<points, bits>(edit self, side: Side) {
 inline fn Boards.occupied<points, bits>(self) -> Points {
   var held = [no_lanes; 6]
   for point in 0..points {
-    for bit in 0..bits {
-      held[point] = plane(k => held[point][k] | @counts[point][bit][k])
-    }
+    for bit in 0..bits { held[point] = either(held[point], @counts[point][bit]) }
   }
 
   held
@@ -94,23 +94,23 @@ inline fn Boards.occupied<points, bits>(self) -> Points {
 inline fn choose<points>(held: Points, die: Faces) -> Points {
   var from = [no_lanes; 6], has_chosen = no_lanes
   for point in 0..points {
-    has_chosen = plane(k => has_chosen[k] | (held[point][k] & die[point][k]))
+    has_chosen = either(has_chosen, both(held[point], die[point]))
   }
 
   for point in reverse 1..points {
     var fills_gap = no_lanes
     for face in 0..point {
-      fills_gap = plane(k => fills_gap[k] | (die[face][k] & ~held[point - face - 1][k]))
+      fills_gap = either(fills_gap, without(die[face], held[point - face - 1]))
     }
 
-    from[point] = plane(k => held[point][k] & fills_gap[k] & ~has_chosen[k])
-    has_chosen = plane(k => has_chosen[k] | from[point][k])
+    from[point] = without(both(held[point], fills_gap), has_chosen)
+    has_chosen = either(has_chosen, from[point])
   }
 
   // This adds the die's own point, or else the farthest if nothing has been chosen.
   for point in reverse 0..points {
-    from[point] = plane(k => from[point][k] | (held[point][k] & (die[point][k] | ~has_chosen[k])))
-    has_chosen = plane(k => has_chosen[k] | held[point][k])
+    from[point] = either(from[point], both(held[point], either(die[point], outside(has_chosen))))
+    has_chosen = either(has_chosen, held[point])
   }
 
   from
@@ -133,15 +133,13 @@ pub inline fn Boards.play<points, bits>(edit self, die: Faces) {
     // the other.
     var flips = copy from[point]
     for face in 0..points - 1 - point {
-      flips = plane(k => flips[k] | (die[face][k] & from[point + face + 1][k]))
+      flips = either(flips, both(die[face], from[point + face + 1]))
     }
 
     for bit in 0..bits {
-      for k in 0..word_count {
-        was = @counts[point][bit][k]
-        @counts[point][bit][k] = was ^ flips[k]
-        flips[k] &= was ^ from[point][k]
-      }
+      was = copy @counts[point][bit]
+      @counts[point][bit] = differing(was, flips)
+      flips = both(flips, differing(was, from[point]))
     }
   }
 }
@@ -156,17 +154,15 @@ pub inline fn Boards.remaining<points, bits>(self) -> Remaining {
   var others = no_lanes
   for point in 0..points {
     for bit in 0..bits {
-      if (point + 1) << bit > 3 { others = plane(k => others[k] | @counts[point][bit][k]) }
+      if (point + 1) << bit > 3 { others = either(others, @counts[point][bit]) }
     }
   }
 
   (ace, two_aces) = (@counts[0][0], @counts[0][1])
   (deuce, trey) = (@counts[1][0], @counts[2][0])
+  (low, high) = (either(ace, deuce), either(two_aces, trey))
   Remaining {
-    any_checker: plane(k => others[k] | ace[k] | deuce[k] | two_aces[k] | trey[k]),
-    could_miss: plane(k => {
-      low = ace[k] | deuce[k]
-      others[k] | (low & (two_aces[k] | trey[k])) | (two_aces[k] & trey[k])
-    }),
+    any_checker: either(others, either(low, high)),
+    could_miss: either(others, either(both(low, high), both(two_aces, trey))),
   }
 }

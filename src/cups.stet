@@ -4,7 +4,9 @@
 // key for each turn, and a game's roll is a hash of that key and its place in the batch. So the
 // dice depend only on the seed and the game's number, and every play gets the same ones.
 import random
-import ./planes { Plane, Word, lane_count, no_lanes, plane, word_count }
+import ./planes {
+  Plane, Word, both, differing, either, lane_count, no_lanes, plane, without, word_count,
+}
 
 pub const batch_size = 64
 
@@ -164,9 +166,9 @@ inline fn rolls_of(inputs: fn(Int) -> Inputs) -> Rolls {
   var first = [no_lanes; 3], ones = rows[6], twos = rows[7]
   for bit in reverse 0..3 {
     (next, had_one, had_two) = (rows[bit + 3], ones, twos)
-    first[bit] = plane(k => had_two[k] | (had_one[k] & next[k]))
-    ones = plane(k => ~had_one[k] & (had_two[k] ^ next[k]))
-    twos = plane(k => (had_one[k] & ~next[k]) | (had_two[k] & next[k]))
+    first[bit] = either(had_two, both(had_one, next))
+    ones = without(differing(had_two, next), had_one)
+    twos = either(without(had_one, next), both(had_two, next))
   }
 
   Rolls { first, second: [rows[2], ones, twos] }

@@ -6,7 +6,7 @@ import ./board { Side }
 import ./boards { Boards, Circuit }
 import ./cups { Rolls, Seat }
 import ./pairs { Dealer, Pair, Turns }
-import ./planes { Plane, all_lanes, no_lanes, plane }
+import ./planes { Plane, all_lanes, both, either, no_lanes, without }
 
 // In a lane that's `open`, `turn` is the soonest that the side could finish. In any other, it's the
 // turn in which it does.
@@ -88,11 +88,11 @@ simd fn Team.move_within<points, bits>(edit self) {
 
     // If the next turn can't miss, there's no need to throw its dice.
     remaining = runner.boards.remaining<points, bits>()
-    go_on = plane(k => runner.finish.open[k] & remaining.any_checker[k])
-    open = plane(k => go_on[k] & (remaining.could_miss[k] | @dealer.mid_double[k]))
+    go_on = both(runner.finish.open, remaining.any_checker)
+    open = both(go_on, either(remaining.could_miss, @dealer.mid_double))
     runner.finish.update(go_on, open, soonest)
-    any_go_on = plane(k => any_go_on[k] | go_on[k])
-    any_open = plane(k => any_open[k] | open[k])
+    any_go_on = either(any_go_on, go_on)
+    any_open = either(any_open, open)
   }
 
   @unplayed.clear()
@@ -127,9 +127,9 @@ pub inline fn Race.finish(edit self, games: Plane, spare: Size, throw: fn(Seat) 
     leads = planes.less(ours.turn, theirs.turn)
 
     // A game waits for a side that seems to be winning it, but hasn't finished.
-    waiting_for_us = planes.count(plane(k => games[k] & ours.open[k] & leads[k]))
-    waiting_for_them = planes.count(plane(k => games[k] & theirs.open[k] & ~leads[k]))
-    undecided = plane(k => games[k] & ((leads[k] & ours.open[k]) | (~leads[k] & theirs.open[k])))
+    waiting_for_us = planes.count(both(both(games, ours.open), leads))
+    waiting_for_them = planes.count(without(both(games, theirs.open), leads))
+    undecided = both(games, planes.choose(leads, ours.open, theirs.open))
     if waiting_for_us + waiting_for_them <= spare {
       @find_wins()
       return undecided
@@ -137,9 +137,7 @@ pub inline fn Race.finish(edit self, games: Plane, spare: Size, throw: fn(Seat) 
 
     seat: Seat = if waiting_for_us > waiting_for_them { :player } else { :opponent }
     edit team = if seat == :player { @ours } else { @theirs }
-    if team.dealer.needs_throw(plane(k => undecided[k] & team.slowest.open[k])) {
-      team.dealer.add(throw(seat))
-    }
+    if team.dealer.needs_throw(both(undecided, team.slowest.open)) { team.dealer.add(throw(seat)) }
 
     team.advance()
   }

@@ -5,7 +5,7 @@
 // own clock, which counts half turns.
 import ./boards { Faces }
 import ./cups { Rolls }
-import ./planes { Plane, all_lanes, no_lanes, plane }
+import ./planes { Plane, all_lanes, both, differing, either, no_lanes, outside, without }
 
 pub data Pair { high: Faces, low: Faces }
 
@@ -50,7 +50,7 @@ pub inline fn Dealer.soonest_finish(self) -> Turns {
 
 // Says whether `add` has to be called before any of these lanes can have another pair.
 pub inline fn Dealer.needs_throw(self, lanes: Plane) -> Bool {
-  not planes.is_empty(plane(k => lanes[k] & @unthrown[k]))
+  not planes.is_empty(both(lanes, @unthrown))
 }
 
 pub inline fn Dealer.add(edit self, rolls: Rolls) {
@@ -66,26 +66,24 @@ pub inline fn Dealer.deal(edit self) -> Pair {
   var first = [no_lanes; 3], second = [no_lanes; 3]
   for turn in recent {
     for bit in 0..3 {
-      first[bit] = plane(k => first[bit][k] | (turn.lanes[k] & turn.rolls.first[bit][k]))
-      second[bit] = plane(k => second[bit][k] | (turn.lanes[k] & turn.rolls.second[bit][k]))
+      first[bit] = either(first[bit], both(turn.lanes, turn.rolls.first[bit]))
+      second[bit] = either(second[bit], both(turn.lanes, turn.rolls.second[bit]))
     }
   }
 
   var differ = no_lanes
-  for bit in 0..3 {
-    differ = plane(k => differ[k] | (first[bit][k] ^ second[bit][k]))
-  }
+  for bit in 0..3 { differ = either(differ, differing(first[bit], second[bit])) }
 
-  mid_double = plane(k => ~differ[k] & ~@mid_double[k])
+  mid_double = outside(either(differ, @mid_double))
 
   var moving_on = no_lanes
   for edit turn in recent {
     were_here = copy turn.lanes
-    turn.lanes = plane(k => (were_here[k] & mid_double[k]) | moving_on[k])
-    moving_on = plane(k => were_here[k] & ~mid_double[k])
+    turn.lanes = either(both(were_here, mid_double), moving_on)
+    moving_on = without(were_here, mid_double)
   }
 
-  @unthrown = plane(k => @unthrown[k] | moving_on[k])
+  @unthrown = either(@unthrown, moving_on)
   @mid_double = mid_double
   @advance_clock(differ)
   sorted(first, second)
@@ -96,13 +94,13 @@ pub inline fn Dealer.deal(edit self) -> Pair {
 inline fn Dealer.advance_clock(edit self, whole_turn: Plane) {
   half = if @is_near_end() { all_lanes } else { no_lanes }
   lowest = copy @half_turns[0]
-  @half_turns[0] = plane(k => lowest[k] ^ half[k] ^ whole_turn[k])
+  @half_turns[0] = differing(differing(lowest, half), whole_turn)
 
-  var carry = plane(k => (lowest[k] & half[k]) | (whole_turn[k] & (lowest[k] | half[k])))
+  var carry = either(both(lowest, half), both(whole_turn, either(lowest, half)))
   for bit in 1..7 {
     was = copy @half_turns[bit]
-    @half_turns[bit] = plane(k => was[k] ^ carry[k])
-    carry = plane(k => was[k] & carry[k])
+    @half_turns[bit] = differing(was, carry)
+    carry = both(was, carry)
   }
 
   @dealt += 1
@@ -122,11 +120,11 @@ pub inline fn sorted(first: [Plane; 3], second: [Plane; 3]) -> Pair {
 inline fn faces(die: [Plane; 3]) -> Faces {
   (ones, twos, fours) = (die[0], die[1], die[2])
   [
-    plane(k => ~ones[k] & ~twos[k] & ~fours[k]),
-    plane(k => ones[k] & ~twos[k] & ~fours[k]),
-    plane(k => ~ones[k] & twos[k]),
-    plane(k => ones[k] & twos[k]),
-    plane(k => ~ones[k] & fours[k]),
-    plane(k => ones[k] & fours[k]),
+    outside(either(ones, either(twos, fours))),
+    without(ones, either(twos, fours)),
+    without(twos, ones),
+    both(twos, ones),
+    without(fours, ones),
+    both(fours, ones),
   ]
 }

@@ -2,6 +2,8 @@
 // number in each lane takes a plane for each of its bits.
 import masks
 
+part proofs/planes
+
 pub const lane_count = 512
 pub const word_count = 16
 
@@ -14,14 +16,60 @@ pub type Plane = [u32; word_count]
 pub const no_lanes: Plane = [0; word_count]
 pub const all_lanes: Plane = [0xffff_ffff; word_count]
 
+// A lane's bit in its word. Proofs only need to know how the bit operators act on it.
+pub spec fn bit_in(word: u32, lane: Lane) -> Bool {
+  opaque
+  ((word >> (lane / word_count)) & 1) == 1
+}
+
+pub spec fn is_set(lanes: Plane, lane: Lane) -> Bool { bit_in(lanes[lane % word_count], lane) }
+
 pub inline fn plane(word: fn(Word) -> u32) -> Plane {
+  claim every k in 0..word_count { result[k] == word(k) }
+
   var words = [u32(0); word_count]
   for k in 0..word_count { words[k] = word(k) }
   words
 }
 
 pub inline fn has(lanes: Plane, lane: Lane) -> Bool {
+  claim result == is_set(lanes, lane)
+
   ((lanes[lane % word_count] >> (lane / word_count)) & 1) == 1
+}
+
+pub inline fn both(a: Plane, b: Plane) -> Plane {
+  claim every lane: Lane {
+    is_set(result, lane) == (is_set(a, lane) and is_set(b, lane))
+  }
+
+  plane(k => a[k] & b[k])
+}
+
+pub inline fn either(a: Plane, b: Plane) -> Plane {
+  claim every lane: Lane { is_set(result, lane) == (is_set(a, lane) or is_set(b, lane)) }
+
+  plane(k => a[k] | b[k])
+}
+
+pub inline fn differing(a: Plane, b: Plane) -> Plane {
+  claim every lane: Lane { is_set(result, lane) == (is_set(a, lane) != is_set(b, lane)) }
+
+  plane(k => a[k] ^ b[k])
+}
+
+pub inline fn without(a: Plane, b: Plane) -> Plane {
+  claim every lane: Lane {
+    is_set(result, lane) == (is_set(a, lane) and not is_set(b, lane))
+  }
+
+  plane(k => a[k] & ~b[k])
+}
+
+pub inline fn outside(a: Plane) -> Plane {
+  claim every lane: Lane { is_set(result, lane) == not is_set(a, lane) }
+
+  plane(k => ~a[k])
 }
 
 pub inline fn count(lanes: Plane) -> Size {
@@ -40,19 +88,28 @@ pub inline fn first_lanes(lanes: Size) -> Plane {
 
 // Takes each lane from `chosen` if it's in `lanes`, and otherwise from `rest`.
 pub inline fn choose(lanes: Plane, chosen: Plane, rest: Plane) -> Plane {
-  plane(k => (lanes[k] & chosen[k]) | (~lanes[k] & rest[k]))
+  claim every lane: Lane {
+    is_set(result, lane)
+      == if is_set(lanes, lane) { is_set(chosen, lane) } else { is_set(rest, lane) }
+  }
+
+  either(both(lanes, chosen), without(rest, lanes))
 }
 
 const by_bit = [no_lanes, all_lanes]
 
 // Returns the plane for one bit of a number that's the same in every lane.
-pub inline fn of_bit(number: u8, bit: Int) -> Plane { by_bit[(number >> bit) & 1] }
+pub inline fn of_bit(number: u8, bit: Int) -> Plane {
+  claim every lane: Lane { is_set(result, lane) == (((number >> bit) & 1) == 1) }
+
+  by_bit[(number >> bit) & 1]
+}
 
 // Returns the lanes in which `a` is less than `b`. The lowest bit's plane comes first.
 pub inline fn less<bits>(a: [Plane; bits], b: [Plane; bits]) -> Plane {
   var lanes = no_lanes
   for bit in 0..bits {
-    lanes = plane(k => (~a[bit][k] & b[bit][k]) | (lanes[k] & (~a[bit][k] | b[bit][k])))
+    lanes = either(without(b[bit], a[bit]), without(lanes, without(a[bit], b[bit])))
   }
 
   lanes

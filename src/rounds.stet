@@ -4,7 +4,7 @@ import ./board { Side }
 import ./cups { BlockCups, Game, ScatteredCups, batch_size }
 import ./forced
 import ./lanes { Race }
-import ./planes { all_lanes, first_lanes, lane_count, plane }
+import ./planes { all_lanes, both, first_lanes, lane_count, without }
 import ./sieves { Sieve }
 import ./stragglers { Stragglers }
 import ./tally { Tally }
@@ -78,11 +78,11 @@ simd fn Match.play_part(self, sieve: Sieve?, start: Game, end: Game) -> Tally {
     games = if end - first < lane_count { first_lanes(end - first) } else { all_lanes }
     if sieve is some(it) {
       doubtful = it.doubtful(edit cups, edit scratch)
-      part.tally.add_won_by(it.favorite, planes.count(plane(k => games[k] & ~doubtful[k])))
-      part.stragglers.add(plane(k => games[k] & doubtful[k]), first)
+      part.tally.add_won_by(it.favorite, planes.count(without(games, doubtful)))
+      part.stragglers.add(both(games, doubtful), first)
     } else {
       undecided = part.race.finish(games, spare, seat => cups.throw(seat))
-      part.tally.add(part.race.wins, plane(k => games[k] & ~undecided[k]))
+      part.tally.add(part.race.wins, without(games, undecided))
       part.stragglers.add(undecided, first)
     }
 

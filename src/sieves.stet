@@ -4,7 +4,7 @@ import ./board { Side, all_rolls }
 import ./cups { BlockCups, Seat, batches_per_block }
 import ./forced { Search, Target }
 import ./pairs
-import ./planes { Plane, all_lanes, lane_count, no_lanes, plane }
+import ./planes { Plane, all_lanes, both, either, lane_count, no_lanes }
 import ./policy
 
 // A test picks out the games that are still in doubt. It refers to a list of planes, which starts
@@ -75,7 +75,7 @@ pub simd fn Sieve.doubtful(self, edit cups: BlockCups, edit slots: [Plane]) -> P
     edit by_roll = slots[roll_slot(turn, 0)..roll_slot(turn + 1, 0)]
     for high in 0..6 {
       for low in 0..=high {
-        by_roll[high * (high + 1) / 2 + low] = plane(k => pair.high[high][k] & pair.low[low][k])
+        by_roll[high * (high + 1) / 2 + low] = both(pair.high[high], pair.low[low])
       }
     }
   }
@@ -84,7 +84,7 @@ pub simd fn Sieve.doubtful(self, edit cups: BlockCups, edit slots: [Plane]) -> P
   for i, branches in @tests {
     passed = no_lanes
     for branch in branches {
-      passed = plane(k => passed[k] | (slots[branch.roll][k] & slots[branch.then][k]))
+      passed = either(passed, both(slots[branch.roll], slots[branch.then]))
     }
 
     slots[first_test + i] = passed

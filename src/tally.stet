@@ -1,6 +1,6 @@
 // Counts the plays' results, and says what they do and don't show.
 import ./cups { Seat }
-import ./planes { Plane, no_lanes, plane }
+import ./planes { Plane, both, either, no_lanes, without }
 
 pub type Count = Int where it >= 0
 
@@ -25,18 +25,18 @@ pub simd fn Tally.add(edit self, wins: [Plane], counted: Plane) {
 
   var by_all = counted, by_any = no_lanes
   for won in wins {
-    by_all = plane(k => by_all[k] & won[k])
-    by_any = plane(k => by_any[k] | won[k])
+    by_all = both(by_all, won)
+    by_any = either(by_any, won)
   }
 
   @all_won += planes.count(by_all)
-  split = plane(k => by_any[k] & ~by_all[k] & counted[k])
+  split = both(without(by_any, by_all), counted)
   if planes.is_empty(split) { return }
 
   @both_won.grow_to(pair_at(@plays, 0), 0)
   for a, won in wins {
     for b, other in wins[..a + 1] {
-      @both_won[pair_at(a, b)] += planes.count(plane(k => won[k] & other[k] & split[k]))
+      @both_won[pair_at(a, b)] += planes.count(both(both(won, other), split))
     }
   }
 }
