@@ -1,6 +1,6 @@
 // The plain version of a game, for claims to refer to. Nothing here runs, and it calls none of the
 // code that it judges.
-import ./board { Counts, Roll }
+import ./board { Counts, Roll, has_moved, is_legal, total }
 
 // One side's checkers on points 1 to 6.
 pub spec data Board { p1: Int, p2: Int, p3: Int, p4: Int, p5: Int, p6: Int }
@@ -10,6 +10,7 @@ pub spec fn board_of(counts: Counts) -> Board {
 }
 
 pub spec fn Board.on(self, point: Int) -> Int {
+  opaque
   match point {
     1 => @p1
     2 => @p2
@@ -29,24 +30,41 @@ pub spec fn Board.is_valid(self) -> Bool {
   @p1 >= 0 and @p2 >= 0 and @p3 >= 0 and @p4 >= 0 and @p5 >= 0 and @p6 >= 0 and @checkers() <= 15
 }
 
-spec fn Board.fills_gap(self, from: Int, die: Int) -> Bool {
+pub spec fn Board.fills_gap(self, from: Int, die: Int) -> Bool {
   from > die and @on(from) > 0 and @on(from - die) == 0
+}
+
+// The farthest checker that this die takes to an empty point, or 0 if there's none.
+pub spec fn Board.farthest_filling(self, die: Int) -> Int {
+  opaque
+
+  claim result == 0 or (2 <= result <= 6 and @fills_gap(result, die))
+  claim every from in 2..7 { from <= result or not @fills_gap(from, die) }
+
+  if @fills_gap(6, die) { return 6 }
+  if @fills_gap(5, die) { return 5 }
+  if @fills_gap(4, die) { return 4 }
+  if @fills_gap(3, die) { return 3 }
+  if @fills_gap(2, die) { 2 } else { 0 }
+}
+
+pub spec fn Board.farthest(self) -> Int {
+  opaque
+
+  claim result == 0 or (1 <= result <= 6 and @on(result) > 0)
+  claim every from in 1..7 { from <= result or @on(from) <= 0 }
+
+  if @p6 > 0 { return 6 }
+  if @p5 > 0 { return 5 }
+  if @p4 > 0 { return 4 }
+  if @p3 > 0 { return 3 }
+  if @p2 > 0 { 2 } else { Int(@p1 > 0) }
 }
 
 // The policy in README.md. It gives 0 if there's no checker left.
 pub spec fn Board.choice(self, die: Int) -> Int {
   if @on(die) > 0 { return die }
-  if @fills_gap(6, die) { return 6 }
-  if @fills_gap(5, die) { return 5 }
-  if @fills_gap(4, die) { return 4 }
-  if @fills_gap(3, die) { return 3 }
-  if @fills_gap(2, die) { return 2 }
-  if @p6 > 0 { return 6 }
-  if @p5 > 0 { return 5 }
-  if @p4 > 0 { return 4 }
-  if @p3 > 0 { return 3 }
-  if @p2 > 0 { return 2 }
-  Int(@p1 > 0)
+  if @farthest_filling(die) > 0 { @farthest_filling(die) } else { @farthest() }
 }
 
 pub spec fn Board.moved(self, from: Int, die: Int) -> Board {
@@ -70,6 +88,37 @@ pub spec fn Board.after_die(self, die: Int) -> Board {
   }
 
   @moved(@choice(die), die)
+}
+
+// The checkers that aren't on the board are off.
+spec fn Board.counts(self) -> Counts {
+  require @is_valid()
+
+  [u8(15 - @checkers()), u8(@p1), u8(@p2), u8(@p3), u8(@p4), u8(@p5), u8(@p6)]
+}
+
+// Says that a side totals fifteen before and after, and that the die moved exactly one checker,
+// legally, unless there was none left. It knows nothing of the policy.
+pub spec fn is_legal_step(before: Board, after: Board, die: Int) -> Bool {
+  opaque
+  if not (before.is_valid() and after.is_valid()) { return false }
+
+  (was, now) = (before.counts(), after.counts())
+  if total(was) != 15 or total(now) != 15 { return false }
+  if was[0] == 15 { return now == was }
+  any from in 1..7 { is_legal(was, from, die) and has_moved(was, now, from, die) }
+}
+
+pub proof fn policy_is_legal(side: Board, die: Int) {
+  require side.is_valid(), 1 <= die <= 6
+
+  about is_legal_step(side, side.after_die(die), die)
+  claim is_legal_step(side, side.after_die(die), die)
+
+  if side.checkers() > 0 {
+    prove is_legal(side.counts(), side.choice(die), die)
+    prove has_moved(side.counts(), side.after_die(die).counts(), side.choice(die), die)
+  }
 }
 
 // A double has two pairs of dice.
