@@ -84,6 +84,15 @@ pub fn Roll.of(first: Die, second: Die) -> Roll {
 // These are in the order 1-1, 2-1, 2-2, 3-1 and so on.
 pub const all_rolls: List<Roll> = list_rolls()
 
+// Where a roll is in `all_rolls`.
+pub spec fn Roll.index(self) -> Int { Int(@high) * (@high - 1) / 2 + @low - 1 }
+
+pub proof fn every_roll_is_listed(roll: Roll) {
+  claim all_rolls.size == 21 and 0 <= roll.index() < 21 and all_rolls[roll.index()] == roll
+
+  cases roll.high, roll.low
+}
+
 fn list_rolls() -> List<Roll> {
   var rolls = List<Roll>()
   for high in 1..7 {

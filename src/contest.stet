@@ -35,6 +35,7 @@ pub fn Outcome.contenders(self) -> List<Size> {
 // best and who's ahead, or every contender has had the most games that the plan allows.
 pub fn run(positions: [Side], opponent: Side, plan: Plan) -> Outcome {
   require positions.size > 0
+  proved require not opponent.has_finished()
 
   var outcome = Outcome { scores: Scores.new(positions.size), leader: 0 }
   loop {

@@ -1,5 +1,5 @@
-// The plain version of a game, for claims to refer to. Nothing here runs, and it calls none of the
-// code that it judges.
+// The plain version of one side and its policy, for claims to refer to. Nothing here runs, and it
+// calls none of the code that it judges.
 import ./board { Counts, Roll, has_moved, is_legal, total }
 
 // One side's checkers on points 1 to 6.
@@ -29,6 +29,8 @@ pub spec fn Board.pips(self) -> Int { @p1 + 2 * @p2 + 3 * @p3 + 4 * @p4 + 5 * @p
 pub spec fn Board.is_valid(self) -> Bool {
   @p1 >= 0 and @p2 >= 0 and @p3 >= 0 and @p4 >= 0 and @p5 >= 0 and @p6 >= 0 and @checkers() <= 15
 }
+
+pub spec fn Board.is_racing(self) -> Bool { @is_valid() and @checkers() > 0 }
 
 pub spec fn Board.fills_gap(self, from: Int, die: Int) -> Bool {
   from > die and @on(from) > 0 and @on(from - die) == 0
@@ -84,7 +86,7 @@ pub spec fn Board.after_die(self, die: Int) -> Board {
   claim if @is_valid() and 1 <= die <= 6 {
     result.is_valid()
       and @checkers() - 1 <= result.checkers() <= @checkers()
-      and (result.pips() < @pips() or @checkers() == 0)
+      and if @checkers() == 0 { result == self } else { result.pips() < @pips() }
   }
 
   @moved(@choice(die), die)
@@ -127,5 +129,13 @@ pub spec fn Board.after_pair(self, roll: Roll) -> Board {
 }
 
 pub spec fn Board.after_roll(self, roll: Roll) -> Board {
+  opaque
+
+  claim if @is_valid() {
+    result.is_valid()
+      and @checkers() - 4 <= result.checkers() <= @checkers()
+      and (result.pips() < @pips() or @checkers() == 0)
+  }
+
   if roll.high == roll.low { @after_pair(roll).after_pair(roll) } else { @after_pair(roll) }
 }

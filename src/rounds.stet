@@ -24,6 +24,7 @@ pub data Thresholds {
 // Plays games `start..end`.
 pub fn Match.play(self, start: Game, end: Game, least: Thresholds = Thresholds {}) -> Tally {
   require start % batch_size == 0
+  proved require not @opponent.has_finished()
 
   var round = Tally.new(@positions.size)
   if forced.winner(@positions, @opponent) is some(winner) {

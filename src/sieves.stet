@@ -100,6 +100,8 @@ const cost_of_branch = 0.005
 
 // Returns the cheapest sieve, or none if it's quicker just to play every game.
 pub fn find(positions: [Side], opponent: Side) -> Sieve? {
+  proved require not opponent.has_finished()
+
   var best: Sieve? = none, least_cost = cost_of_playing
   for target in forced.targets(positions, opponent) {
     // A roll averages eight pips, so a side that needs over six from each often misses.
