@@ -4,9 +4,13 @@
 // key for each turn, and a game's roll is a hash of that key and its place in the batch. So the
 // dice depend only on the seed and the game's number, and every play gets the same ones.
 import random
+import ./board { Roll }
+import ./games { Dice, Generator, generator_of, hashed_roll, scramble }
 import ./planes {
-  Plane, Word, both, differing, either, lane_count, no_lanes, plane, without, word_count,
+  Lane, Plane, both, differing, either, is_set, lane_count, no_lanes, plane, without, word_count,
 }
+
+part proofs/cups
 
 pub const batch_size = 64
 
@@ -17,6 +21,19 @@ pub type Seat = opponent | player
 
 // One turn's roll in each lane. A die is a number of three bits, from 0 for a 1 to 5 for a 6.
 pub data Rolls { first: [Plane; 3], second: [Plane; 3] }
+
+pub spec fn die_in(die: [Plane; 3], lane: Lane) -> Int {
+  opaque
+
+  claim 1 <= result <= 8
+
+  1 + Int(is_set(die[0], lane)) + 2 * Int(is_set(die[1], lane)) + 4 * Int(is_set(die[2], lane))
+}
+
+pub spec fn Rolls.shows(self, lane: Lane, roll: Roll) -> Bool {
+  (first, second) = (die_in(@first, lane), die_in(@second, lane))
+  max(first, second) == roll.high and min(first, second) == roll.low
+}
 
 // Several `random.Rng`s, laid out so that they can be stepped together.
 type Generators<n> { a: [u64; n], b: [u64; n], c: [u64; n], d: [u64; n] }
@@ -119,18 +136,36 @@ type Inputs { words: [u32; word_count], salts: [u32; word_count] }
 // undone, so a uniform word gives a uniform result. Multiplying is slow to finish, so each step is
 // done for eight vectors before the next.
 inline fn hashes(inputs: fn(Int) -> Inputs) -> [[u32; word_count]; 8] {
+  claim every i in 0..8 {
+    every k in 0..word_count {
+      result[i][k] == second_mix(first_mix(inputs(i).words[k]), inputs(i).salts[k])
+    }
+  }
+
   var bits = [[u32(0); word_count]; 8]
   for i in 0..8 {
+    invariant every done in 0..i {
+      every k in 0..word_count { bits[done][k] == first_mix(inputs(done).words[k]) }
+    }
+
     words = inputs(i).words
     bits[i] = plane(k => (words[k] ^ (words[k] >> 16)) *% 0x85eb_ca6b)
   }
 
+  spec halfway = bits
   for i in 0..8 {
-    salts = inputs(i).salts
-    for k in 0..word_count {
-      salted = bits[i][k] +% salts[k]
-      bits[i][k] = (salted ^ (salted >> 13)) *% 0xc2b2_ae35
+    invariant every left in i..8 { bits[left] == halfway[left] }
+    invariant every done in 0..i {
+      every k in 0..word_count {
+        bits[done][k] == second_mix(halfway[done][k], inputs(done).salts[k])
+      }
     }
+
+    (half, salts) = (bits[i], inputs(i).salts)
+    bits[i] = plane(k => {
+      salted = half[k] +% salts[k]
+      (salted ^ (salted >> 13)) *% 0xc2b2_ae35
+    })
   }
 
   bits
@@ -147,22 +182,114 @@ inline fn times_36(part: u32) -> u32 { part * 4 + part / 2 }
 
 // `inputs` gives those of the lanes that have a certain bit of each word.
 inline fn rolls_of(inputs: fn(Int) -> Inputs) -> Rolls {
+  claim every lane: Lane {
+    result.shows(
+      lane,
+      hashed_roll(
+        inputs(lane / word_count).words[lane % word_count],
+        inputs(lane / word_count).salts[lane % word_count],
+      ),
+    )
+  }
+
   // Each lane gets a byte, and transposing eight rows of those gives a plane for each of its bits.
   var rows = [no_lanes; 8]
   for byte in 0..4 {
-    bits = hashes(row => inputs(8 * byte + row))
-    for row in 0..8 {
-      for k in 0..word_count {
-        rows[row][k] |= (times_36(fraction(bits[row][k])) >> (24 - 8 * byte)) & (0xff << (8 * byte))
+    invariant every row in 0..8 {
+      every k in 0..word_count { has_bytes(rows[row][k], byte) }
+    }
+
+    invariant every bit in 0..8 * byte {
+      every k in 0..word_count {
+        number_at(rows[bit % 8][k], bit / 8)
+          == number_of(second_mix(first_mix(inputs(bit).words[k]), inputs(bit).salts[k]))
       }
+    }
+
+    add_bytes(edit rows, hashes(row => inputs(8 * byte + row)), byte)
+  }
+
+  spec bytes = rows
+  transpose(edit rows)
+  rolls = digits_of(rows)
+  prove every lane: Lane {
+    rolls.shows(
+      lane,
+      hashed_roll(
+        inputs(lane / word_count).words[lane % word_count],
+        inputs(lane / word_count).salts[lane % word_count],
+      ),
+    )
+  } by {
+    (word, salt) = (
+      inputs(lane / word_count).words[lane % word_count],
+      inputs(lane / word_count).salts[lane % word_count],
+    )
+    prove lane_number(rows, lane) == number_of(second_mix(first_mix(word), salt))
+    number_is_roll(word, salt)
+  }
+
+  rolls
+}
+
+// Puts the number from each hash in one byte of its word.
+inline fn add_bytes(edit rows: [Plane; 8], bits: [[u32; word_count]; 8], byte: Int) {
+  proved require 0 <= byte < 4
+  claim every row in 0..8 {
+    every k in 0..word_count {
+      rows[row][k] == with_number((old rows)[row][k], bits[row][k], byte)
     }
   }
 
-  swap_bits(edit rows, 4, 0x0f0f_0f0f)
-  swap_bits(edit rows, 2, 0x3333_3333)
-  swap_bits(edit rows, 1, 0x5555_5555)
+  for row in 0..8 {
+    invariant every left in row..8 { rows[left] == (old rows)[left] }
+    invariant every done in 0..row {
+      every k in 0..word_count {
+        rows[done][k] == with_number((old rows)[done][k], bits[done][k], byte)
+      }
+    }
 
-  // The number is in rows 2 to 7. Dividing it by 6 is long division by 3 of all but its lowest bit.
+    was = copy rows[row]
+    rows[row] = plane(
+      k => was[k] | ((times_36(fraction(bits[row][k])) >> (24 - 8 * byte)) & (0xff << (8 * byte)))
+    )
+  }
+}
+
+inline fn transpose(edit rows: [Plane; 8]) {
+  claim every lane: Lane {
+    lane_number(rows, lane)
+      == number_at((old rows)[lane / word_count % 8][lane % word_count], lane / word_count / 8)
+  }
+
+  swap_bits<4>(edit rows, 0x0f0f_0f0f)
+  spec first = rows
+  swap_bits<2>(edit rows, 0x3333_3333)
+  spec second = rows
+  swap_bits<1>(edit rows, 0x5555_5555)
+  prove every lane: Lane {
+    lane_number(rows, lane)
+      == number_at((old rows)[lane / word_count % 8][lane % word_count], lane / word_count / 8)
+  } by {
+    k = lane % word_count
+    three_swaps_transpose(column(old rows, k), lane / word_count)
+    prove column(first, k) == column(old rows, k).swapped(4)
+    prove column(second, k) == column(first, k).swapped(2)
+    prove column(rows, k) == column(second, k).swapped(1)
+    prove lane_number(rows, lane) == column(rows, k).number(lane / word_count)
+  }
+}
+
+// The number is in rows 2 to 7. Dividing it by 6 is long division by 3 of all but its lowest bit.
+inline fn digits_of(rows: [Plane; 8]) -> Rolls {
+  claim every lane: Lane {
+    if lane_number(rows, lane) < 36 {
+      6 * (die_in(result.first, lane) - 1) + die_in(result.second, lane) - 1
+          == lane_number(rows, lane)
+        and die_in(result.second, lane) <= 6
+    }
+  }
+
   var first = [no_lanes; 3], ones = rows[6], twos = rows[7]
   for bit in reverse 0..3 {
     (next, had_one, had_two) = (rows[bit + 3], ones, twos)
@@ -175,8 +302,19 @@ inline fn rolls_of(inputs: fn(Int) -> Inputs) -> Rolls {
 }
 
 // One of the three stages of transposing 8 by 8 bits.
-inline fn swap_bits(edit rows: [Plane; 8], distance: Int, low_bits: u32) {
+inline fn swap_bits<distance>(edit rows: [Plane; 8], low_bits: u32) {
+  proved require low_bits == low_bits_of(distance)
+  claim every k in 0..word_count { column(rows, k) == column(old rows, k).swapped(distance) }
+
   for row in 0..8 {
+    invariant every i in 0..8 {
+      if is_swapped_by(row, i, distance) {
+        every k in 0..word_count { rows[i][k] == column(old rows, k).swapped_row(i, distance) }
+      } else {
+        rows[i] == (old rows)[i]
+      }
+    }
+
     if (row & distance) == 0 {
       (upper, lower) = (rows[row], rows[row + distance])
       rows[row] = plane(k => (upper[k] & low_bits) | ((lower[k] <<% distance) & ~low_bits))
