@@ -7,7 +7,8 @@ import random
 import ./board { Roll }
 import ./games { Dice, Generator, generator_of, hashed_roll, scramble }
 import ./planes {
-  Lane, Plane, both, differing, either, is_set, lane_count, no_lanes, plane, without, word_count,
+  Lane, Plane, Word, both, differing, either, is_set, lane_count, no_lanes, plane, without,
+  word_count,
 }
 
 part proofs/cups
@@ -35,8 +36,57 @@ pub spec fn Rolls.shows(self, lane: Lane, roll: Roll) -> Bool {
   max(first, second) == roll.high and min(first, second) == roll.low
 }
 
+// Which of a seed's games is in each lane.
+pub spec data Lineup { seed: u64, games: List<Int> }
+
+pub spec fn Lineup.game(self, lane: Lane) -> Int {
+  opaque
+  @games.get(lane) else 0
+}
+
+pub spec fn Lineup.dice(self, lane: Lane, seat: Seat) -> Dice {
+  Dice { seed: @seed, game: @game(lane), seat }
+}
+
+// Whose dice are in some cups, and how many turns each side has had.
+pub spec data Progress { lineup: Lineup, opponent: Int = 0, player: Int = 0 }
+
+pub spec fn Progress.turns(self, seat: Seat) -> Int {
+  if seat == :player { @player } else { @opponent }
+}
+
+pub spec fn Progress.after_turn(self, seat: Seat) -> Progress {
+  Progress {
+    lineup: @lineup,
+    opponent: @opponent + Int(seat == :opponent),
+    player: @player + Int(seat == :player),
+  }
+}
+
+pub trait Cups {
+  spec progress(self) -> Progress
+
+  // Returns the rolls of this side's next turn.
+  throw(edit self, seat: Seat) -> Rolls
+    claim @progress() == (old self).progress().after_turn(seat)
+    claim every lane: Lane {
+      result.shows(
+        lane,
+        @progress().lineup.dice(lane, seat).roll((old self).progress().turns(seat)),
+      )
+    }
+}
+
 // Several `random.Rng`s, laid out so that they can be stepped together.
 type Generators<n> { a: [u64; n], b: [u64; n], c: [u64; n], d: [u64; n] }
+
+spec fn Generators.at<n>(self, i: Int) -> Generator {
+  opaque
+
+  require 0 <= i < n
+
+  Generator { a: @a[i], b: @b[i], c: @c[i], d: @d[i] }
+}
 
 inline fn Generators.blank<n>() -> Generators<n> {
   Generators { a: [0; n], b: [0; n], c: [0; n], d: [0; n] }
@@ -44,22 +94,57 @@ inline fn Generators.blank<n>() -> Generators<n> {
 
 // Each side has generators of its own, and uses every other key.
 inline fn seed_both<n>(edit by_seat: [Generators<n>; 2], seed: u64, batch: fn(Int) -> Int) {
+  claim every i in 0..n {
+    if batch(i) >= 0 {
+      by_seat[0].at(i) == generator_of(seed, batch(i))
+        and by_seat[1].at(i) == generator_of(seed, batch(i)).stepped()
+    }
+  }
+
   for i in 0..n {
+    invariant every done in 0..i {
+      if batch(done) >= 0 {
+        by_seat[0].at(done) == generator_of(seed, batch(done))
+          and by_seat[1].at(done) == generator_of(seed, batch(done))
+      }
+    }
+
     (a, b, c, d) = random.stream(seed, batch(i)).stand_in()
     by_seat[0].put(i, a, b, c, d)
     by_seat[1].put(i, a, b, c, d)
   }
 
-  for i in 0..n { by_seat[1].step(i) }
+  spec seeded = by_seat
+  for i in 0..n {
+    invariant by_seat[0] == seeded[0]
+    invariant every j in 0..n {
+      by_seat[1].at(j) == if j < i { seeded[1].at(j).stepped() } else { seeded[1].at(j) }
+    }
+
+    by_seat[1].step(i)
+  }
 }
 
 inline fn Generators.put<n>(edit self, i: Int, a: u64, b: u64, c: u64, d: u64) {
+  claim every j in 0..n {
+    @at(j) == if j == i { Generator { a, b, c, d } } else { (old self).at(j) }
+  }
+
   (@a[i], @b[i], @c[i], @d[i]) = (a, b, c, d)
 }
 
-inline fn Generators.key<n>(self, i: Int) -> u64 { (@b[i] *% 5).rotate_left(7) *% 9 }
+inline fn Generators.key<n>(self, i: Int) -> u64 {
+  proved require 0 <= i < n
+  claim result == @at(i).key()
+
+  (@b[i] *% 5).rotate_left(7) *% 9
+}
 
 inline fn Generators.step<n>(edit self, i: Int) {
+  claim every j in 0..n {
+    @at(j) == if j == i { (old self).at(j).stepped() } else { (old self).at(j) }
+  }
+
   (a, b, c, d) = (@a[i], @b[i], @c[i], @d[i])
   @put(i, a ^ d ^ b, b ^ c ^ a, c ^ a ^ (b <<% 17), (d ^ b).rotate_left(45))
 }
@@ -67,9 +152,23 @@ inline fn Generators.step<n>(edit self, i: Int) {
 // The two halves of each generator's key.
 type Keys<n> { starts: [u32; n], salts: [u32; n] }
 
+spec fn Keys.has<n>(self, i: Int, key: u64) -> Bool {
+  0 <= i < n and @starts[i] == u32.wrap(key) and @salts[i] == u32.wrap(key >> 32)
+}
+
 inline fn Generators.next_keys<n>(edit self) -> Keys<n> {
+  claim every i in 0..n {
+    result.has(i, (old self).at(i).key()) and @at(i) == (old self).at(i).stepped().stepped()
+  }
+
   var starts = [u32(0); n], salts = [u32(0); n]
   for i in 0..n {
+    invariant every j in 0..n {
+      @at(j) == if j < i { (old self).at(j).stepped().stepped() } else { (old self).at(j) }
+    }
+
+    invariant every done in 0..i { Keys { starts, salts }.has(done, (old self).at(done).key()) }
+
     key = @key(i)
     @step(i)
     @step(i)
@@ -82,73 +181,164 @@ inline fn Generators.next_keys<n>(edit self) -> Keys<n> {
 pub const batches_per_block = lane_count / batch_size
 
 // The dice of 512 games in a row.
-pub type BlockCups { by_seat: [Generators<batches_per_block>; 2] }
+pub type BlockCups {
+  by_seat: [Generators<batches_per_block>; 2],
+  first_batch: ProofOnly<Game>,
+  so_far: ProofOnly<Progress>,
+}
+  claim @so_far.opponent >= 0 and @so_far.player >= 0
+  claim every lane: Lane {
+    @so_far.lineup.game(lane) == batch_size * @first_batch + lane
+  }
+  claim every i in 0..batches_per_block {
+    start = generator_of(@so_far.lineup.seed, @first_batch + i)
+    @by_seat[0].at(i) == start.after(2 * @so_far.opponent)
+      and @by_seat[1].at(i) == start.after(2 * @so_far.player + 1)
+  }
 
-pub inline fn BlockCups.new(seed: u64, first_batch: Int) -> BlockCups {
-  var by_seat = [Generators.blank<batches_per_block>(); 2]
-  seed_both(edit by_seat, seed, i => first_batch + i)
-  BlockCups { by_seat }
+pub spec fn block_lineup(seed: u64, first: Int) -> Lineup {
+  opaque
+
+  claim result.seed == seed
+  claim every lane: Lane { result.game(lane) == first + lane }
+
+  Lineup { seed, games: range_list(first, first + lane_count) }
 }
 
-// Returns the rolls of this side's next turn.
-pub inline fn BlockCups.throw(edit self, seat: Seat) -> Rolls {
-  block_rolls(@by_seat[Int(seat)].next_keys())
+pub inline fn BlockCups.new(seed: u64, first_batch: Game) -> BlockCups {
+  claim result.progress() == Progress { lineup: block_lineup(seed, batch_size * first_batch) }
+
+  var by_seat = [Generators.blank<batches_per_block>(); 2]
+  seed_both(edit by_seat, seed, i => first_batch + i)
+  BlockCups {
+    by_seat,
+    first_batch: proof_only(first_batch),
+    so_far: proof_only(Progress { lineup: block_lineup(seed, batch_size * first_batch) }),
+  }
+}
+
+pub BlockCups is Cups {
+  spec fn progress(self) -> Progress { @so_far }
+
+  inline fn throw(edit self, seat: Seat) -> Rolls {
+    spec turn = @so_far.turns(seat)
+    keys = @by_seat[Int(seat)].next_keys()
+    @so_far = proof_only(@so_far.after_turn(seat))
+    rolls = block_rolls(keys)
+    prove every lane: Lane {
+      rolls.shows(lane, @so_far.lineup.dice(lane, seat).roll(turn))
+    } by {
+      dice = @so_far.lineup.dice(lane, seat)
+      prove dice.game.floor_div(64) == @first_batch + lane / 64
+        and dice.game.floor_mod(64) == lane % 64
+      prove keys.has(lane / 64, dice.generator(turn).key())
+      unfold dice.roll(turn)
+    }
+
+    rolls
+  }
 }
 
 simd fn block_rolls(keys: Keys<batches_per_block>) -> Rolls {
-  rolls_of(bit => {
-    first_lane = bit * word_count
-    batch = first_lane / batch_size
-    Inputs {
-      words: plane(k => keys.starts[batch] +% offset((first_lane + k) % batch_size)),
-      salts: [keys.salts[batch]; word_count],
-    }
-  })
+  claim every lane: Lane {
+    result.shows(
+      lane,
+      hashed_roll(
+        keys.starts[lane / batch_size] +% offset(lane % batch_size),
+        keys.salts[lane / batch_size],
+      ),
+    )
+  }
+
+  rolls_of(
+    (bit, k) => keys.starts[bit * word_count / batch_size]
+      +% offset((bit * word_count + k) % batch_size),
+    (bit, _) => keys.salts[bit * word_count / batch_size],
+  )
 }
 
 // The dice of any 512 games. They cost about three times as much, since no two share a key.
-pub type ScatteredCups { offsets: [u32; lane_count], by_seat: [Generators<lane_count>; 2] }
-
-pub inline fn ScatteredCups.blank() -> ScatteredCups {
-  ScatteredCups { offsets: [0; lane_count], by_seat: [Generators.blank<lane_count>(); 2] }
+pub type ScatteredCups {
+  offsets: [u32; lane_count],
+  by_seat: [Generators<lane_count>; 2],
+  so_far: ProofOnly<Progress>,
 }
+  claim @so_far.opponent >= 0 and @so_far.player >= 0
+  claim every lane: Lane {
+    game = @so_far.lineup.game(lane)
+    start = generator_of(@so_far.lineup.seed, game.floor_div(64))
+    @offsets[lane] == offset(game.floor_mod(64))
+      and @by_seat[0].at(lane) == start.after(2 * @so_far.opponent)
+      and @by_seat[1].at(lane) == start.after(2 * @so_far.player + 1)
+  }
 
 // Starts the dice of these games, one for each lane.
-pub simd fn ScatteredCups.fill(edit self, seed: u64, games: [Game; lane_count]) {
-  seed_both(edit @by_seat, seed, lane => games[lane] / batch_size)
-  for lane in 0..lane_count { @offsets[lane] = offset(games[lane] % batch_size) }
+pub simd fn ScatteredCups.new(seed: u64, games: [Game; lane_count]) -> ScatteredCups {
+  claim result.progress() == Progress { lineup: Lineup { seed, games } }
+
+  var by_seat = [Generators.blank<lane_count>(); 2], offsets = [u32(0); lane_count]
+  seed_both(edit by_seat, seed, lane => games[lane] / batch_size)
+  for lane in 0..lane_count { offsets[lane] = offset(games[lane] % batch_size) }
+  ScatteredCups {
+    offsets,
+    by_seat,
+    so_far: proof_only(Progress { lineup: Lineup { seed, games } }),
+  }
 }
 
-pub simd fn ScatteredCups.throw(edit self, seat: Seat) -> Rolls {
-  keys = @by_seat[Int(seat)].next_keys()
-  rolls_of(bit => Inputs {
-    words: plane(k => keys.starts[bit * word_count + k] +% @offsets[bit * word_count + k]),
-    salts: plane(k => keys.salts[bit * word_count + k]),
-  })
+pub ScatteredCups is Cups {
+  spec fn progress(self) -> Progress { @so_far }
+
+  simd fn throw(edit self, seat: Seat) -> Rolls {
+    spec turn = @so_far.turns(seat)
+    keys = @by_seat[Int(seat)].next_keys()
+    @so_far = proof_only(@so_far.after_turn(seat))
+    rolls = scattered_rolls(keys, @offsets)
+    prove every lane: Lane {
+      rolls.shows(lane, @so_far.lineup.dice(lane, seat).roll(turn))
+    } by {
+      dice = @so_far.lineup.dice(lane, seat)
+      prove keys.has(lane, dice.generator(turn).key())
+      unfold dice.roll(turn)
+    }
+
+    rolls
+  }
+}
+
+inline fn scattered_rolls(keys: Keys<lane_count>, offsets: [u32; lane_count]) -> Rolls {
+  claim every lane: Lane {
+    result.shows(lane, hashed_roll(keys.starts[lane] +% offsets[lane], keys.salts[lane]))
+  }
+
+  rolls_of(
+    (bit, k) => keys.starts[bit * word_count + k] +% offsets[bit * word_count + k],
+    (bit, k) => keys.salts[bit * word_count + k],
+  )
 }
 
 inline fn offset(place_in_batch: Int) -> u32 { u32(place_in_batch) *% 0x9e37_79b9 }
 
-// What's hashed for sixteen lanes in a row.
-type Inputs { words: [u32; word_count], salts: [u32; word_count] }
+type Bit = Int where 0 <= it < 32
+type Row = Int where 0 <= it < 8
 
 // This is MurmurHash3's finalizer with a salt added halfway, up to its last step. Each step can be
 // undone, so a uniform word gives a uniform result. Multiplying is slow to finish, so each step is
 // done for eight vectors before the next.
-inline fn hashes(inputs: fn(Int) -> Inputs) -> [[u32; word_count]; 8] {
+inline fn hashes(word: fn(Row, Word) -> u32, salt: fn(Row, Word) -> u32) -> [[u32; word_count]; 8] {
   claim every i in 0..8 {
     every k in 0..word_count {
-      result[i][k] == second_mix(first_mix(inputs(i).words[k]), inputs(i).salts[k])
+      result[i][k] == second_mix(first_mix(word(i, k)), salt(i, k))
     }
   }
 
   var bits = [[u32(0); word_count]; 8]
   for i in 0..8 {
     invariant every done in 0..i {
-      every k in 0..word_count { bits[done][k] == first_mix(inputs(done).words[k]) }
+      every k in 0..word_count { bits[done][k] == first_mix(word(done, k)) }
     }
 
-    words = inputs(i).words
+    words = plane(k => word(i, k))
     bits[i] = plane(k => (words[k] ^ (words[k] >> 16)) *% 0x85eb_ca6b)
   }
 
@@ -156,12 +346,10 @@ inline fn hashes(inputs: fn(Int) -> Inputs) -> [[u32; word_count]; 8] {
   for i in 0..8 {
     invariant every left in i..8 { bits[left] == halfway[left] }
     invariant every done in 0..i {
-      every k in 0..word_count {
-        bits[done][k] == second_mix(halfway[done][k], inputs(done).salts[k])
-      }
+      every k in 0..word_count { bits[done][k] == second_mix(halfway[done][k], salt(done, k)) }
     }
 
-    (half, salts) = (bits[i], inputs(i).salts)
+    (half, salts) = (bits[i], plane(k => salt(i, k)))
     bits[i] = plane(k => {
       salted = half[k] +% salts[k]
       (salted ^ (salted >> 13)) *% 0xc2b2_ae35
@@ -180,14 +368,14 @@ inline fn fraction(bits: u32) -> u32 { (bits & fraction_mask) ^ (bits >> 16) }
 // 6, ends up in the top six bits.
 inline fn times_36(part: u32) -> u32 { part * 4 + part / 2 }
 
-// `inputs` gives those of the lanes that have a certain bit of each word.
-inline fn rolls_of(inputs: fn(Int) -> Inputs) -> Rolls {
+// `word` and `salt` give what's hashed for the lane at a certain bit of a certain word.
+inline fn rolls_of(word: fn(Bit, Word) -> u32, salt: fn(Bit, Word) -> u32) -> Rolls {
   claim every lane: Lane {
     result.shows(
       lane,
       hashed_roll(
-        inputs(lane / word_count).words[lane % word_count],
-        inputs(lane / word_count).salts[lane % word_count],
+        word(lane / word_count, lane % word_count),
+        salt(lane / word_count, lane % word_count),
       ),
     )
   }
@@ -202,11 +390,15 @@ inline fn rolls_of(inputs: fn(Int) -> Inputs) -> Rolls {
     invariant every bit in 0..8 * byte {
       every k in 0..word_count {
         number_at(rows[bit % 8][k], bit / 8)
-          == number_of(second_mix(first_mix(inputs(bit).words[k]), inputs(bit).salts[k]))
+          == number_of(second_mix(first_mix(word(bit, k)), salt(bit, k)))
       }
     }
 
-    add_bytes(edit rows, hashes(row => inputs(8 * byte + row)), byte)
+    add_bytes(
+      edit rows,
+      hashes((row, k) => word(8 * byte + row, k), (row, k) => salt(8 * byte + row, k)),
+      byte,
+    )
   }
 
   spec bytes = rows
@@ -216,17 +408,14 @@ inline fn rolls_of(inputs: fn(Int) -> Inputs) -> Rolls {
     rolls.shows(
       lane,
       hashed_roll(
-        inputs(lane / word_count).words[lane % word_count],
-        inputs(lane / word_count).salts[lane % word_count],
+        word(lane / word_count, lane % word_count),
+        salt(lane / word_count, lane % word_count),
       ),
     )
   } by {
-    (word, salt) = (
-      inputs(lane / word_count).words[lane % word_count],
-      inputs(lane / word_count).salts[lane % word_count],
-    )
-    prove lane_number(rows, lane) == number_of(second_mix(first_mix(word), salt))
-    number_is_roll(word, salt)
+    (bit, k) = (lane / word_count, lane % word_count)
+    prove lane_number(rows, lane) == number_of(second_mix(first_mix(word(bit, k)), salt(bit, k)))
+    number_is_roll(word(bit, k), salt(bit, k))
   }
 
   rolls

@@ -36,9 +36,9 @@ test "the dice change at exactly each 36th of the fraction" {
 }
 
 test "scattered games get the plain version's dice" (seed: u64, most: Size) {
-  var rng = random.new(seed), games = [Game(0); lane_count], cups = ScatteredCups.blank()
+  var rng = random.new(seed), games = [Game(0); lane_count]
   for edit game in games { game = rng.below(most + 1) }
-  cups.fill(seed, games)
+  var cups = ScatteredCups.new(seed, games)
   turns = [cups.throw(:opponent), cups.throw(:player), cups.throw(:opponent), cups.throw(:player)]
 
   for lane, game in games {

@@ -9,9 +9,13 @@ part proofs/games
 // The four words of a `random.Rng`.
 pub spec data Generator { a: u64, b: u64, c: u64, d: u64 }
 
-pub spec fn Generator.key(self) -> u64 { (@b *% 5).rotate_left(7) *% 9 }
+pub spec fn Generator.key(self) -> u64 {
+  opaque
+  (@b *% 5).rotate_left(7) *% 9
+}
 
 pub spec fn Generator.stepped(self) -> Generator {
+  opaque
   Generator {
     a: @a ^ @d ^ @b,
     b: @b ^ @c ^ @a,

@@ -96,9 +96,9 @@ simd fn Match.play_part(self, sieve: Sieve?, start: Game, end: Game) -> Tally {
 
 // Plays as many of them as there are lanes.
 simd fn Part.play_stragglers(edit self) {
-  var numbers = [Game(0); lane_count], cups = ScatteredCups.blank()
+  var numbers = [Game(0); lane_count]
   games = first_lanes(@stragglers.take_some(edit numbers))
-  cups.fill(@seed, numbers)
+  var cups = ScatteredCups.new(@seed, numbers)
   _ = @race.finish(games, 0, seat => cups.throw(seat))
   @tally.add(@race.wins, games)
 }
