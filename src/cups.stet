@@ -23,12 +23,11 @@ pub type Seat = opponent | player
 // One turn's roll in each lane. A die is a number of three bits, from 0 for a 1 to 5 for a 6.
 pub data Rolls { first: [Plane; 3], second: [Plane; 3] }
 
-pub spec fn die_in(die: [Plane; 3], lane: Lane) -> Int {
+pub spec fn die_in(die: [Plane; 3], lane: Lane) -> Int { 1 + planes.value_in(die, lane) }
+
+pub spec fn Rolls.is_valid(self) -> Bool {
   opaque
-
-  claim 1 <= result <= 8
-
-  1 + Int(is_set(die[0], lane)) + 2 * Int(is_set(die[1], lane)) + 4 * Int(is_set(die[2], lane))
+  every lane: Lane { die_in(@first, lane) <= 6 and die_in(@second, lane) <= 6 }
 }
 
 pub spec fn Rolls.shows(self, lane: Lane, roll: Roll) -> Bool {
@@ -68,6 +67,7 @@ pub trait Cups {
 
   // Returns the rolls of this side's next turn.
   throw(edit self, seat: Seat) -> Rolls
+    claim result.is_valid()
     claim @progress() == (old self).progress().after_turn(seat)
     claim every lane: Lane {
       result.shows(

@@ -24,6 +24,21 @@ pub spec fn bit_in(word: u32, lane: Lane) -> Bool {
 
 pub spec fn is_set(lanes: Plane, lane: Lane) -> Bool { bit_in(lanes[lane % word_count], lane) }
 
+// One lane's number, given a plane for each of up to seven bits, from the lowest up.
+pub spec fn value_in(digits: [Plane], lane: Lane) -> Int {
+  opaque
+
+  claim result >= 0
+
+  Int(digits.size > 0 and is_set(digits[0], lane))
+    + 2 * Int(digits.size > 1 and is_set(digits[1], lane))
+    + 4 * Int(digits.size > 2 and is_set(digits[2], lane))
+    + 8 * Int(digits.size > 3 and is_set(digits[3], lane))
+    + 16 * Int(digits.size > 4 and is_set(digits[4], lane))
+    + 32 * Int(digits.size > 5 and is_set(digits[5], lane))
+    + 64 * Int(digits.size > 6 and is_set(digits[6], lane))
+}
+
 pub inline fn plane(word: fn(Word) -> u32) -> Plane {
   claim every k in 0..word_count { result[k] == word(k) }
 
@@ -78,7 +93,13 @@ pub inline fn count(lanes: Plane) -> Size {
   total
 }
 
-pub inline fn is_empty(lanes: Plane) -> Bool { masks.bitmask_x16(k => lanes[k] != 0) == 0 }
+pub inline fn is_empty(lanes: Plane) -> Bool {
+  claim if result {
+    every lane: Lane { not is_set(lanes, lane) }
+  }
+
+  masks.bitmask_x16(k => lanes[k] != 0) == 0
+}
 
 pub inline fn first_lanes(lanes: Size) -> Plane {
   require lanes <= lane_count
@@ -107,6 +128,10 @@ pub inline fn of_bit(number: u8, bit: Int) -> Plane {
 
 // Returns the lanes in which `a` is less than `b`. The lowest bit's plane comes first.
 pub inline fn less<bits>(a: [Plane; bits], b: [Plane; bits]) -> Plane {
+  claim every lane: Lane {
+    is_set(result, lane) == (value_in(a, lane) < value_in(b, lane))
+  }
+
   var lanes = no_lanes
   for bit in 0..bits {
     lanes = either(without(b[bit], a[bit]), without(lanes, without(a[bit], b[bit])))

@@ -50,3 +50,20 @@ pub proof fn four_a_turn_at_most(side: Board, dice: Dice, used: Int) {
     four_a_turn_at_most(side.after_roll(dice.roll(used)), dice, used + 1)
   }
 }
+
+// How many half turns a side's first pairs of dice take. A double has two pairs, of half a turn
+// each.
+pub spec fn half_turns(dice: Dice, pairs: Int) -> Int {
+  opaque
+
+  decreases max(pairs, 0)
+  claim max(pairs, 0) <= result <= 2 * max(pairs, 0)
+  claim result % 2 == 0 or dice.roll(result / 2).high == dice.roll(result / 2).low
+
+  if pairs <= 0 { return 0 }
+  before = half_turns(dice, pairs - 1)
+  roll = dice.roll(before / 2)
+  before + if roll.high == roll.low { 1 } else { 2 }
+}
+
+pub spec fn Dice.pair(self, n: Int) -> Roll { @roll(half_turns(self, n) / 2) }
