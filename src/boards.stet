@@ -73,6 +73,11 @@ pub spec fn has_room(points: Int, bits: Int, side: Board) -> Bool {
     and (points > 5 or side.p6 == 0)
 }
 
+pub spec fn Boards.is_valid(self, points: Int, bits: Int) -> Bool {
+  opaque
+  every lane: Lane { has_room(points, bits, @in_lane(points, bits, lane)) }
+}
+
 // The number that a lane's die shows, or 0 unless it shows exactly one face.
 pub spec fn face_in(die: Faces, lane: Lane) -> Int {
   opaque
@@ -103,9 +108,9 @@ pub spec fn face_in(die: Faces, lane: Lane) -> Int {
 pub fn Boards.empty() -> Boards { Boards { counts: [[no_lanes; 4]; 6] } }
 
 pub inline fn Boards.set_up<points, bits>(edit self, side: Side) {
-  claim if has_room(points, bits, board_of(side.counts)) {
-    every lane: Lane { @in_lane(points, bits, lane) == board_of(side.counts) }
-  }
+  proved require has_room(points, bits, board_of(side.counts))
+  claim @is_valid(points, bits)
+  claim every lane: Lane { @in_lane(points, bits, lane) == board_of(side.counts) }
 
   for point in 0..points {
     invariant every done in 0..point {
@@ -267,32 +272,28 @@ inline fn Boards.choose<points, bits>(self, die: Faces) -> Points {
 
 // This is the only place where a simulated checker moves.
 pub inline fn Boards.play<points, bits>(edit self, die: Faces) {
+  proved require @is_valid(points, bits), every lane: Lane { face_in(die, lane) > 0 }
+  claim @is_valid(points, bits)
   claim every lane: Lane {
-    before = (old self).in_lane(points, bits, lane)
-    if has_room(points, bits, before) and face_in(die, lane) > 0 {
-      @in_lane(points, bits, lane) == before.after_die(face_in(die, lane))
-        and has_room(points, bits, @in_lane(points, bits, lane))
-    }
+    @in_lane(points, bits, lane)
+      == (old self).in_lane(points, bits, lane).after_die(face_in(die, lane))
   }
 
   // Every lane still totals fifteen, and its move is legal.
   claim every lane: Lane {
-    before = (old self).in_lane(points, bits, lane)
-    if has_room(points, bits, before) and face_in(die, lane) > 0 {
-      is_legal_step(before, @in_lane(points, bits, lane), face_in(die, lane))
-    }
+    is_legal_step(
+      (old self).in_lane(points, bits, lane),
+      @in_lane(points, bits, lane),
+      face_in(die, lane),
+    )
   }
 
   from = @choose<points, bits>(die)
   for point in 0..points {
     invariant every i in point..6 { @counts[i] == (old @counts)[i] }
     invariant every lane: Lane {
-      before = (old self).in_lane(points, bits, lane)
-      every i in 0..point {
-        if has_room(points, bits, before) and face_in(die, lane) > 0 {
-          count_in(@counts[i], bits, lane) == before.after_die(face_in(die, lane)).on(i + 1)
-        }
-      }
+      after = (old self).in_lane(points, bits, lane).after_die(face_in(die, lane))
+      every i in 0..point { count_in(@counts[i], bits, lane) == after.on(i + 1) }
     }
 
     step_count<bits>(edit @counts[point], changing<points>(from, die, point), from[point])

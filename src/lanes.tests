@@ -14,6 +14,19 @@ fn planes_of(dice: [Die; batch_size]) -> [Plane; 3] {
   digits
 }
 
+// Throws the dice that it's given, which have the opponent's turns and the player's alternately.
+type ScriptedCups { turns: List<plain_dice.Rolls>, next_turn: [Int; 2] = [0, 1] }
+
+ScriptedCups is Cups {
+  spec fn progress(self) -> Progress { Progress { lineup: Lineup { seed: 0, games: [] } } }
+
+  fn throw(edit self, seat: Seat) -> Rolls {
+    rolls = @turns[@next_turn[Int(seat)]]
+    @next_turn[Int(seat)] += 2
+    Rolls { first: planes_of(rolls.low), second: planes_of(rolls.high) }
+  }
+}
+
 // Returns none for each game that's left undecided.
 fn wins_with(
   positions: [Side],
@@ -21,13 +34,8 @@ fn wins_with(
   turns: [plain_dice.Rolls],
   spare: Size = 0,
 ) -> List<List<Bool?>> {
-  var race = Race.new(positions, opponent), next_turn = [0, 1]
-  undecided = race.finish(planes.first_lanes(batch_size), spare, seat => {
-    rolls = turns[next_turn[Int(seat)]]
-    next_turn[Int(seat)] += 2
-    Rolls { first: planes_of(rolls.low), second: planes_of(rolls.high) }
-  })
-
+  var race = Race.new(positions, opponent), scripted = ScriptedCups { turns: copy turns }
+  undecided = race.finish(planes.first_lanes(batch_size), spare, edit scripted)
   expect planes.count(undecided) <= spare
   race.wins.map(won => List.filled_by(batch_size, lane => {
     if planes.has(undecided, lane) { none } else { planes.has(won, lane) }

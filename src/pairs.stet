@@ -161,7 +161,7 @@ pub inline fn Dealer.add(edit self, rolls: Rolls) {
 
 // A lane whose roll hasn't been thrown gets two 1s, so its game must already be decided.
 pub inline fn Dealer.deal(edit self) -> Pair {
-  require @dealt < most_pairs
+  proved require @dealt < most_pairs
   claim result.is_valid()
   claim @dealt == old @dealt + 1 and @fewest_pairs == old @fewest_pairs
   claim @turns_thrown() == (old self).turns_thrown()

@@ -87,9 +87,25 @@ pub inline fn outside(a: Plane) -> Plane {
   plane(k => ~a[k])
 }
 
+pub spec fn size_of(lanes: Plane) -> Int {
+  opaque
+
+  claim result >= 0
+  claim (result == 0) == every lane: Lane { not is_set(lanes, lane) }
+
+  range_list(0, lane_count).count(lane => is_set(lanes, lane))
+}
+
 pub inline fn count(lanes: Plane) -> Size {
+  claim result == size_of(lanes) by { words_add_up(lanes) }
+
   var total: u32 = 0
-  for k in 0..word_count { total += u32(lanes[k].count_ones()) }
+  for k in 0..word_count {
+    invariant total == range_list(0, k).sum(done => lanes[done].count_ones())
+
+    total += u32(lanes[k].count_ones())
+  }
+
   total
 }
 
@@ -103,6 +119,7 @@ pub inline fn is_empty(lanes: Plane) -> Bool {
 
 pub inline fn first_lanes(lanes: Size) -> Plane {
   require lanes <= lane_count
+  claim every lane: Lane { is_set(result, lane) == (lane < lanes) }
 
   plane(k => u32((1 << ((lanes + word_count - 1 - k) / word_count)) - 1))
 }

@@ -82,7 +82,7 @@ simd fn Match.play_part(self, sieve: Sieve?, start: Game, end: Game) -> Tally {
       part.tally.add_won_by(it.favorite, planes.count(without(games, doubtful)))
       part.stragglers.add(both(games, doubtful), first)
     } else {
-      undecided = part.race.finish(games, spare, seat => cups.throw(seat))
+      undecided = part.race.finish(games, spare, edit cups)
       part.tally.add(part.race.wins, without(games, undecided))
       part.stragglers.add(undecided, first)
     }
@@ -99,6 +99,6 @@ simd fn Part.play_stragglers(edit self) {
   var numbers = [Game(0); lane_count]
   games = first_lanes(@stragglers.take_some(edit numbers))
   var cups = ScatteredCups.new(@seed, numbers)
-  _ = @race.finish(games, 0, seat => cups.throw(seat))
+  _ = @race.finish(games, 0, edit cups)
   @tally.add(@race.wins, games)
 }

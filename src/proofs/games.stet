@@ -67,3 +67,91 @@ pub spec fn half_turns(dice: Dice, pairs: Int) -> Int {
 }
 
 pub spec fn Dice.pair(self, n: Int) -> Roll { @roll(half_turns(self, n) / 2) }
+
+pub spec fn after_pairs(start: Board, dice: Dice, pairs: Int) -> Board {
+  opaque
+
+  decreases max(pairs, 0)
+  claim if start.is_valid() and pairs >= 0 {
+    result.is_valid()
+      and start.checkers() - 2 * pairs <= result.checkers()
+      and (result.checkers() == 0 or result.pips() <= start.pips() - 2 * pairs)
+  }
+
+  if pairs <= 0 {
+    start
+  } else {
+    after_pairs(start, dice, pairs - 1).after_pair(dice.pair(pairs - 1))
+  }
+}
+
+// How many turns a side takes in all, if it stands like this after some half turns.
+spec fn turns_from_half(side: Board, dice: Dice, halves: Int) -> Int {
+  if halves % 2 == 0 {
+    turns_from(side, dice, halves / 2)
+  } else {
+    turns_from(side.after_pair(dice.roll(halves / 2)), dice, halves / 2 + 1)
+  }
+}
+
+proof fn pairs_make_turns(start: Board, dice: Dice, pairs: Int) {
+  require start.is_valid(), pairs >= 0, after_pairs(start, dice, pairs).is_racing()
+  decreases pairs
+  claim turns_taken(start, dice)
+    == turns_from_half(after_pairs(start, dice, pairs), dice, half_turns(dice, pairs))
+
+  unfold after_pairs(start, dice, pairs)
+  unfold half_turns(dice, pairs)
+  if pairs > 0 {
+    (side, halves) = (after_pairs(start, dice, pairs - 1), half_turns(dice, pairs - 1))
+    pairs_make_turns(start, dice, pairs - 1)
+    unfold turns_from(side, dice, halves / 2)
+    unfold side.after_roll(dice.roll(halves / 2))
+  }
+}
+
+// A side that needs over `more` further pairs can't finish sooner than if they were all doubles.
+pub proof fn finishes_no_sooner(start: Board, dice: Dice, pairs: Int, more: Int) {
+  require start.is_valid(),
+    pairs >= 0,
+    more >= 0,
+    after_pairs(start, dice, pairs).checkers() > 2 * more
+  claim turns_taken(start, dice) >= (half_turns(dice, pairs) + more) / 2 + 1
+
+  (side, halves) = (after_pairs(start, dice, pairs), half_turns(dice, pairs))
+  pairs_make_turns(start, dice, pairs)
+  four_a_turn_at_most(side, dice, halves / 2)
+  four_a_turn_at_most(side.after_pair(dice.roll(halves / 2)), dice, halves / 2 + 1)
+}
+
+proof fn three_pips_cannot_miss(side: Board, roll: Roll) {
+  require side.is_valid(), side.checkers() <= 2, side.pips() <= 3
+  claim side.after_roll(roll).checkers() == 0
+
+  unfold side.after_roll(roll)
+  if roll.high != roll.low {
+    unfold side.after_die(roll.high)
+    prove side.after_die(roll.high).pips() <= 1
+  }
+}
+
+// A side finishes in the turn of its next pair if that's its last, or if no roll could miss.
+pub proof fn finishes_next(start: Board, dice: Dice, pairs: Int) {
+  spec side = after_pairs(start, dice, pairs)
+  spec halves = half_turns(dice, pairs)
+
+  require start.is_valid(), pairs >= 0, side.is_racing()
+
+  claim if after_pairs(start, dice, pairs + 1).checkers() == 0
+      or (halves % 2 == 0 and side.checkers() <= 2 and side.pips() <= 3) {
+    turns_taken(start, dice) == halves / 2 + 1
+  }
+
+  roll = dice.roll(halves / 2)
+  pairs_make_turns(start, dice, pairs)
+  unfold after_pairs(start, dice, pairs + 1)
+  unfold turns_from(side, dice, halves / 2) 2
+  unfold turns_from(side.after_pair(roll), dice, halves / 2 + 1)
+  unfold side.after_roll(roll)
+  if side.checkers() <= 2 and side.pips() <= 3 { three_pips_cannot_miss(side, roll) }
+}

@@ -26,3 +26,54 @@ proof fn constant_in_lane(word: u32, lane: Lane) {
   claim if word == 0 { not bit_in(word, lane) }
   claim if word == 0xffff_ffff { bit_in(word, lane) }
 }
+
+spec fn ones_below(word: u32, bits: Int) -> Int {
+  require 0 <= bits <= 32
+
+  if bits == 0 { 0 } else { ones_below(word, bits - 1) + Int((word >> (bits - 1)) & 1) }
+}
+
+proof fn ones_are_bits(word: u32) {
+  claim word.count_ones() == ones_below(word, 32)
+
+  unfold ones_below(word, 32) 33
+}
+
+// How many of the lanes below `end` are set in word `k`.
+spec fn set_below(lanes: Plane, k: Int, end: Int) -> Int {
+  require 0 <= k < word_count, 0 <= end <= lane_count
+
+  ones_below(lanes[k], (end + word_count - 1 - k) / word_count)
+}
+
+proof fn lanes_add_up(lanes: Plane, end: Int) {
+  require 0 <= end <= lane_count
+  decreases end
+  claim range_list(0, end).count(lane => is_set(lanes, lane))
+    == range_list(0, word_count).sum(k => set_below(lanes, k, end))
+
+  if end > 0 {
+    last = end - 1
+    lanes_add_up(lanes, last)
+    unfold bit_in(lanes[last % word_count], last)
+    prove set_below(lanes, last % word_count, end)
+      == set_below(lanes, last % word_count, last) + Int(is_set(lanes, last))
+    sum_differs_at(
+      range_list(0, word_count),
+      last % word_count,
+      k => set_below(lanes, k, end),
+      k => set_below(lanes, k, last),
+    )
+  }
+}
+
+proof fn words_add_up(lanes: Plane) {
+  claim size_of(lanes) == range_list(0, word_count).sum(k => lanes[k].count_ones())
+
+  lanes_add_up(lanes, lane_count)
+  prove every k in 0..word_count { set_below(lanes, k, lane_count) == lanes[k].count_ones() } by {
+    ones_are_bits(lanes[k])
+  }
+
+  unfold size_of(lanes)
+}
