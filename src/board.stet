@@ -85,7 +85,11 @@ pub fn Roll.of(first: Die, second: Die) -> Roll {
 pub const all_rolls: List<Roll> = list_rolls()
 
 // Where a roll is in `all_rolls`.
-pub spec fn Roll.index(self) -> Int { Int(@high) * (@high - 1) / 2 + @low - 1 }
+pub spec fn Roll.index(self) -> Int {
+  claim 0 <= result < 21
+
+  [0, 1, 3, 6, 10, 15][@high - 1] + @low - 1
+}
 
 pub proof fn every_roll_is_listed(roll: Roll) {
   claim all_rolls.size == 21 and 0 <= roll.index() < 21 and all_rolls[roll.index()] == roll

@@ -75,6 +75,8 @@ simd fn Match.play_part(self, sieve: Sieve?, start: Game, end: Game) -> Tally {
   var scratch = sieve.map(it => it.scratch()) else []
   spare = if end - start >= 64 * lane_count { most_stragglers } else { 0 }
   for first in start..end by lane_count {
+    invariant sieve is none or sieves.is_scratch(scratch)
+
     var cups = BlockCups.new(@seed, first / batch_size)
     games = if end - first < lane_count { first_lanes(end - first) } else { all_lanes }
     if sieve is some(it) {
