@@ -1,8 +1,8 @@
 // The plain version of a game and its dice, for claims to refer to. Nothing here runs.
 import random
-import ./board { Die, Roll }
+import ./board { Die, Roll, Side }
 import ./cups { Seat }
-import ./model { Board }
+import ./model { Board, board_of }
 
 part proofs/games
 
@@ -83,4 +83,18 @@ spec fn plays_out(player: Board, opponent: Board, seed: u64, game: Int, turn: In
 pub spec fn player_wins(player: Board, opponent: Board, seed: u64, game: Int) -> Bool {
   opaque
   plays_out(player, opponent, seed, game, 0)
+}
+
+// Two positions against the same opponent and dice. They may be the same one.
+pub spec data Pairing { first: Side, second: Side, opponent: Side, seed: u64 }
+
+// Some of a seed's games, by their numbers.
+pub spec type Sample = every_game | won_by_both(Pairing)
+
+pub spec fn Sample.has(self, game: Int) -> Bool {
+  opaque
+  :won_by_both(pair) = self else return true
+  opponent = board_of(pair.opponent.counts)
+  player_wins(board_of(pair.first.counts), opponent, pair.seed, game)
+    and player_wins(board_of(pair.second.counts), opponent, pair.seed, game)
 }
