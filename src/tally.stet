@@ -1,68 +1,163 @@
 // Counts the plays' results, and says what they do and don't show.
 import ./cups { Seat }
-import ./planes { Plane, both, either, no_lanes, without }
+import ./planes { Lane, Plane, both, either, is_set, lane_count, no_lanes, without }
+
+part proofs/tally
 
 pub type Count = Int where it >= 0
 
 // How some plays did on the same games. It only keeps counts, so its size doesn't depend on how
 // many games there were.
 pub type Tally {
-  plays: Size,
+  pub readonly plays: Size,
   all_won: Count,
 
   // For each pair, out of the other games. `pair_at` says where. It's empty until two plays differ.
   both_won: List<Count>,
 }
+  claim @both_won.is_empty() or @both_won.size == triangle(@plays)
 
-// A play is paired with itself too, which counts its wins.
-fn pair_at(a: Size, b: Size) -> Size { max(a, b) * (max(a, b) + 1) / 2 + min(a, b) }
+// How many games both of two plays won. A play is paired with itself too, which counts its wins.
+pub spec fn Tally.together(self, a: Int, b: Int) -> Int {
+  opaque
+  @all_won + (@both_won.get(place_of(a, b)) else 0)
+}
 
-pub fn Tally.new(plays: Size) -> Tally { Tally { plays, all_won: 0, both_won: [] } }
+// How many of the `counted` lanes are in both `a` and `b`.
+pub spec fn shared_lanes(a: Plane, b: Plane, counted: Plane) -> Int {
+  opaque
+  range_list(0, lane_count)
+    .count(lane => is_set(a, lane) and is_set(b, lane) and is_set(counted, lane))
+}
+
+fn pair_at(a: Size, b: Size) -> Size {
+  claim result == place_of(a, b)
+
+  max(a, b) * (max(a, b) + 1) / 2 + min(a, b)
+}
+
+pub fn Tally.new(plays: Size) -> Tally {
+  claim result.plays == plays
+  claim every a in 0..plays {
+    every b in 0..plays { result.together(a, b) == 0 }
+  }
+
+  Tally { plays, all_won: 0, both_won: [] }
+}
 
 // Adds the games in `counted`. `wins` has those that each play won.
 pub simd fn Tally.add(edit self, wins: [Plane], counted: Plane) {
   require wins.size == @plays
+  claim @plays == old @plays
+  claim every a in 0..@plays {
+    every b in 0..@plays {
+      @together(a, b) == (old self).together(a, b) + shared_lanes(wins[a], wins[b], counted)
+    }
+  }
 
   var by_all = counted, by_any = no_lanes
-  for won in wins {
+  for at, won in wins {
+    invariant every lane: Lane {
+      is_set(by_all, lane) == (is_set(counted, lane) and every i in 0..at { is_set(wins[i], lane) })
+    }
+
+    invariant every lane: Lane {
+      is_set(by_any, lane) == any i in 0..at { is_set(wins[i], lane) }
+    }
+
     by_all = both(by_all, won)
     by_any = either(by_any, won)
   }
 
   @all_won += planes.count(by_all)
   split = both(without(by_any, by_all), counted)
+  prove every a in 0..@plays {
+    every b in 0..@plays {
+      shared_lanes(wins[a], wins[b], counted)
+        == planes.size_of(by_all) + shared_lanes(wins[a], wins[b], split)
+    }
+  } by {
+    shared_lanes_split(wins[a], wins[b], counted, by_all, split)
+  }
+
   if planes.is_empty(split) { return }
 
   @both_won.grow_to(pair_at(@plays, 0), 0)
+  add_pairs(edit @both_won, wins, split)
+}
+
+inline fn add_pairs(edit counts: [Count], wins: [Plane], lanes: Plane) {
+  proved require counts.size == triangle(wins.size)
+  claim has_added(counts, old counts, wins, lanes, counts.size)
+
   for a, won in wins {
+    invariant has_added(counts, old counts, wins, lanes, triangle(a))
+
     for b, other in wins[..a + 1] {
-      @both_won[pair_at(a, b)] += planes.count(both(both(won, other), split))
+      invariant has_added(counts, old counts, wins, lanes, triangle(a) + b)
+
+      spec before = counts
+      shared = both(both(won, other), lanes)
+      prove planes.size_of(shared)
+        == shared_lanes(won, other, lanes)
+        == shared_lanes(other, won, lanes)
+      counts[pair_at(a, b)] += planes.count(shared)
+      proof one_more_pair(counts, before, old counts, wins, lanes, a, b)
     }
   }
 }
 
 // Adds games that one seat won from every position.
 pub fn Tally.add_won_by(edit self, winner: Seat, games: Count) {
+  claim @plays == old @plays
+  claim every a in 0..@plays {
+    every b in 0..@plays {
+      @together(a, b) == (old self).together(a, b) + if winner == :player { games } else { 0 }
+    }
+  }
+
   if winner == :player { @all_won += games }
 }
 
 // Adds a tally of the same plays on other games.
 pub fn Tally.join(edit self, other: Tally) {
   require other.plays == @plays
+  claim @plays == old @plays
+  claim every a in 0..@plays {
+    every b in 0..@plays {
+      @together(a, b) == (old self).together(a, b) + other.together(a, b)
+    }
+  }
 
   @all_won += other.all_won
   @both_won.grow_to(max(@both_won.size, other.both_won.size), 0)
-  for at, count in other.both_won { @both_won[at] += count }
+  spec before = @both_won
+  for at, count in other.both_won {
+    invariant @both_won.size == before.size
+    invariant every i in 0..before.size {
+      @both_won[i] == before[i] + if i < at { other.both_won[i] } else { 0 }
+    }
+
+    @both_won[at] += count
+  }
 }
 
 fn Tally.both(self, a: Size, b: Size) -> Count {
+  claim @all_won + result == @together(a, b)
+
   if @both_won.is_empty() { 0 } else { @both_won[pair_at(a, b)] }
 }
 
-pub fn Tally.wins(self, play: Size) -> Count { @all_won + @both(play, play) }
+pub fn Tally.wins(self, play: Size) -> Count {
+  claim result == @together(play, play)
+
+  @all_won + @both(play, play)
+}
 
 // Returns how many games `play` won and `other` lost.
 pub fn Tally.won_alone(self, play: Size, other: Size) -> Count {
+  claim result == @together(play, play) - @together(play, other)
+
   @both(play, play) - @both(play, other)
 }
 
