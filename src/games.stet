@@ -98,3 +98,12 @@ pub spec fn Sample.has(self, game: Int) -> Bool {
   player_wins(board_of(pair.first.counts), opponent, pair.seed, game)
     and player_wins(board_of(pair.second.counts), opponent, pair.seed, game)
 }
+
+// How many of games `start..end` are in a sample.
+pub spec fn Sample.count(self, start: Int, end: Int) -> Int {
+  opaque
+
+  claim result >= 0 and (start < end or result == 0)
+
+  range_list(start, max(start, end)).count(game => @has(game))
+}

@@ -1,16 +1,38 @@
 // Plays a range of games from some positions, and tallies them.
 import parallel
 import ./board { Side }
-import ./cups { BlockCups, Game, ScatteredCups, batch_size }
-import ./forced
+import ./cups { BlockCups, Game, ScatteredCups, Seat, batch_size }
+import ./forced { wins_from_all }
+import ./games { Pairing, Sample, counts_join }
 import ./lanes { Race }
-import ./planes { all_lanes, both, first_lanes, lane_count, without }
+import ./planes { Lane, Plane, all_lanes, both, first_lanes, is_set, lane_count, without }
 import ./sieves { Sieve }
-import ./stragglers { Stragglers }
-import ./tally { Tally }
+import ./stragglers { Stragglers, among, in_lanes }
+import ./tally { Tally, shared_lanes }
+
+part proofs/rounds
 
 // The games are from each of `positions`, with the opponent to roll.
 pub data Match { positions: List<Side>, opponent: Side, seed: u64 }
+
+// The games that the plain version wins from both of two positions.
+pub spec fn Match.won_by_both(self, a: Int, b: Int) -> Sample {
+  require 0 <= a < @positions.size, 0 <= b < @positions.size
+
+  :won_by_both(Pairing {
+    first: @positions[a],
+    second: @positions[b],
+    opponent: @opponent,
+    seed: @seed,
+  })
+}
+
+// Says that a tally has exactly the plain version's counts for games `start..end`.
+pub spec fn Match.is_tallied(self, round: Tally, start: Int, end: Int) -> Bool {
+  round.plays == @positions.size and every a in 0..@positions.size {
+    every b in 0..@positions.size { round.together(a, b) == @won_by_both(a, b).count(start, end) }
+  }
+}
 
 // When a shortcut begins to pay. These don't affect any result, and tests lower them.
 pub data Thresholds {
@@ -23,12 +45,21 @@ pub data Thresholds {
 
 // Plays games `start..end`.
 pub fn Match.play(self, start: Game, end: Game, least: Thresholds = Thresholds {}) -> Tally {
-  require start % batch_size == 0
+  require start % batch_size == 0, start <= end
   proved require not @opponent.has_finished()
+  claim @is_tallied(result, start, end)
 
-  var round = Tally.new(@positions.size)
   if forced.winner(@positions, @opponent) is some(winner) {
+    var round = Tally.new(@positions.size)
     round.add_won_by(winner, end - start)
+    prove every a in 0..@positions.size {
+      every b in 0..@positions.size {
+        @won_by_both(a, b).count(start, end) == if winner == :player { end - start } else { 0 }
+      }
+    } by {
+      forced_games_count(self, winner, start, end, a, b)
+    }
+
     return round
   }
 
@@ -36,13 +67,41 @@ pub fn Match.play(self, start: Game, end: Game, least: Thresholds = Thresholds {
   part_count = @parts_for(end - start, least.shared_work)
   if part_count == 1 { return @play_part(sieve, start, end) }
 
-  part_size = (end - start).ceil_div(part_count).round_up(lane_count)
-  parts = parallel.filled_by((end - start).ceil_div(part_size), part => {
+  @share_out(sieve, start, end, (end - start).ceil_div(part_count).ceil_div(lane_count))
+}
+
+// Plays a round on all the cores, in parts of this many blocks.
+fn Match.share_out(self, sieve: Sieve?, start: Game, end: Game, blocks: Int) -> Tally {
+  require blocks > 0
+  proved require start % batch_size == 0, start <= end, @can_use(sieve)
+  claim @is_tallied(result, start, end)
+
+  part_size = blocks * lane_count
+  part_count = (end - start).ceil_div(part_size)
+  parts = parallel.filled_by(part_count, part => {
     first = start + part * part_size
+    proof part_is_inside(start, end, blocks, part)
     @play_part(sieve, first, first + min(part_size, end - first))
   })
 
-  for part in parts { round.join(part) }
+  var round = Tally.new(@positions.size)
+  for at, part in parts {
+    invariant @is_tallied(round, start, min(start + at * part_size, end))
+
+    spec first = start + at * part_size
+    spec last = min(first + part_size, end)
+    proof part_is_inside(start, end, blocks, at)
+    prove @is_tallied(part, first, last)
+    round.join(part)
+    prove every a in 0..@positions.size {
+      every b in 0..@positions.size {
+        round.together(a, b) == @won_by_both(a, b).count(start, last)
+      }
+    } by {
+      counts_join(@won_by_both(a, b), start, first, last)
+    }
+  }
+
   round
 }
 
@@ -65,6 +124,9 @@ const most_stragglers = 24
 type Part { seed: u64, race: Race, stragglers: Stragglers, tally: Tally }
 
 simd fn Match.play_part(self, sieve: Sieve?, start: Game, end: Game) -> Tally {
+  proved require start % batch_size == 0, start <= end, @can_use(sieve)
+  claim @is_tallied(result, start, end)
+
   var part = Part {
     seed: @seed,
     race: Race.new(@positions, @opponent),
@@ -74,33 +136,136 @@ simd fn Match.play_part(self, sieve: Sieve?, start: Game, end: Game) -> Tally {
 
   var scratch = sieve.map(it => it.scratch()) else []
   spare = if end - start >= 64 * lane_count { most_stragglers } else { 0 }
-  for first in start..end by lane_count {
+  for block in 0..(end - start).ceil_div(lane_count) {
     invariant sieve is none or sieves.is_scratch(scratch)
-
-    var cups = BlockCups.new(@seed, first / batch_size)
-    games = if end - first < lane_count { first_lanes(end - first) } else { all_lanes }
-    if sieve is some(it) {
-      doubtful = it.doubtful(edit cups, edit scratch)
-      part.tally.add_won_by(it.favorite, planes.count(without(games, doubtful)))
-      part.stragglers.add(both(games, doubtful), first)
-    } else {
-      undecided = part.race.finish(games, spare, edit cups)
-      part.tally.add(part.race.wins, without(games, undecided))
-      part.stragglers.add(undecided, first)
+    invariant part.is_for(self) and part.stragglers.size < lane_count
+    invariant every a in 0..@positions.size {
+      every b in 0..@positions.size {
+        part.accounts(self, a, b)
+          == @won_by_both(a, b).count(start, min(start + block * lane_count, end))
+      }
     }
 
-    if part.stragglers.size >= lane_count { part.play_stragglers() }
+    first = start + block * lane_count
+    spec last = min(first + lane_count, end)
+    lanes = if end - first < lane_count { first_lanes(end - first) } else { all_lanes }
+    if sieve is some(it) {
+      part.sift_block(first, lanes, it, edit scratch, proof_only(self))
+    } else {
+      part.play_block(first, lanes, spare, proof_only(self))
+    }
+
+    prove every a in 0..@positions.size {
+      every b in 0..@positions.size {
+        part.accounts(self, a, b) == @won_by_both(a, b).count(start, last)
+      }
+    } by {
+      first_lanes_count(@won_by_both(a, b), lanes, first, last - first)
+      counts_join(@won_by_both(a, b), start, first, last)
+    }
+
+    if part.stragglers.size >= lane_count { part.play_stragglers(proof_only(self)) }
   }
 
-  if part.stragglers.size > 0 { part.play_stragglers() }
+  if part.stragglers.size > 0 { part.play_stragglers(proof_only(self)) }
   take part.tally
 }
 
+// Counts the games of a block that a sieve decides, and sets the others aside.
+inline fn Part.sift_block(
+  edit self,
+  first: Game,
+  lanes: Plane,
+  sieve: Sieve,
+  edit scratch: [Plane],
+  whole: ProofOnly<Match>,
+) {
+  proved require @is_for(whole),
+    first % batch_size == 0,
+    whole.can_use(sieve),
+    sieves.is_scratch(scratch)
+  proved require every lane: Lane { not is_set(lanes, lane) or first + lane <= Int.max_value() }
+  claim @has_added(old self, whole, lanes, first) and sieves.is_scratch(scratch)
+
+  var cups = BlockCups.new(@seed, first / batch_size)
+  doubtful = sieve.doubtful(edit cups, edit scratch)
+  (sure, unsure) = (without(lanes, doubtful), both(lanes, doubtful))
+  prove every lane: Lane {
+    if is_set(sure, lane) {
+      wins_from_all(sieve.favorite, whole.positions, whole.opponent, whole.seed, first + lane)
+    }
+  } by {
+    prove sieve.target.is_met(whole.seed, first + lane)
+  }
+
+  @tally.add_won_by(sieve.favorite, planes.count(sure))
+  @stragglers.add(unsure, first)
+  prove every a in 0..whole.positions.size {
+    every b in 0..whole.positions.size {
+      @accounts(whole, a, b)
+        == (old self).accounts(whole, a, b) + in_lanes(lanes, first, whole.won_by_both(a, b))
+    }
+  } by {
+    lanes_split(whole.won_by_both(a, b), lanes, sure, unsure, first)
+    sure_lanes_count(whole, sieve.favorite, sure, first, a, b)
+  }
+}
+
+// Plays a block until at most `spare` of its games are undecided, and sets those aside.
+inline fn Part.play_block(
+  edit self,
+  first: Game,
+  lanes: Plane,
+  spare: Size,
+  whole: ProofOnly<Match>,
+) {
+  proved require @is_for(whole), first % batch_size == 0
+  claim @has_added(old self, whole, lanes, first)
+
+  var cups = BlockCups.new(@seed, first / batch_size)
+  undecided = @race.finish(lanes, spare, edit cups)
+  decided = without(lanes, undecided)
+  @tally.add(@race.wins, decided)
+  @stragglers.add(undecided, first)
+  prove every a in 0..whole.positions.size {
+    every b in 0..whole.positions.size {
+      @accounts(whole, a, b)
+        == (old self).accounts(whole, a, b) + in_lanes(lanes, first, whole.won_by_both(a, b))
+    }
+  } by {
+    lanes_split(whole.won_by_both(a, b), lanes, decided, undecided, first)
+    decided_lanes_count(whole.won_by_both(a, b), @race.wins[a], @race.wins[b], decided, first)
+  }
+}
+
 // Plays as many of them as there are lanes.
-simd fn Part.play_stragglers(edit self) {
+simd fn Part.play_stragglers(edit self, whole: ProofOnly<Match>) {
+  proved require @is_for(whole)
+  claim @is_for(whole) and @stragglers.size == max(old @stragglers.size - lane_count, 0)
+  claim every a in 0..whole.positions.size {
+    every b in 0..whole.positions.size {
+      @accounts(whole, a, b) == (old self).accounts(whole, a, b)
+    }
+  }
+
   var numbers = [Game(0); lane_count]
-  games = first_lanes(@stragglers.take_some(edit numbers))
+  count = @stragglers.take_some(edit numbers)
+  lanes = first_lanes(count)
   var cups = ScatteredCups.new(@seed, numbers)
-  _ = @race.finish(games, 0, edit cups)
-  @tally.add(@race.wins, games)
+  _ = @race.finish(lanes, 0, edit cups)
+  @tally.add(@race.wins, lanes)
+  prove every a in 0..whole.positions.size {
+    every b in 0..whole.positions.size {
+      shared_lanes(@race.wins[a], @race.wins[b], lanes)
+        == among(numbers[..count], whole.won_by_both(a, b))
+    }
+  } by {
+    scattered_lanes_count(
+      whole.won_by_both(a, b),
+      @race.wins[a],
+      @race.wins[b],
+      lanes,
+      numbers[..count],
+    )
+  }
 }

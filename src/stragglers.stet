@@ -17,6 +17,10 @@ pub type Stragglers {
 
 // How many of a sample's games are here. A game that was here twice would count twice.
 pub spec fn Stragglers.held(self, sample: Sample) -> Int {
+  opaque
+
+  claim 0 <= result <= among(@listed, :every_game) + in_pieces(@pieces, :every_game)
+
   among(@listed, sample) + in_pieces(@pieces, sample)
 }
 
@@ -36,6 +40,7 @@ pub fn Stragglers.new() -> Stragglers {
 
 // Adds some lanes of the block that starts with game `first`.
 pub inline fn Stragglers.add(edit self, lanes: Plane, first: Game) {
+  claim @size <= old @size + lane_count
   claim every sample: Sample {
     @held(sample) == (old self).held(sample) + in_lanes(lanes, first, sample)
   }

@@ -155,3 +155,13 @@ pub proof fn finishes_next(start: Board, dice: Dice, pairs: Int) {
   unfold side.after_roll(roll)
   if side.checkers() <= 2 and side.pips() <= 3 { three_pips_cannot_miss(side, roll) }
 }
+
+pub proof fn counts_join(sample: Sample, start: Int, middle: Int, end: Int) {
+  require start <= middle <= end
+  claim sample.count(start, end) == sample.count(start, middle) + sample.count(middle, end)
+
+  range_list_join(start, middle, end)
+  unfold sample.count(start, end)
+  unfold sample.count(start, middle)
+  unfold sample.count(middle, end)
+}
