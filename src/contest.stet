@@ -1,8 +1,12 @@
 // Plays out every choice, and spends further games on those that are close to the best.
 import ./board { Side }
 import ./cups { batch_size }
+import ./games { counts_join, player_wins }
+import ./model { board_of }
 import ./rounds { Match }
-import ./tally { Count, Record, Scores, Verdict }
+import ./tally { Count, Record, Scores, Tally, Verdict, are_distinct, entry_of, verdict_on }
+
+part proofs/contest
 
 pub type Trials = Int where it >= 1
 
@@ -14,8 +18,15 @@ pub data Plan {
 
 pub data Outcome { scores: Scores, leader: Size } where leader < scores.records.size
 
+pub spec fn Outcome.race_verdict(self) -> Verdict {
+  best = @scores.records[@leader]
+  verdict_on(best.wins, best.games - best.wins)
+}
+
 // Says whether the player is ahead in the race, after the leading play.
 pub fn Outcome.race(self) -> Verdict {
+  claim result == @race_verdict()
+
   best = @scores.records[@leader]
   tally.judge(best.wins, best.losses())
 }
@@ -23,12 +34,30 @@ pub fn Outcome.race(self) -> Verdict {
 // Returns the plays that the leader hasn't been shown to beat, including itself. The leader can
 // change, so a play that has dropped out may come back.
 pub fn Outcome.contenders(self) -> List<Size> {
+  claim are_distinct(result, @scores.records.size)
+  claim every i in 0..@scores.records.size {
+    result.has(i) == (@scores.verdict(@leader, i) != :ahead)
+  }
+
   var contenders = List<Size>()
-  for i in 0..@scores.records.size {
-    if @scores.duel(@leader, i).verdict() != :ahead { contenders.push(i) }
+  for play in 0..@scores.records.size {
+    invariant are_distinct(contenders, play)
+    invariant every i in 0..play { contenders.has(i) == (@scores.verdict(@leader, i) != :ahead) }
+
+    if @scores.duel(@leader, play).verdict() != :ahead { contenders.push(play) }
   }
 
   contenders
+}
+
+// Says that the leader has beaten every other play, and that it's clear who's ahead.
+pub spec fn Outcome.is_settled(self) -> Bool {
+  @race_verdict() != :too_close
+    and every i in 0..@scores.records.size { i == @leader or @scores.verdict(@leader, i) == :ahead }
+}
+
+pub spec fn is_win(position: Side, opponent: Side, seed: u64, game: Int) -> Bool {
+  player_wins(board_of(position.counts), board_of(opponent.counts), seed, game)
 }
 
 // `positions` has the player's checkers after each play. It goes on until it's clear which play is
@@ -36,38 +65,115 @@ pub fn Outcome.contenders(self) -> List<Size> {
 pub fn run(positions: [Side], opponent: Side, plan: Plan) -> Outcome {
   require positions.size > 0
   proved require not opponent.has_finished()
+  claim result.scores.records.size == positions.size
 
+  // Each play's win count is what playing its games one at a time gives.
+  claim every i, record in result.scores.records {
+    record.wins
+      == range_list(0, record.games).count(game => is_win(positions[i], opponent, plan.seed, game))
+  }
+
+  // So is each pair's count of the games that both played and only one won.
+  claim every i in 0..positions.size {
+    every j in 0..positions.size {
+      shared = min(result.scores.records[i].games, result.scores.records[j].games)
+      result.scores.alone(i, j) == range_list(0, shared).count(game => {
+        is_win(positions[i], opponent, plan.seed, game)
+          and not is_win(positions[j], opponent, plan.seed, game)
+      })
+    }
+  }
+
+  // Every play gets some games, and none gets more than the leader or the limit.
+  claim every record in result.scores.records {
+    0 < record.games <= result.scores.records[result.leader].games <= plan.most_games
+  }
+
+  // A play only stops short of the limit once the leader has been shown to beat it, and the leader
+  // only once it has beaten all the others and the race is clear.
+  claim every i, record in result.scores.records {
+    record.games == plan.most_games
+      or result.scores.verdict(result.leader, i) == :ahead
+      or (i == result.leader and result.is_settled())
+  }
+
+  // No play won more than the leader of the games that both played.
+  claim every i in 0..positions.size {
+    result.scores.alone(i, result.leader) <= result.scores.alone(result.leader, i)
+  }
+
+  spec whole = Match { positions, opponent, seed: plan.seed }
   var outcome = Outcome { scores: Scores.new(positions.size), leader: 0 }
   loop {
+    invariant is_plain(outcome.scores, whole) and plan.is_followed(outcome.scores.records)
+    invariant leads(outcome.scores.records, outcome.leader)
+
     entrants = next_entrants(outcome, plan)
-    if entrants.is_empty() { return outcome }
+    if entrants.is_empty() {
+      proof plain_scores_are_counts(outcome.scores, whole)
+      proof leader_is_unbeaten(outcome, whole, plan)
+      return outcome
+    }
 
     start = outcome.scores.records[entrants[0]].games
     end = start + min(max(start, plan.first_round), plan.most_games - start)
+    playing = with_those_further_on(entrants, outcome.scores.records, start)
+    next = Match { positions: playing.map(i => positions[i]), opponent, seed: plan.seed }
+    round = next.play(start, end)
 
-    // No game's result is kept, so those that are further on play again beside any that catch up.
-    var playing = copy entrants
-    for i, record in outcome.scores.records {
-      if record.games > start { playing.push(i) }
+    spec before = outcome.scores
+    var scores = take outcome.scores
+    scores.add(playing, start, end, round)
+    proof round_keeps_scores_plain(before, scores, whole, plan, playing, start, next, round)
+    outcome = Outcome { leader: find_leader(scores.records), scores }
+  }
+}
+
+// No game's result is kept, so those that are further on play again beside any that catch up.
+fn with_those_further_on(entrants: [Size], records: [Record], start: Count) -> List<Size> {
+  proved require are_distinct(entrants, records.size),
+    every i in entrants { records[i].games == start }
+  claim are_distinct(result, records.size) and every i in result { records[i].games >= start }
+  claim every i, record in records { record.games <= start or result.has(i) }
+
+  var playing = copy entrants
+  for at, record in records {
+    invariant are_distinct(playing, records.size)
+    invariant every i in playing {
+      records[i].games == start or (records[i].games > start and i < at)
     }
 
-    games = Match { positions: playing.map(i => positions[i]), opponent, seed: plan.seed }
-    outcome.scores.add(playing, start, end, games.play(start, end))
-    outcome.leader = find_leader(outcome.scores.records)
+    invariant every i in 0..at { records[i].games <= start or playing.has(i) }
+
+    if record.games > start { playing.push(at) }
   }
+
+  playing
 }
 
 // Returns the plays for the next round, which have all had equally many games. One that has come
 // back catches up before the others go on.
 fn next_entrants(outcome: Outcome, plan: Plan) -> List<Size> {
+  spec records = outcome.scores.records
+  proved require every record in records { record.games <= plan.most_games }
+  claim are_distinct(result, records.size)
+  claim every i in result {
+    records[i].games == records[result[0]].games < plan.most_games
+  }
+
+  claim if result.is_empty() { outcome.is_over(plan) }
+
   contenders = outcome.contenders()
   fewest =
     contenders.map(i => outcome.scores.records[i].games).min() else panic("the leader contends")
+  prove contenders.has(outcome.leader)
   is_settled = contenders.size == 1 and outcome.race() != :too_close
   if is_settled or fewest == plan.most_games { return [] }
   contenders.filter(i => outcome.scores.records[i].games == fewest)
 }
 
 fn find_leader(records: [Record]) -> Size {
+  claim leads(records, result)
+
   records.find_min_by(record => (-record.games, -record.wins)) else panic("a roll has a play")
 }

@@ -167,34 +167,144 @@ pub type Scores {
   pub readonly records: List<Record>,
   won_alone: List<Count>,  // A row for each play, and a column for the one that lost.
 }
+  claim @won_alone.size == @records.size * @records.size
+
+// How many games one play won and another lost.
+pub spec fn Scores.alone(self, winner: Int, loser: Int) -> Int {
+  cell_in(@won_alone, @records.size, winner, loser)
+}
 
 pub fn Scores.new(plays: Size) -> Scores {
+  claim result.records.size == plays
+    and every record in result.records { record == Record { games: 0, wins: 0 } }
+  claim every i in 0..plays {
+    every j in 0..plays { result.alone(i, j) == 0 }
+  }
+
   Scores {
     records: List.filled(plays, Record { games: 0, wins: 0 }),
     won_alone: List.filled(plays * plays, Count(0)),
   }
 }
 
+pub spec fn are_distinct(plays: [Size], size: Int) -> Bool {
+  every b in 0..plays.size {
+    plays[b] < size and every a in 0..b { plays[a] != plays[b] }
+  }
+}
+
+// Where a play is among `plays`, or -1.
+pub spec fn entry_of(plays: [Size], play: Int) -> Int {
+  opaque
+
+  claim if result == -1 {
+    every other in plays { other != play }
+  } else {
+    0 <= result < plays.size and plays[result] == play
+  }
+
+  plays.find_where(other => other == play) else -1
+}
+
+// Says that each play that had had `start` games has had the round added, and so has each pair
+// that it's in. Nothing else has changed.
+pub spec fn Scores.has_added(
+  self,
+  before: Scores,
+  plays: [Size],
+  start: Int,
+  end: Int,
+  round: Tally,
+) -> Bool {
+  @records.size == before.records.size
+    and (every i in 0..@records.size {
+      (a, was) = (entry_of(plays, i), before.records[i])
+      if a >= 0 and was.games == start {
+        @records[i].games == end and @records[i].wins == was.wins + round.together(a, a)
+      } else {
+        @records[i] == was
+      }
+    })
+    and every i in 0..@records.size {
+      every j in 0..@records.size {
+        (a, b) = (entry_of(plays, i), entry_of(plays, j))
+        is_new = a >= 0
+          and b >= 0
+          and (before.records[i].games == start or before.records[j].games == start)
+        @alone(i, j)
+          == before.alone(i, j)
+            + if is_new { round.together(a, a) - round.together(a, b) } else { 0 }
+      }
+    }
+}
+
 // Adds a tally of games `start..end` for `plays`. Some may have had those games already, and are
 // only there to be compared with the others. Every play that has had them must be there.
 pub fn Scores.add(edit self, plays: [Size], start: Count, end: Count, round: Tally) {
   require plays.size == round.plays
+  proved require are_distinct(plays, @records.size)
+  claim @has_added(old self, plays, start, end, round)
 
-  is_new = plays.map(play => @records[play].games == start)
-  for a, play in plays {
-    if is_new[a] {
-      @records[play] = Record { games: end, wins: @records[play].wins + round.wins(a) }
+  add_duels(edit @won_alone, @records, plays, start, round)
+  for at, play in plays {
+    invariant @records.size == old @records.size
+    invariant every i in 0..@records.size {
+      (a, was) = (entry_of(plays, i), (old @records)[i])
+      if 0 <= a < at and was.games == start {
+        @records[i].games == end and @records[i].wins == was.wins + round.together(a, a)
+      } else {
+        @records[i] == was
+      }
     }
 
+    prove entry_of(plays, play) == at
+    if @records[play].games == start {
+      @records[play] = Record { games: end, wins: @records[play].wins + round.wins(at) }
+    }
+  }
+}
+
+// Adds the round to each pair in which either play hasn't had its games yet.
+fn add_duels(
+  edit won_alone: [Count],
+  records: [Record],
+  plays: [Size],
+  start: Count,
+  round: Tally,
+) {
+  proved require are_distinct(plays, records.size)
+  claim has_duels(won_alone, old won_alone, records, plays, start, round, plays.size, 0)
+
+  for a, play in plays {
+    invariant has_duels(won_alone, old won_alone, records, plays, start, round, a, 0)
+
     for b, other in plays {
-      if is_new[a] or is_new[b] {
-        @won_alone[play * @records.size + other] += round.won_alone(a, b)
+      invariant has_duels(won_alone, old won_alone, records, plays, start, round, a, b)
+
+      prove entry_of(plays, play) == a and entry_of(plays, other) == b
+      if records[play].games == start or records[other].games == start {
+        add_to_cell(edit won_alone, records.size, play, other, round.won_alone(a, b))
       }
     }
   }
 }
 
+inline fn add_to_cell(edit cells: [Count], width: Size, row: Size, column: Size, count: Count) {
+  proved require column < width
+  claim every i in 0..width {
+    every j in 0..width {
+      cell_in(cells, width, i, j)
+        == cell_in(old cells, width, i, j) + if i == row and j == column { count } else { 0 }
+    }
+  }
+
+  cells[row * width + column] += count
+}
+
 pub fn Scores.duel(self, first: Size, second: Size) -> Duel {
+  claim result.games == min(@records[first].games, @records[second].games)
+  claim result.only_first == @alone(first, second) and result.only_second == @alone(second, first)
+
   Duel {
     games: min(@records[first].games, @records[second].games),
     only_first: @won_alone[first * @records.size + second],
@@ -233,9 +343,29 @@ pub fn Duel.gap(self) -> F64 {
   F64(@only_first - @only_second) / F64(@games)
 }
 
-pub fn Duel.verdict(self) -> Verdict { judge(@only_first, @only_second) }
+pub fn Duel.verdict(self) -> Verdict {
+  claim result == verdict_on(@only_first, @only_second)
+
+  judge(@only_first, @only_second)
+}
 
 pub type Verdict = ahead | behind | too_close
+
+// The rule in README.md: a lead only counts if it's over four standard deviations.
+pub spec fn verdict_on(ours: Int, theirs: Int) -> Verdict {
+  opaque
+
+  claim if ours == theirs >= 0 { result == :too_close }
+  claim if result == :ahead { ours > theirs }
+
+  if (ours - theirs) * (ours - theirs) <= 16 * (ours + theirs) { return :too_close }
+  if ours > theirs { :ahead } else { :behind }
+}
+
+// What the games that two plays shared say of the first.
+pub spec fn Scores.verdict(self, first: Int, second: Int) -> Verdict {
+  verdict_on(@alone(first, second), @alone(second, first))
+}
 
 // A lead has to be this many standard deviations. The usual two would be too few, since many pairs
 // are compared, and again after every round. Luck gives four about once in 16,000 comparisons.
@@ -243,6 +373,7 @@ const deviations = 4
 
 // Says whether one count is further from the other than tosses of a fair coin would explain.
 pub fn judge(ours: Count, theirs: Count) -> Verdict {
+  claim result == verdict_on(ours, theirs)
   claim (result == :too_close) == ((ours - theirs) * (ours - theirs) <= 16 * (ours + theirs))
 
   // It never favors the side that won less, or decides on a handful of games.

@@ -63,3 +63,34 @@ proof fn shared_lanes_split(a: Plane, b: Plane, counted: Plane, by_all: Plane, s
   unfold shared_lanes(a, b, split)
   unfold planes.size_of(by_all)
 }
+
+spec fn cell_in(cells: [Count], width: Int, row: Int, column: Int) -> Int {
+  opaque
+
+  claim result >= 0
+
+  cells.get(row * width + column) else 0
+}
+
+// Says that a round has been added for each pair of `plays` before (`row`, `column`), and no other.
+spec fn has_duels(
+  cells: [Count],
+  before: [Count],
+  records: [Record],
+  plays: [Size],
+  start: Count,
+  round: Tally,
+  row: Int,
+  column: Int,
+) -> Bool {
+  every i in 0..records.size {
+    every j in 0..records.size {
+      (a, b) = (entry_of(plays, i), entry_of(plays, j))
+      is_done = a >= 0 and b >= 0 and (a < row or (a == row and b < column))
+      is_new = records[i].games == start or records[j].games == start
+      cell_in(cells, records.size, i, j)
+        == cell_in(before, records.size, i, j)
+          + if is_done and is_new { round.together(a, a) - round.together(a, b) } else { 0 }
+    }
+  }
+}
