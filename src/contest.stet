@@ -51,9 +51,15 @@ pub fn Outcome.contenders(self) -> List<Size> {
 }
 
 // Says that the leader has beaten every other play, and that it's clear who's ahead.
-pub spec fn Outcome.is_settled(self) -> Bool {
-  @race_verdict() != :too_close
-    and every i in 0..@scores.records.size { i == @leader or @scores.verdict(@leader, i) == :ahead }
+pub spec fn Outcome.is_settled(self) -> Bool { @has_best_play() and @race_verdict() != :too_close }
+
+pub spec fn Outcome.has_best_play(self) -> Bool {
+  every i in 0..@scores.records.size { i == @leader or @scores.verdict(@leader, i) == :ahead }
+}
+
+// Says that no play won more than the leader of the games that both played.
+pub spec fn Outcome.is_led(self) -> Bool {
+  every i in 0..@scores.records.size { @scores.alone(i, @leader) <= @scores.alone(@leader, i) }
 }
 
 pub spec fn is_win(position: Side, opponent: Side, seed: u64, game: Int) -> Bool {
@@ -97,10 +103,7 @@ pub fn run(positions: [Side], opponent: Side, plan: Plan) -> Outcome {
       or (i == result.leader and result.is_settled())
   }
 
-  // No play won more than the leader of the games that both played.
-  claim every i in 0..positions.size {
-    result.scores.alone(i, result.leader) <= result.scores.alone(result.leader, i)
-  }
+  claim result.is_led()
 
   spec whole = Match { positions, opponent, seed: plan.seed }
   var outcome = Outcome { scores: Scores.new(positions.size), leader: 0 }

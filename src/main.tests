@@ -1,6 +1,7 @@
 // These tests run the real main on a simulated machine.
 import server/scenarios { CommandResult, run_command }
-import ./fixtures { plain_wins, side }
+import ./board { Roll, Side }
+import ./fixtures { Placing, placed, plain_duel, plain_results, plain_wins, side }
 
 fn with_tool(scene: fn()) { scenarios.run(main, autostart: false, scene) }
 
@@ -57,4 +58,112 @@ test "the win counts that test/run.sh expects of the built program are the plain
   opponent = side([2, 2, 2, 3, 3, 3])
   expect plain_wins(side([1, 2, 2, 3, 2, 3]), opponent, seed: 7, games: 1000) == 604
   expect plain_wins(side([2, 2, 2, 3, 3, 2]), opponent, seed: 7, games: 1000) == 566
+}
+
+// A line of the table of plays, and the plain version's games from the position that it leads to.
+data Line { play: Text, wins: Text, rivals: List<Int>, won: List<Bool> }
+
+// Makes the moves of a play that's written like "6/2 4/off(3)".
+fn after_written(start: Side, play: Str) -> Side {
+  var counts = start.counts
+  for word in play.words() {
+    (move, times) = word.cut('(')
+    (from, some(to)) = move.cut('/') else panic("a move has a slash")
+    count = u8(number(times?.trim_suffix(")") else "1"))
+    counts[number(from)] -= count
+    counts[if to == "off" { 0 } else { number(to) }] += count
+  }
+
+  side([counts[1], counts[2], counts[3], counts[4], counts[5], counts[6]])
+}
+
+fn number(text: Str) -> Int { text.to_int() else panic("not a number") }
+
+// Reads places that are written like "1, 2, 4-7".
+fn places_in(words: [Str]) -> List<Int> {
+  var places = List<Int>()
+  for word in words {
+    (first, last) = word.trim_suffix(",").cut('-')
+    for place in number(first)..=number(last else first) { places.push(place) }
+  }
+
+  places
+}
+
+fn is_too_close(ours: Int, theirs: Int) -> Bool {
+  F64((ours - theirs).abs()) <= 4.0 * F64(ours + theirs).sqrt()
+}
+
+fn written(position: Side) -> Text { position.counts[1..].map(count => "{count}").join(",") }
+
+// Checks the wins and verdicts that the command prints for 200 games, and returns its last two
+// lines.
+fn expect_plain_report(player: Side, opponent: Side, roll: Roll, seed: u64) -> List<Text> {
+  race = "{written(player)} {written(opponent)} {roll.high}-{roll.low}"
+  printed = run_command("{race} --trials 200 --seed {seed}").stdout
+  rows = printed.lines()
+
+  var lines = List<Line>()
+  for i, row in rows[7..rows.size - 3] {
+    words = row.words().list()
+    wins_at = words.find_where(word => word.ends_with("%")) else panic("a line has a share")
+    expect words[0] == "{i + 1}" and words[wins_at + 2] == "200"
+
+    play = words[1..wins_at].join(" ")
+    rivals = places_in(words[wins_at + if i == 0 { 3 } else { 4 }..])
+    won = plain_results(after_written(player, play), opponent, seed, 200)
+    lines.push(Line { play, wins: words[wins_at], rivals, won })
+  }
+
+  wins = lines.map(line => line.won.count(is_win => is_win))
+  expect wins.reversed().is_sorted()
+  for i, line in lines {
+    expect line.wins == "{wins[i] / 2}.{(wins[i] % 2 * 50).zero_pad(2)}%"
+    for j, other in lines {
+      duel = plain_duel(line.won, other.won)
+      expect line.rivals.has(j + 1) == (i != j and is_too_close(duel.only_first, duel.only_second))
+    }
+  }
+
+  (advice, verdict) = (rows[rows.size - 2], rows[rows.size - 1])
+  expect (advice == "The only play is {lines[0].play}.") == (lines.size == 1)
+  expect (advice == "The best play is {lines[0].play}.")
+    == (lines.size > 1 and lines[0].rivals.is_empty())
+  expect advice.starts_with("Too close to separate: {lines[0].play} and ")
+    == not lines[0].rivals.is_empty()
+  if lines[0].rivals is [place] { expect advice.ends_with(" and {lines[place - 1].play}.") }
+
+  is_clear = not is_too_close(wins[0], 200 - wins[0])
+  expect (verdict == "The player is ahead, and wins {lines[0].wins} of the games.")
+    == (is_clear and wins[0] > 100)
+  expect verdict.starts_with("The opponent is ahead") == (is_clear and wins[0] < 100)
+  [advice, verdict]
+}
+
+table Ending | player: [u8; 6]    | opponent: [u8; 6]  | roll: Roll    | advice: Str     | verdict: Str {
+  only       | [0, 0, 0, 0, 0, 3] | [0, 1, 0, 0, 1, 0] | Roll.of(6, 6) | "The only play" | "The player"
+  clear      | [0, 1, 0, 0, 0, 1] | [0, 0, 0, 0, 1, 0] | Roll.of(6, 2) | "The best play" | "The player"
+  close      | [0, 1, 0, 1, 0, 1] | [1, 1, 0, 0, 1, 0] | Roll.of(2, 1) | "Too close"     | "The opponent"
+  even       | [1, 1, 1, 0, 0, 0] | [0, 1, 0, 0, 1, 0] | Roll.of(2, 1) | "Too close"     | "The race"
+}
+
+test "each kind of verdict follows from the plain version's games" with scenarios {
+  ending = each(Ending.all)
+  with_tool(() => {
+    last = expect_plain_report(side(ending.player), side(ending.opponent), ending.roll, 1)
+    expect last[0].starts_with(ending.advice) and last[1].starts_with(ending.verdict)
+  })
+}
+
+type FewCheckers = Placing where 1 <= it.size <= 6
+
+test "the wins and verdicts that are printed are the plain version's" (
+  ours: FewCheckers,
+  theirs: FewCheckers,
+  roll: Roll,
+  seed: u64,
+) with scenarios {
+  with_tool(() => {
+    _ = expect_plain_report(placed(ours), placed(theirs), roll, seed)
+  })
 }

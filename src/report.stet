@@ -21,9 +21,29 @@ fn side_row(name: Str, side: Side) -> List<Text> {
 // A play's line in the table. `gap` is how far it trails the leader on the games that both played.
 type Standing { index: Size, play: read Play, record: Record, gap: F64 }
 
+// Says that every play has one line, with its own counts, and that the leader's is the first.
+spec fn is_ranking(standings: [Standing], plays: [Play], outcome: Outcome) -> Bool {
+  plays.size == outcome.scores.records.size == standings.size
+    and standings[0].index == outcome.leader
+    and (every standing in standings { standing.is_of(plays, outcome) })
+    and (every i in 0..plays.size {
+      any standing in standings { standing.index == i }
+    })
+    and every b in 0..standings.size {
+      every a in 0..b { standings[a].index != standings[b].index }
+    }
+}
+
+spec fn Standing.is_of(self, plays: [Play], outcome: Outcome) -> Bool {
+  @index < plays.size == outcome.scores.records.size
+    and @play == plays[@index]
+    and @record == outcome.scores.records[@index]
+}
+
 // `outcome` has a record for each of `plays`.
 pub fn results(roll: Roll, plays: [Play], outcome: Outcome) -> Text {
   require plays.size == outcome.scores.records.size
+  proved require outcome.is_led()
 
   standings = rank(plays, outcome)
   count = plays.size.with_noun("legal play", "legal plays")
@@ -31,7 +51,7 @@ pub fn results(roll: Roll, plays: [Play], outcome: Outcome) -> Text {
     The player rolled {roll.high}-{roll.low}, and has {count}.
 
     {standings_table(standings, outcome.scores)}
-    {advice(standings, outcome.scores)}
+    {advice(standings, plays, outcome)}
     {race_text(outcome)}
 
     """
@@ -40,25 +60,46 @@ pub fn results(roll: Roll, plays: [Play], outcome: Outcome) -> Text {
 // Plays are ranked by their gaps and not their own chances, since one that stopped early may have
 // had a lucky run of dice that the leader shared.
 fn rank(plays: [Play], outcome: Outcome) -> List<Standing> {
+  proved require plays.size == outcome.scores.records.size
+  claim is_ranking(result, plays, outcome)
+
   var standings = List<Standing>()
   for i, record in outcome.scores.records {
+    invariant standings.size == i
+    invariant every at, standing in standings {
+      standing.index == at and standing.is_of(plays, outcome)
+    }
+
     gap = outcome.scores.duel(outcome.leader, i).gap()
-    standings.insert(if i == outcome.leader { 0 } else { i }, Standing {
-      index: i,
-      play: plays[i],
-      record,
-      gap,
-    })
+    standings.push(Standing { index: i, play: plays[i], record, gap })
+  }
+
+  leading = standings.remove(outcome.leader)
+  prove every i in 0..plays.size {
+    i == outcome.leader or standings[i - Int(i > outcome.leader)].index == i
   }
 
   standings.sort_by(standing => standing.gap)
-  standings
+  [leading] + standings
 }
 
 // Returns the places, counting from 1, of the other plays that this one can't be separated from.
 fn rivals(standings: [Standing], scores: Scores, at: Size) -> List<Int> {
+  proved require at < standings.size
+  claim every place in result { 1 <= place <= standings.size }
+  claim every i, other in standings {
+    result.has(i + 1)
+      == (i != at and scores.verdict(standings[at].index, other.index) == :too_close)
+  }
+
   var places = List<Int>()
   for i, other in standings {
+    invariant every place in places { 1 <= place <= i }
+    invariant every done in 0..i {
+      places.has(done + 1)
+        == (done != at and scores.verdict(standings[at].index, standings[done].index) == :too_close)
+    }
+
     if i != at and scores.duel(standings[at].index, other.index).verdict() == :too_close {
       places.push(i + 1)
     }
@@ -88,11 +129,28 @@ fn standings_table(standings: [Standing], scores: Scores) -> Text {
   unicode.format_table(rows, [:right, :left, :right, :right, :right, :right, :left])
 }
 
-fn advice(standings: [Standing], scores: Scores) -> Text {
-  best = notation.play_text(standings[0].play.moves)
+fn advice(standings: [Standing], plays: [Play], outcome: Outcome) -> Text {
+  spec leading = notation.play_text(plays[outcome.leader].moves)
+  proved require is_ranking(standings, plays, outcome), outcome.is_led()
+
+  // A play is called the best exactly when it has been shown to beat every other.
+  claim if plays.size == 1 {
+    result == "The only play is {leading}."
+  } else if outcome.has_best_play() {
+    result == "The best play is {leading}."
+  } else {
+    result.starts_with("Too close to separate: {leading} and ")
+  }
+
+  best = notation.play_text(plays[outcome.leader].moves)
   if standings.size == 1 { return "The only play is {best}." }
 
-  match rivals(standings, scores, 0) {
+  close = rivals(standings, outcome.scores, 0)
+  prove close.is_empty()
+    or (close.has(close[0])
+      and outcome.scores.verdict(outcome.leader, standings[close[0] - 1].index) == :too_close)
+  prove close.is_empty() == outcome.has_best_play()
+  match close {
     [] => "The best play is {best}."
     [place] => {
       other = notation.play_text(standings[place - 1].play.moves)
@@ -103,6 +161,12 @@ fn advice(standings: [Standing], scores: Scores) -> Text {
 }
 
 fn race_text(outcome: Outcome) -> Text {
+  claim match outcome.race_verdict() {
+    :ahead => result.starts_with("The player is ahead")
+    :behind => result.starts_with("The opponent is ahead")
+    :too_close => result.starts_with("The race is too close")
+  }
+
   best = outcome.scores.records[outcome.leader]
   match outcome.race() {
     :ahead => "The player is ahead, and wins {percent(best.chance())} of the games."

@@ -357,6 +357,7 @@ pub spec fn verdict_on(ours: Int, theirs: Int) -> Verdict {
 
   claim if ours == theirs >= 0 { result == :too_close }
   claim if result == :ahead { ours > theirs }
+  claim if result == :behind { ours < theirs or ours < 0 }
 
   if (ours - theirs) * (ours - theirs) <= 16 * (ours + theirs) { return :too_close }
   if ours > theirs { :ahead } else { :behind }
