@@ -43,6 +43,12 @@ expect_line '3  5/off 3/1  <0.01%  ±0.01%    4,096,000  <0.01%'
 expect_line ' 2  6/4 5/3(2) 2/off   84.61%  ±0.01%  100,000,000  <0.01%  1'
 expect_line ' 3  6/4 5/3 4/2 2/off  84.41%  ±0.20%      128,000   0.17%'
 
+# The player wins every one of these games, though the dice could go the other way. A share is only
+# printed as 100.00% if it's exactly that, so this shows a single game that no core played.
+"$PROGRAM" 0,0,0,0,1,2 0,0,0,0,0,15 2-1 --trials 4000000 > out
+expect_line '1  6/4 6/5  100.00%  ±0.01%  4,000,000          2-4'
+expect_line '4  5/3 3/2  100.00%  ±0.01%  4,000,000   0.00%  1-3'
+
 # No dice can change this result, so the most trials take no time.
 "$PROGRAM" 2,2,2,3,3,3 1,0,0,0,0,0 1-1 --trials 9223372036854775807 > out
 test "$(grep -c ' 9,223,372,036,854,775,807 ' out)" = 108
