@@ -110,6 +110,7 @@ pub fn run(positions: [Side], opponent: Side, plan: Plan) -> Outcome {
   loop {
     invariant is_plain(outcome.scores, whole) and plan.is_followed(outcome.scores.records)
     invariant leads(outcome.scores.records, outcome.leader)
+    decreases games_left(outcome.scores.records, plan)
 
     entrants = next_entrants(outcome, plan)
     if entrants.is_empty() {
@@ -128,6 +129,7 @@ pub fn run(positions: [Side], opponent: Side, plan: Plan) -> Outcome {
     var scores = take outcome.scores
     scores.add(playing, start, end, round)
     proof round_keeps_scores_plain(before, scores, whole, plan, playing, start, next, round)
+    proof round_uses_games(before.records, scores.records, plan, playing[0])
     outcome = Outcome { leader: find_leader(scores.records), scores }
   }
 }
@@ -138,10 +140,11 @@ fn with_those_further_on(entrants: [Size], records: [Record], start: Count) -> L
     every i in entrants { records[i].games == start }
   claim are_distinct(result, records.size) and every i in result { records[i].games >= start }
   claim every i, record in records { record.games <= start or result.has(i) }
+  claim entrants.is_prefix_of(result)
 
   var playing = copy entrants
   for at, record in records {
-    invariant are_distinct(playing, records.size)
+    invariant are_distinct(playing, records.size) and entrants.is_prefix_of(playing)
     invariant every i in playing {
       records[i].games == start or (records[i].games > start and i < at)
     }

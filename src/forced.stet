@@ -64,6 +64,7 @@ fn fewest_turns(side: Side) -> Int {
 // Returns the seat that wins every game from all of `positions`.
 pub fn winner(positions: [Side], opponent: Side) -> Seat? {
   proved require not opponent.has_finished()
+  claim terminates
   claim if result is some(seat) {
     every seed: u64 {
       every game: Int { wins_from_all(seat, positions, opponent, seed, game) }
@@ -131,6 +132,7 @@ fn Search.always_meets(edit self, target: Target) -> Bool {
 
 // Says whether the policy takes off all of a side's checkers in this many turns, with any dice.
 pub fn Search.always_finishes(edit self, side: Side, turns: Int) -> Bool {
+  decreases max(turns, 0)
   claim if result { is_sure(board_of(side.counts), turns) }
 
   if side.has_finished() { return true }

@@ -134,6 +134,7 @@ simd fn Team.restart(edit self) {
 simd fn Team.advance(edit self) {
   proved require @is_running(), @dealer.dealt < most_pairs
   claim @is_running() and @starts == old @starts
+  claim @dealer.dealt == old @dealer.dealt + 1
   claim @dealer.turns_thrown() == (old @dealer).turns_thrown()
   claim every lane: Lane { @comes_after(old self, lane) }
   claim every lane: Lane {
@@ -295,6 +296,7 @@ inline fn Team.go_on(edit self, edit cups: any Cups, seat: Seat, needed: Plane) 
   claim @is_running()
     and @starts == old @starts
     and cups.progress().turns(seat) == @dealer.turns_thrown()
+  claim @dealer.dealt == old @dealer.dealt + 1
   claim cups.progress() == (old cups).progress()
     or cups.progress() == (old cups).progress().after_turn(seat)
   claim every lane: Lane {
@@ -441,6 +443,8 @@ inline fn play_until(
     invariant every lane: Lane {
       not is_set(games, lane) or is_sound(ours, theirs, lineup, lane)
     }
+
+    decreases max(most_pairs - ours.dealer.dealt, 0) + max(most_pairs - theirs.dealer.dealt, 0)
 
     leads = planes.less(ours.slowest.turn, theirs.slowest.turn)
 

@@ -126,6 +126,7 @@ type Part { seed: u64, race: Race, stragglers: Stragglers, tally: Tally }
 simd fn Match.play_part(self, sieve: Sieve?, start: Game, end: Game) -> Tally {
   proved require start % batch_size == 0, start <= end, @can_use(sieve)
   claim @is_tallied(result, start, end)
+  claim terminates
 
   var part = Part {
     seed: @seed,

@@ -59,6 +59,7 @@ type Builder {
 // returns none if there are no such games.
 fn Builder.doubt(edit self, side: Side, turn: Size) -> Slot? {
   proved require turn <= @throws
+  decreases most_throws - turn
   claim @target == old @target and @throws == old @throws
   claim (old @slots).keys().is_prefix_of(@slots.keys())
   claim covers(@slots.keys(), @throws, @target.turns, side, turn, result)
@@ -287,6 +288,7 @@ const cost_of_branch = 0.005
 // Returns the cheapest sieve, or none if it's quicker just to play every game.
 pub fn find(positions: [Side], opponent: Side) -> Sieve? {
   proved require not opponent.has_finished()
+  claim terminates
   claim if result is some(sieve) { sieve.target.decides(positions, opponent) }
 
   var best: Sieve? = none, least_cost = cost_of_playing

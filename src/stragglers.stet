@@ -110,6 +110,8 @@ inline fn Stragglers.list_pieces(edit self) {
         == (old self).held(sample)
     }
 
+    decreases @listed.size - listed
+
     spec before = @listed
     kept = take_one_each(edit pieces[..left], edit @listed[listed..listed + left])
     prove @listed[..listed + left] == before[..listed] + @listed[listed..listed + left]

@@ -179,3 +179,25 @@ proof fn leader_is_unbeaten(outcome: Outcome, whole: Match, plan: Plan) {
     pair_counts_games(whole, i, leader, record.games)
   }
 }
+
+spec fn games_left(records: [Record], plan: Plan) -> Int {
+  opaque
+
+  claim result >= 0
+
+  records.sum(record => max(plan.most_games - record.games, 0))
+}
+
+proof fn round_uses_games(before: [Record], after: [Record], plan: Plan, entrant: Int) {
+  require after.size == before.size, every i in 0..before.size { before[i].games <= after[i].games }
+  require 0 <= entrant < before.size,
+    before[entrant].games < after[entrant].games <= plan.most_games
+  claim games_left(after, plan) < games_left(before, plan)
+
+  unfold games_left(before, plan)
+  unfold games_left(after, plan)
+  prove every end in 0..before.size + 1 {
+    after[..end].sum(record => max(plan.most_games - record.games, 0)) + Int(entrant < end)
+      <= before[..end].sum(record => max(plan.most_games - record.games, 0))
+  }
+}
