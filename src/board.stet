@@ -93,8 +93,6 @@ pub spec fn Roll.index(self) -> Int {
 
 pub proof fn every_roll_is_listed(roll: Roll) {
   claim all_rolls.size == 21 and 0 <= roll.index() < 21 and all_rolls[roll.index()] == roll
-
-  cases roll.high, roll.low
 }
 
 fn list_rolls() -> List<Roll> {

@@ -112,15 +112,7 @@ pub inline fn Boards.set_up<points, bits>(edit self, side: Side) {
   claim @is_valid(points, bits)
   claim every lane: Lane { @in_lane(points, bits, lane) == board_of(side.counts) }
 
-  for point in 0..points {
-    invariant every done in 0..point {
-      every lane: Lane {
-        count_in(@counts[done], bits, lane) == side.counts[done + 1] % (1 << bits)
-      }
-    }
-
-    set_count<bits>(edit @counts[point], side.counts[point + 1])
-  }
+  for point in 0..points { set_count<bits>(edit @counts[point], side.counts[point + 1]) }
 }
 
 inline fn set_count<bits>(edit count: [Plane; 4], number: u8) {
@@ -137,15 +129,7 @@ inline fn Boards.occupied<points, bits>(self) -> Points {
   }
 
   var held = [no_lanes; 6]
-  for point in 0..points {
-    invariant every lane: Lane {
-      every i in 0..6 {
-        is_set(held[i], lane) == (i < point and count_in(@counts[i], bits, lane) > 0)
-      }
-    }
-
-    held[point] = reaching<bits>(@counts[point], 0)
-  }
+  for point in 0..points { held[point] = reaching<bits>(@counts[point], 0) }
 
   held
 }
@@ -233,19 +217,11 @@ inline fn Boards.choose<points, bits>(self, die: Faces) -> Points {
     }
 
     gap = fills_gap(held, die, point)
-    prove every lane: Lane {
-      (side, face) = (@in_lane(points, bits, lane), face_in(die, lane))
-      if face > 0 {
-        (is_set(held[point], lane) and is_set(gap, lane)) == side.fills_gap(point + 1, face)
-      }
-    }
-
     from[point] = without(both(held[point], gap), has_chosen)
     has_chosen = either(has_chosen, from[point])
   }
 
   // This adds the die's own point, or else the farthest if nothing has been chosen.
-  spec filling = from
   for point in reverse 0..points {
     invariant every lane: Lane {
       (side, face) = (@in_lane(points, bits, lane), face_in(die, lane))
@@ -255,7 +231,6 @@ inline fn Boards.choose<points, bits>(self, die: Faces) -> Points {
       }
     }
 
-    invariant every i in 0..6 { point <= i < points or from[i] == filling[i] }
     invariant every lane: Lane {
       (side, face) = (@in_lane(points, bits, lane), face_in(die, lane))
       every i in point..points {
@@ -290,7 +265,6 @@ pub inline fn Boards.play<points, bits>(edit self, die: Faces) {
 
   from = @choose<points, bits>(die)
   for point in 0..points {
-    invariant every i in point..6 { @counts[i] == (old @counts)[i] }
     invariant every lane: Lane {
       after = (old self).in_lane(points, bits, lane).after_die(face_in(die, lane))
       every i in 0..point { count_in(@counts[i], bits, lane) == after.on(i + 1) }

@@ -42,7 +42,6 @@ pub fn Outcome.contenders(self) -> List<Size> {
   var contenders = List<Size>()
   for play in 0..@scores.records.size {
     invariant are_distinct(contenders, play)
-    invariant every i in 0..play { contenders.has(i) == (@scores.verdict(@leader, i) != :ahead) }
 
     if @scores.duel(@leader, play).verdict() != :ahead { contenders.push(play) }
   }
@@ -108,8 +107,9 @@ pub fn run(positions: [Side], opponent: Side, plan: Plan) -> Outcome {
   spec whole = Match { positions, opponent, seed: plan.seed }
   var outcome = Outcome { scores: Scores.new(positions.size), leader: 0 }
   loop {
+    // The counts so far are the plain version's, and every play's rounds have ended at the same
+    // games.
     invariant is_plain(outcome.scores, whole) and plan.is_followed(outcome.scores.records)
-    invariant leads(outcome.scores.records, outcome.leader)
     decreases games_left(outcome.scores.records, plan)
 
     entrants = next_entrants(outcome, plan)
@@ -129,7 +129,6 @@ pub fn run(positions: [Side], opponent: Side, plan: Plan) -> Outcome {
     var scores = take outcome.scores
     scores.add(playing, start, end, round)
     proof round_keeps_scores_plain(before, scores, whole, plan, playing, start, next, round)
-    proof round_uses_games(before.records, scores.records, plan, playing[0])
     outcome = Outcome { leader: find_leader(scores.records), scores }
   }
 }
@@ -144,12 +143,9 @@ fn with_those_further_on(entrants: [Size], records: [Record], start: Count) -> L
 
   var playing = copy entrants
   for at, record in records {
-    invariant are_distinct(playing, records.size) and entrants.is_prefix_of(playing)
     invariant every i in playing {
       records[i].games == start or (records[i].games > start and i < at)
     }
-
-    invariant every i in 0..at { records[i].games <= start or playing.has(i) }
 
     if record.games > start { playing.push(at) }
   }
@@ -172,7 +168,6 @@ fn next_entrants(outcome: Outcome, plan: Plan) -> List<Size> {
   contenders = outcome.contenders()
   fewest =
     contenders.map(i => outcome.scores.records[i].games).min() else panic("the leader contends")
-  prove contenders.has(outcome.leader)
   is_settled = contenders.size == 1 and outcome.race() != :too_close
   if is_settled or fewest == plan.most_games { return [] }
   contenders.filter(i => outcome.scores.records[i].games == fewest)

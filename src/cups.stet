@@ -116,7 +116,6 @@ inline fn seed_both<n>(edit by_seat: [Generators<n>; 2], seed: u64, batch: fn(In
 
   spec seeded = by_seat
   for i in 0..n {
-    invariant by_seat[0] == seeded[0]
     invariant every j in 0..n {
       by_seat[1].at(j) == if j < i { seeded[1].at(j).stepped() } else { seeded[1].at(j) }
     }
@@ -166,8 +165,6 @@ inline fn Generators.next_keys<n>(edit self) -> Keys<n> {
     invariant every j in 0..n {
       @at(j) == if j < i { (old self).at(j).stepped().stepped() } else { (old self).at(j) }
     }
-
-    invariant every done in 0..i { Keys { starts, salts }.has(done, (old self).at(done).key()) }
 
     key = @key(i)
     @step(i)
@@ -290,19 +287,9 @@ pub ScatteredCups is Cups {
   spec fn progress(self) -> Progress { @so_far }
 
   simd fn throw(edit self, seat: Seat) -> Rolls {
-    spec turn = @so_far.turns(seat)
     keys = @by_seat[Int(seat)].next_keys()
     @so_far = proof_only(@so_far.after_turn(seat))
-    rolls = scattered_rolls(keys, @offsets)
-    prove every lane: Lane {
-      rolls.shows(lane, @so_far.lineup.dice(lane, seat).roll(turn))
-    } by {
-      dice = @so_far.lineup.dice(lane, seat)
-      prove keys.has(lane, dice.generator(turn).key())
-      unfold dice.roll(turn)
-    }
-
-    rolls
+    scattered_rolls(keys, @offsets)
   }
 }
 
@@ -414,7 +401,6 @@ inline fn rolls_of(word: fn(Bit, Word) -> u32, salt: fn(Bit, Word) -> u32) -> Ro
     )
   } by {
     (bit, k) = (lane / word_count, lane % word_count)
-    prove lane_number(rows, lane) == number_of(second_mix(first_mix(word(bit, k)), salt(bit, k)))
     number_is_roll(word(bit, k), salt(bit, k))
   }
 
@@ -431,13 +417,6 @@ inline fn add_bytes(edit rows: [Plane; 8], bits: [[u32; word_count]; 8], byte: I
   }
 
   for row in 0..8 {
-    invariant every left in row..8 { rows[left] == (old rows)[left] }
-    invariant every done in 0..row {
-      every k in 0..word_count {
-        rows[done][k] == with_number((old rows)[done][k], bits[done][k], byte)
-      }
-    }
-
     was = copy rows[row]
     rows[row] = plane(
       k => was[k] | ((times_36(fraction(bits[row][k])) >> (24 - 8 * byte)) & (0xff << (8 * byte)))
@@ -452,9 +431,7 @@ inline fn transpose(edit rows: [Plane; 8]) {
   }
 
   swap_bits<4>(edit rows, 0x0f0f_0f0f)
-  spec first = rows
   swap_bits<2>(edit rows, 0x3333_3333)
-  spec second = rows
   swap_bits<1>(edit rows, 0x5555_5555)
   prove every lane: Lane {
     lane_number(rows, lane)
@@ -462,9 +439,6 @@ inline fn transpose(edit rows: [Plane; 8]) {
   } by {
     k = lane % word_count
     three_swaps_transpose(column(old rows, k), lane / word_count)
-    prove column(first, k) == column(old rows, k).swapped(4)
-    prove column(second, k) == column(first, k).swapped(2)
-    prove column(rows, k) == column(second, k).swapped(1)
     prove lane_number(rows, lane) == column(rows, k).number(lane / word_count)
   }
 }
@@ -496,14 +470,6 @@ inline fn swap_bits<distance>(edit rows: [Plane; 8], low_bits: u32) {
   claim every k in 0..word_count { column(rows, k) == column(old rows, k).swapped(distance) }
 
   for row in 0..8 {
-    invariant every i in 0..8 {
-      if is_swapped_by(row, i, distance) {
-        every k in 0..word_count { rows[i][k] == column(old rows, k).swapped_row(i, distance) }
-      } else {
-        rows[i] == (old rows)[i]
-      }
-    }
-
     if (row & distance) == 0 {
       (upper, lower) = (rows[row], rows[row + distance])
       rows[row] = plane(k => (upper[k] & low_bits) | ((lower[k] <<% distance) & ~low_bits))

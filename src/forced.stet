@@ -54,9 +54,7 @@ pub fn targets(positions: [Side], opponent: Side) -> [Target; 2] {
 // No roll takes off more than four checkers.
 fn fewest_turns(side: Side) -> Int {
   claim (result > 0) == not side.has_finished(), result >= 0
-  claim every dice: Dice { result <= turns_taken(board_of(side.counts), dice) } by {
-    four_a_turn_at_most(board_of(side.counts), dice, 0)
-  }
+  claim every dice: Dice { result <= turns_taken(board_of(side.counts), dice) }
 
   side.on_board().ceil_div(4)
 }
@@ -97,8 +95,6 @@ pub proof fn sure_side_finishes(side: Board, turns: Int, dice: Dice, used: Int) 
   decreases turns
   claim turns_from(side, dice, used) <= used + turns
 
-  unfold is_sure(side, turns)
-  unfold turns_from(side, dice, used)
   if side.is_racing() {
     sure_side_finishes(side.after_roll(dice.roll(used)), turns - 1, dice, used + 1)
   }
@@ -114,13 +110,7 @@ fn Search.always_meets(edit self, target: Target) -> Bool {
     }
   }
 
-  for at, side in target.sides {
-    invariant every i in 0..at {
-      every dice: Dice {
-        turns_taken(board_of(target.sides[i].counts), dice) <= target.turns
-      }
-    }
-
+  for side in target.sides {
     if not @always_finishes(side, target.turns) { return false }
     prove every dice: Dice { turns_taken(board_of(side.counts), dice) <= target.turns } by {
       sure_side_finishes(board_of(side.counts), target.turns, dice, 0)

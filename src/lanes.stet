@@ -44,7 +44,6 @@ inline fn play_pairs<points, bits>(edit all: Boards, dice: [Pair]) {
   }
 
   for at, pair in dice {
-    invariant all.is_valid(points, bits)
     invariant every lane: Lane {
       all.in_lane(points, bits, lane)
         == after_dealt((old all).in_lane(points, bits, lane), dice[..at], lane)
@@ -126,7 +125,6 @@ simd fn Team.restart(edit self) {
     every dice: Dice { @follows_unplayed(lane, dice) }
   }
 
-  prove @is_dealt()
   @settle()
 }
 
@@ -144,7 +142,6 @@ simd fn Team.advance(edit self) {
   }
 
   @unplayed.push(@dealer.deal())
-  prove @is_dealt()
   prove every lane: Lane {
     every dice: Dice {
       if (old self).follows(lane, dice) and (old self).is_supplied(lane) {
@@ -171,8 +168,6 @@ inline fn Team.settle(edit self) {
         if (old self).follows_unplayed(lane, dice) { @follows(lane, dice) }
       }
     } by {
-      prove every i in 0..@starts.size { @run(i, lane) == (old self).run(i, lane) }
-      prove @follows_unplayed(lane, dice)
       waiting_lane_follows(self, lane, dice)
     }
 
@@ -230,7 +225,6 @@ inline fn set_up_all<points, bits>(edit runners: [Runner]) {
 
   for at, edit runner in runners {
     invariant every i in 0..at { runners[i].is_fresh(points, bits, (old runners)[i].start) }
-    invariant every i in at..runners.size { runners[i].start == (old runners)[i].start }
 
     runner.boards.set_up<points, bits>(runner.start)
     runner.finish = unstarted
@@ -265,19 +259,8 @@ inline fn catch_up_all<points, bits>(
 
   var any_go_on = no_lanes, any_open = no_lanes
   for at, edit runner in runners {
-    invariant every i in 0..at {
-      runners[i].has_caught_up((old runners)[i], points, bits, unplayed, mid_double, soonest)
-    }
-
-    invariant every i in at..runners.size { runners[i] == (old runners)[i] }
     invariant every lane: Lane {
       is_set(any_open, lane) == any i in 0..at { runners[i].finish.at(lane).is_open }
-    }
-
-    invariant every lane: Lane {
-      is_set(any_go_on, lane) == any i in 0..at {
-        (old runners)[i].at(points, bits, lane).goes_on(unplayed, lane)
-      }
     }
 
     any_go_on = either(any_go_on, runner.catch_up<points, bits>(unplayed, mid_double, soonest))
@@ -397,7 +380,6 @@ pub inline fn Race.finish(edit self, games: Plane, spare: Size, edit cups: any C
     }
   } by {
     unfold is_sound(@ours, @theirs, lineup, lane)
-    unfold @ours.is_running()
     unfold @ours.is_coherent(lane)
     unfold @ours.standing(i, lane)
   }
@@ -432,7 +414,6 @@ inline fn play_until(
   }
 
   loop {
-    invariant ours.starts == old ours.starts and theirs.starts == old theirs.starts
     invariant ours.is_running() and theirs.is_running()
     invariant cups.progress() == Progress {
       lineup,
@@ -492,13 +473,6 @@ inline fn find_wins(edit wins: [Plane], ours: Team, their_turn: Turns) {
   }
 
   for at, runner in ours.runners {
-    invariant every i in 0..at {
-      every lane: Lane {
-        is_set(wins[i], lane)
-          == (ours.is_set_up and ours.standing(i, lane).turn < value_in(their_turn, lane))
-      }
-    }
-
     wins[at] = if ours.is_set_up { planes.less(runner.finish.turn, their_turn) } else { no_lanes }
   }
 }

@@ -116,11 +116,6 @@ pub proof fn policy_is_legal(side: Board, die: Int) {
 
   about is_legal_step(side, side.after_die(die), die)
   claim is_legal_step(side, side.after_die(die), die)
-
-  if side.checkers() > 0 {
-    prove is_legal(side.counts(), side.choice(die), die)
-    prove has_moved(side.counts(), side.after_die(die).counts(), side.choice(die), die)
-  }
 }
 
 // A double has two pairs of dice.

@@ -104,7 +104,6 @@ pub inline fn Dealer.restart(edit self, fewest_pairs: Size) {
   (@unthrown, @mid_double) = (all_lanes, no_lanes)
   (@dealt, @fewest_pairs) = (0, fewest_pairs)
   set_clock(edit @half_turns, u8(fewest_pairs + 1))
-  prove every lane: Lane { waits_at(@thrown, lane, 0) }
 }
 
 inline fn set_clock(edit clock: [Plane; 7], time: u8) {
@@ -152,11 +151,6 @@ pub inline fn Dealer.add(edit self, rolls: Rolls) {
 
   @thrown.push(Waiting { rolls, lanes: @unthrown })
   @unthrown = no_lanes
-  prove every lane: Lane {
-    every place: Int {
-      if (old self).is_at(lane, place) { waits_at(@thrown, lane, place) }
-    }
-  }
 }
 
 // A lane whose roll hasn't been thrown gets two 1s, so its game must already be decided.
@@ -210,12 +204,8 @@ pub inline fn Dealer.deal(edit self) -> Pair {
     used = half_turns(dice, old @dealt)
     unfold (old self).follows(lane, dice)
     prove earliest <= used / 2 < @thrown.size
-    prove (old @thrown)[used / 2].rolls.shows(lane, dice.roll(used / 2))
-    prove rolls.shows(lane, dice.roll(used / 2))
     prove half_turns(dice, @dealt) == used + 1 + Int(is_set(differ, lane))
     prove are_from(@thrown, lane, dice)
-    prove @is_at(lane, half_turns(dice, @dealt) / 2)
-    unfold @follows(lane, dice)
   }
 
   pair
@@ -301,11 +291,6 @@ inline fn move_on(edit turns: [Waiting], earliest: Size, staying: Plane) -> Plan
 
   var moving = no_lanes
   for i in earliest..turns.size {
-    invariant every j in 0..turns.size { turns[j].rolls == (old turns)[j].rolls }
-    invariant every j in 0..turns.size {
-      earliest <= j < i or turns[j].lanes == (old turns)[j].lanes
-    }
-
     invariant every lane: Lane {
       every place: Int {
         moves = earliest <= place < turns.size and not is_set(staying, lane)

@@ -100,11 +100,7 @@ pub inline fn count(lanes: Plane) -> Size {
   claim result == size_of(lanes) by { words_add_up(lanes) }
 
   var total: u32 = 0
-  for k in 0..word_count {
-    invariant total == range_list(0, k).sum(done => lanes[done].count_ones())
-
-    total += u32(lanes[k].count_ones())
-  }
+  for k in 0..word_count { total += u32(lanes[k].count_ones()) }
 
   total
 }

@@ -96,14 +96,7 @@ fn add_new(edit plays: List<Play>, more: [Play]) {
     if has_position(old plays, end) or has_position(more, end) { has_position(plays, end) }
   }
 
-  for at, play in more {
-    invariant are_distinct(plays)
-    invariant every known in plays { (old plays).has(known) or more.has(known) }
-    invariant (old plays).is_prefix_of(plays)
-    invariant every i in 0..at {
-      any known in plays { known.position == more[i].position }
-    }
-
+  for play in more {
     if not plays.any(known => known.position == play.position) { plays.push(play) }
   }
 }

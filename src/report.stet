@@ -95,10 +95,6 @@ fn rivals(standings: [Standing], scores: Scores, at: Size) -> List<Int> {
   var places = List<Int>()
   for i, other in standings {
     invariant every place in places { 1 <= place <= i }
-    invariant every done in 0..i {
-      places.has(done + 1)
-        == (done != at and scores.verdict(standings[at].index, standings[done].index) == :too_close)
-    }
 
     if i != at and scores.duel(standings[at].index, other.index).verdict() == :too_close {
       places.push(i + 1)
@@ -149,7 +145,6 @@ fn advice(standings: [Standing], plays: [Play], outcome: Outcome) -> Text {
   prove close.is_empty()
     or (close.has(close[0])
       and outcome.scores.verdict(outcome.leader, standings[close[0] - 1].index) == :too_close)
-  prove close.is_empty() == outcome.has_best_play()
   match close {
     [] => "The best play is {best}."
     [place] => {

@@ -80,7 +80,6 @@ fn Match.share_out(self, sieve: Sieve?, start: Game, end: Game, blocks: Int) -> 
   part_count = (end - start).ceil_div(part_size)
   parts = parallel.filled_by(part_count, part => {
     first = start + part * part_size
-    proof part_is_inside(start, end, blocks, part)
     @play_part(sieve, first, first + min(part_size, end - first))
   })
 
@@ -90,8 +89,6 @@ fn Match.share_out(self, sieve: Sieve?, start: Game, end: Game, blocks: Int) -> 
 
     spec first = start + at * part_size
     spec last = min(first + part_size, end)
-    proof part_is_inside(start, end, blocks, at)
-    prove @is_tallied(part, first, last)
     round.join(part)
     prove every a in 0..@positions.size {
       every b in 0..@positions.size {
@@ -120,7 +117,7 @@ fn Match.parts_for(self, games: Game, least_shared_work: Int) -> Int {
 // they're set aside, and played from the start with those of other blocks.
 const most_stragglers = 24
 
-// One core's work.
+// One core's work. Its methods are told the `whole` match that it's part of, for their claims.
 type Part { seed: u64, race: Race, stragglers: Stragglers, tally: Tally }
 
 simd fn Match.play_part(self, sieve: Sieve?, start: Game, end: Game) -> Tally {
@@ -138,8 +135,9 @@ simd fn Match.play_part(self, sieve: Sieve?, start: Game, end: Game) -> Tally {
   var scratch = sieve.map(it => it.scratch()) else []
   spare = if end - start >= 64 * lane_count { most_stragglers } else { 0 }
   for block in 0..(end - start).ceil_div(lane_count) {
-    invariant sieve is none or sieves.is_scratch(scratch)
     invariant part.is_for(self) and part.stragglers.size < lane_count
+
+    // Every game so far has been counted or set aside, once.
     invariant every a in 0..@positions.size {
       every b in 0..@positions.size {
         part.accounts(self, a, b)
@@ -191,13 +189,6 @@ inline fn Part.sift_block(
   var cups = BlockCups.new(@seed, first / batch_size)
   doubtful = sieve.doubtful(edit cups, edit scratch)
   (sure, unsure) = (without(lanes, doubtful), both(lanes, doubtful))
-  prove every lane: Lane {
-    if is_set(sure, lane) {
-      wins_from_all(sieve.favorite, whole.positions, whole.opponent, whole.seed, first + lane)
-    }
-  } by {
-    prove sieve.target.is_met(whole.seed, first + lane)
-  }
 
   @tally.add_won_by(sieve.favorite, planes.count(sure))
   @stragglers.add(unsure, first)

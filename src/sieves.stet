@@ -77,8 +77,9 @@ fn Builder.doubt(edit self, side: Side, turn: Size) -> Slot? {
 
   var branches = List<Branch>()
   for i, roll in all_rolls {
-    invariant @target == old @target and @throws == old @throws
     invariant (old @slots).keys().is_prefix_of(@slots.keys())
+
+    // The branches so far catch every miss that starts with one of the rolls so far.
     invariant covers_rolls(@slots.keys(), @throws, @target.turns, side, turn, branches, i)
 
     spec (tests, earlier) = (@slots.keys(), branches)
@@ -100,9 +101,7 @@ fn Builder.doubt(edit self, side: Side, turn: Size) -> Slot? {
     )
   }
 
-  spec tests = @slots.keys()
   slot = slot_for(edit @slots, branches)
-  proof test_covers(tests, @slots.keys(), @throws, @target.turns, side, turn, branches, slot)
   @known[(side, turn)] = slot
   slot
 }
@@ -124,7 +123,6 @@ fn Sieve.new(target: Target, throws: Size) -> Sieve {
 
   var builder = Builder { target, throws }, from_any_side = List<Branch>()
   for at, side in target.sides {
-    invariant builder.target == target and builder.throws == throws
     invariant refers_below(from_any_side, first_test + builder.slots.size)
     invariant every reading: Reading {
       if reading.follows(builder.slots.keys(), throws) {
@@ -138,7 +136,6 @@ fn Sieve.new(target: Target, throws: Size) -> Sieve {
   }
 
   tests = builder.slots.keys() + [from_any_side]
-  prove builder.slots.keys().is_prefix_of(tests)
   Sieve { favorite: target.seat, throws, tests, target: proof_only(target) }
 }
 
@@ -209,12 +206,6 @@ inline fn sort_by_roll(edit by_roll: [Plane], pair: pairs.Pair) {
   }
 
   for high in 0..6 {
-    invariant every lane: Lane {
-      every roll: Roll {
-        roll.high > high or not pair.shows(lane, roll) or is_in(by_roll, lane, roll.index())
-      }
-    }
-
     for low in 0..high + 1 {
       invariant every lane: Lane {
         every roll: Roll {
@@ -243,21 +234,14 @@ inline fn run_tests(tests: [List<Branch>], edit slots: [Plane]) -> Plane {
   var passed = no_lanes
   for at, branches in tests {
     invariant at == 0 or (slots.size >= first_test + at and passed == slots[first_test + at - 1])
-    invariant every i in 0..min(first_test, slots.size) { slots[i] == (old slots)[i] }
     invariant every lane: Lane {
       every i in 0..at {
         not passes_in(slots, lane, tests[i]) or is_set(slots[first_test + i], lane)
       }
     }
 
-    spec before = slots
     passed = passing(branches, slots)
     slots[first_test + at] = passed
-    prove every lane: Lane {
-      every i in 0..at + 1 {
-        passes_in(slots, lane, tests[i]) == passes_in(before, lane, tests[i])
-      }
-    }
   }
 
   passed
@@ -267,13 +251,7 @@ inline fn passing(branches: [Branch], slots: [Plane]) -> Plane {
   claim every lane: Lane { is_set(result, lane) == passes_in(slots, lane, branches) }
 
   var passed = no_lanes
-  for at, branch in branches {
-    invariant every lane: Lane {
-      is_set(passed, lane) == any i in 0..at {
-        is_in(slots, lane, branches[i].roll) and is_in(slots, lane, branches[i].then)
-      }
-    }
-
+  for branch in branches {
     passed = either(passed, both(slots[branch.roll], slots[branch.then]))
   }
 

@@ -46,7 +46,7 @@ pub inline fn Stragglers.add(edit self, lanes: Plane, first: Game) {
   }
 
   count = planes.count(lanes)
-  prove in_lanes(lanes, first, :every_game) == count by { unfold planes.size_of(lanes) }
+  prove in_lanes(lanes, first, :every_game) == count
   if count == 0 { return }
 
   @size += count
@@ -84,12 +84,10 @@ pub simd fn Stragglers.take_some(edit self, edit games: [Game; lane_count]) -> S
   }
 
   @list_pieces()
-  spec all = @listed
   count = min(@size, lane_count)
   @size -= count
   games[..count].copy_from(@listed[@size..])
   @listed.truncate(@size)
-  prove all == @listed + games[..count]
   count
 }
 
@@ -131,12 +129,6 @@ inline fn drop_empty(edit pieces: [Piece]) -> Size {
 
   var kept: Size = 0
   for at in 0..pieces.size {
-    invariant kept <= at and every i in 0..kept { pieces[i].bits != 0 }
-    invariant every i in at..pieces.size { pieces[i] == (old pieces)[i] }
-    invariant every sample: Sample {
-      in_pieces(pieces[..kept], sample) == in_pieces((old pieces)[..at], sample)
-    }
-
     piece = copy pieces[at]
     pieces[kept] = piece
     kept += Int(piece.bits != 0)

@@ -61,10 +61,6 @@ pub simd fn Tally.add(edit self, wins: [Plane], counted: Plane) {
       is_set(by_all, lane) == (is_set(counted, lane) and every i in 0..at { is_set(wins[i], lane) })
     }
 
-    invariant every lane: Lane {
-      is_set(by_any, lane) == any i in 0..at { is_set(wins[i], lane) }
-    }
-
     by_all = both(by_all, won)
     by_any = either(by_any, won)
   }
@@ -131,15 +127,7 @@ pub fn Tally.join(edit self, other: Tally) {
 
   @all_won += other.all_won
   @both_won.grow_to(max(@both_won.size, other.both_won.size), 0)
-  spec before = @both_won
-  for at, count in other.both_won {
-    invariant @both_won.size == before.size
-    invariant every i in 0..before.size {
-      @both_won[i] == before[i] + if i < at { other.both_won[i] } else { 0 }
-    }
-
-    @both_won[at] += count
-  }
+  for at, count in other.both_won { @both_won[at] += count }
 }
 
 fn Tally.both(self, a: Size, b: Size) -> Count {
@@ -247,7 +235,6 @@ pub fn Scores.add(edit self, plays: [Size], start: Count, end: Count, round: Tal
 
   add_duels(edit @won_alone, @records, plays, start, round)
   for at, play in plays {
-    invariant @records.size == old @records.size
     invariant every i in 0..@records.size {
       (a, was) = (entry_of(plays, i), (old @records)[i])
       if 0 <= a < at and was.games == start {
@@ -257,7 +244,6 @@ pub fn Scores.add(edit self, plays: [Size], start: Count, end: Count, round: Tal
       }
     }
 
-    prove entry_of(plays, play) == at
     if @records[play].games == start {
       @records[play] = Record { games: end, wins: @records[play].wins + round.wins(at) }
     }
@@ -276,12 +262,9 @@ fn add_duels(
   claim has_duels(won_alone, old won_alone, records, plays, start, round, plays.size, 0)
 
   for a, play in plays {
-    invariant has_duels(won_alone, old won_alone, records, plays, start, round, a, 0)
-
     for b, other in plays {
       invariant has_duels(won_alone, old won_alone, records, plays, start, round, a, b)
 
-      prove entry_of(plays, play) == a and entry_of(plays, other) == b
       if records[play].games == start or records[other].games == start {
         add_to_cell(edit won_alone, records.size, play, other, round.won_alone(a, b))
       }

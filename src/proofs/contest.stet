@@ -23,8 +23,6 @@ proof fn next_round_follows(plan: Plan, from: Int, start: Int) {
   decreases plan.most_games - from
   claim plan.leads_to(from, plan.round_end(start))
 
-  unfold plan.leads_to(from, start)
-  unfold plan.leads_to(from, plan.round_end(start)) 2
   if from != start { next_round_follows(plan, plan.round_end(from), start) }
 }
 
@@ -35,8 +33,6 @@ proof fn rounds_line_up(plan: Plan, from: Int, start: Int, further: Int) {
   decreases max(plan.most_games - from, 0)
   claim plan.round_end(start) <= further
 
-  unfold plan.leads_to(from, start)
-  unfold plan.leads_to(from, further)
   if from != start { rounds_line_up(plan, plan.round_end(from), start, further) }
 }
 
@@ -118,7 +114,6 @@ proof fn round_keeps_scores_plain(
     unfold is_plain_pair(before, whole, i, j)
     counts_join(whole.won_by_both(i, i), 0, start, end)
     counts_join(whole.won_by_both(i, j), 0, start, end)
-    unfold is_plain_pair(after, whole, i, j)
   }
 }
 
@@ -157,7 +152,6 @@ proof fn plain_scores_are_counts(scores: Scores, whole: Match) {
       })
     }
   } by {
-    unfold is_plain_pair(scores, whole, i, j)
     pair_counts_games(whole, i, j, min(scores.records[i].games, scores.records[j].games))
   }
 }
@@ -174,8 +168,6 @@ proof fn leader_is_unbeaten(outcome: Outcome, whole: Match, plan: Plan) {
     record.games > 0 and scores.alone(i, leader) <= scores.alone(leader, i)
   } by {
     unfold is_plain_pair(scores, whole, i, leader)
-    unfold is_plain_pair(scores, whole, leader, i)
-    unfold scores.verdict(leader, i)
     pair_counts_games(whole, i, leader, record.games)
   }
 }
@@ -186,18 +178,4 @@ spec fn games_left(records: [Record], plan: Plan) -> Int {
   claim result >= 0
 
   records.sum(record => max(plan.most_games - record.games, 0))
-}
-
-proof fn round_uses_games(before: [Record], after: [Record], plan: Plan, entrant: Int) {
-  require after.size == before.size, every i in 0..before.size { before[i].games <= after[i].games }
-  require 0 <= entrant < before.size,
-    before[entrant].games < after[entrant].games <= plan.most_games
-  claim games_left(after, plan) < games_left(before, plan)
-
-  unfold games_left(before, plan)
-  unfold games_left(after, plan)
-  prove every end in 0..before.size + 1 {
-    after[..end].sum(record => max(plan.most_games - record.games, 0)) + Int(entrant < end)
-      <= before[..end].sum(record => max(plan.most_games - record.games, 0))
-  }
 }

@@ -18,8 +18,6 @@ proof fn number_is_share(bits: u32) {
   claim 0 <= number_of(bits) < 36
 
   prove fraction(bits) == (bits ^ (bits >> 16)) & 0x1fff_ffff by bits
-
-  unfold number_of(bits)
 }
 
 proof fn number_is_roll(word: u32, salt: u32) {
@@ -29,7 +27,6 @@ proof fn number_is_roll(word: u32, salt: u32) {
   claim hashed_roll(word, salt).low == min(number / 6, number % 6) + 1
 
   number_is_share(second_mix(first_mix(word), salt))
-  unfold hashed_roll(word, salt)
 }
 
 // The number in the top six bits of one of a word's bytes.
@@ -140,13 +137,6 @@ spec fn Column.swapped_row(self, row: Int, distance: Int) -> u32 {
   }
 }
 
-// Says whether row `i` has been swapped once the rows before `row` have had their turn.
-spec fn is_swapped_by(row: Int, i: Int, distance: Int) -> Bool {
-  require distance is 1 | 2 | 4
-
-  if i / distance % 2 == 0 { i < row } else { i - distance < row }
-}
-
 spec fn Column.swapped(self, distance: Int) -> Column {
   require distance is 1 | 2 | 4
 
@@ -165,6 +155,4 @@ spec fn Column.swapped(self, distance: Int) -> Column {
 proof fn three_swaps_transpose(words: Column, bit: Int) {
   require 0 <= bit < 32
   claim words.swapped(4).swapped(2).swapped(1).number(bit) == number_at(words.row(bit % 8), bit / 8)
-
-  cases bit
 }

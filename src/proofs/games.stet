@@ -22,8 +22,6 @@ proof fn sooner_side_wins_from(player: Board, opponent: Board, seed: u64, game: 
 
   theirs = opponent.after_roll(Dice { seed, game, seat: :opponent }.roll(turn))
   ours = player.after_roll(Dice { seed, game, seat: :player }.roll(turn))
-  unfold turns_from(player, Dice { seed, game, seat: :player }, turn)
-  unfold turns_from(opponent, Dice { seed, game, seat: :opponent }, turn) 2
   if theirs.is_racing() { sooner_side_wins_from(ours, theirs, seed, game, turn + 1) }
 }
 
@@ -45,7 +43,6 @@ pub proof fn four_a_turn_at_most(side: Board, dice: Dice, used: Int) {
   decreases side.pips()
   claim 4 * (turns_from(side, dice, used) - used) >= side.checkers()
 
-  unfold turns_from(side, dice, used)
   if side.is_racing() {
     four_a_turn_at_most(side.after_roll(dice.roll(used)), dice, used + 1)
   }
@@ -100,13 +97,10 @@ proof fn pairs_make_turns(start: Board, dice: Dice, pairs: Int) {
   claim turns_taken(start, dice)
     == turns_from_half(after_pairs(start, dice, pairs), dice, half_turns(dice, pairs))
 
-  unfold after_pairs(start, dice, pairs)
-  unfold half_turns(dice, pairs)
   if pairs > 0 {
     (side, halves) = (after_pairs(start, dice, pairs - 1), half_turns(dice, pairs - 1))
     pairs_make_turns(start, dice, pairs - 1)
     unfold turns_from(side, dice, halves / 2)
-    unfold side.after_roll(dice.roll(halves / 2))
   }
 }
 
@@ -127,12 +121,6 @@ pub proof fn finishes_no_sooner(start: Board, dice: Dice, pairs: Int, more: Int)
 proof fn three_pips_cannot_miss(side: Board, roll: Roll) {
   require side.is_valid(), side.checkers() <= 2, side.pips() <= 3
   claim side.after_roll(roll).checkers() == 0
-
-  unfold side.after_roll(roll)
-  if roll.high != roll.low {
-    unfold side.after_die(roll.high)
-    prove side.after_die(roll.high).pips() <= 1
-  }
 }
 
 // A side finishes in the turn of its next pair if that's its last, or if no roll could miss.
@@ -149,19 +137,11 @@ pub proof fn finishes_next(start: Board, dice: Dice, pairs: Int) {
 
   roll = dice.roll(halves / 2)
   pairs_make_turns(start, dice, pairs)
-  unfold after_pairs(start, dice, pairs + 1)
   unfold turns_from(side, dice, halves / 2) 2
-  unfold turns_from(side.after_pair(roll), dice, halves / 2 + 1)
-  unfold side.after_roll(roll)
   if side.checkers() <= 2 and side.pips() <= 3 { three_pips_cannot_miss(side, roll) }
 }
 
 pub proof fn counts_join(sample: Sample, start: Int, middle: Int, end: Int) {
   require start <= middle <= end
   claim sample.count(start, end) == sample.count(start, middle) + sample.count(middle, end)
-
-  range_list_join(start, middle, end)
-  unfold sample.count(start, end)
-  unfold sample.count(start, middle)
-  unfold sample.count(middle, end)
 }

@@ -252,8 +252,6 @@ proof fn caught_up_lane_is_coherent(before: Team, after: Team, lane: Lane) {
   claim after.is_coherent(lane)
   claim (not before.is_set_up and before.fewest_pairs == 1) or after.comes_after(before, lane)
 
-  unfold after.has_caught_up(before, lane)
-  unfold before.is_coherent(lane)
   prove every i in 0..before.starts.size {
     before.is_set_up
       or not before.start(i).is_racing()
@@ -261,8 +259,6 @@ proof fn caught_up_lane_is_coherent(before: Team, after: Team, lane: Lane) {
   }
 
   prove every i in 0..after.starts.size { after.standing(i, lane) == after.run(i, lane).standing }
-  unfold after.is_coherent(lane)
-  unfold after.comes_after(before, lane)
 }
 
 proof fn caught_up_runner_follows(before: Team, after: Team, i: Int, lane: Lane, dice: Dice) {
@@ -273,16 +269,10 @@ proof fn caught_up_runner_follows(before: Team, after: Team, i: Int, lane: Lane,
   require not before.run(i, lane).standing.is_open or before.dealer.follows(lane, dice)
   claim after.runner_follows(i, lane, dice) and after.runner_is_ready(i, lane, dice)
 
-  unfold after.has_caught_up(before, lane)
-  unfold before.runner_follows(i, lane, dice)
-  unfold before.run(i, lane).goes_on(before.unplayed, lane)
   if before.run(i, lane).goes_on(before.unplayed, lane) {
     finishes_next(before.start(i), dice, before.dealer.dealt)
     finishes_no_sooner(before.start(i), dice, before.dealer.dealt, 0)
   }
-
-  unfold after.runner_follows(i, lane, dice)
-  unfold after.runner_is_ready(i, lane, dice)
 }
 
 proof fn caught_up_lane_follows(before: Team, after: Team, lane: Lane, dice: Dice) {
@@ -291,8 +281,6 @@ proof fn caught_up_lane_follows(before: Team, after: Team, lane: Lane, dice: Dic
   claim after.follows(lane, dice)
 
   unfold before.is_coherent(lane)
-  unfold before.follows_unplayed(lane, dice)
-  unfold after.has_caught_up(before, lane)
   prove every i in 0..after.starts.size {
     after.runner_follows(i, lane, dice) and after.runner_is_ready(i, lane, dice)
   } by {
@@ -318,16 +306,7 @@ proof fn dealt_lane_follows(before: Team, after: Team, lane: Lane, dice: Dice) {
       and after.unplayed[before.unplayed.size].shows(lane, dice.pair(before.dealer.dealt)))
   claim after.follows_unplayed(lane, dice)
 
-  unfold before.is_coherent(lane)
-  unfold before.follows(lane, dice)
-  unfold before.follows_unplayed(lane, dice)
-  prove every i in 0..after.starts.size { after.runner_follows(i, lane, dice) } by {
-    prove after.run(i, lane) == before.run(i, lane)
-    unfold before.runner_follows(i, lane, dice)
-    unfold before.runner_is_ready(i, lane, dice)
-    unfold after_pairs(before.start(i), dice, before.dealer.dealt + 1)
-    unfold after.runner_follows(i, lane, dice)
-  }
+  prove every i in 0..after.starts.size { after.runner_follows(i, lane, dice) }
 }
 
 // Far from the end, the dealer's clock is the soonest that any runner could finish.
@@ -339,7 +318,6 @@ proof fn waiting_lane_follows(team: Team, lane: Lane, dice: Dice) {
   require team.follows_unplayed(lane, dice)
   claim team.follows(lane, dice)
 
-  unfold team.follows_unplayed(lane, dice)
   prove every i in 0..team.starts.size { team.runner_is_ready(i, lane, dice) } by {
     finishes_no_sooner(
       team.start(i),
@@ -347,7 +325,6 @@ proof fn waiting_lane_follows(team: Team, lane: Lane, dice: Dice) {
       team.dealer.dealt,
       team.fewest_pairs - 1 - team.dealer.dealt,
     )
-    unfold team.runner_is_ready(i, lane, dice)
   }
 }
 
@@ -358,21 +335,6 @@ proof fn followed_lane_is_true(team: Team, lane: Lane, dice: Dice) {
   claim every i in 0..team.starts.size {
     (standing, turns) = (team.standing(i, lane), turns_taken(team.start(i), dice))
     if standing.is_open { standing.turn <= turns } else { standing.turn == turns }
-  }
-
-  unfold team.is_coherent(lane)
-  unfold team.follows(lane, dice)
-  unfold team.follows_unplayed(lane, dice)
-  prove every i in 0..team.starts.size {
-    (standing, turns) = (team.standing(i, lane), turns_taken(team.start(i), dice))
-    if standing.is_open {
-      standing.turn <= turns and team.dealer.dealt < most_pairs
-    } else {
-      standing.turn == turns
-    }
-  } by {
-    unfold team.runner_follows(i, lane, dice)
-    unfold team.runner_is_ready(i, lane, dice)
   }
 }
 
@@ -410,9 +372,6 @@ proof fn followed_game_is_sound(ours: Team, theirs: Team, lineup: Lineup, lane: 
 
   followed_lane_is_true(ours, lane, lineup.dice(lane, :player))
   followed_lane_is_true(theirs, lane, lineup.dice(lane, :opponent))
-  unfold ours.is_coherent(lane)
-  unfold theirs.is_coherent(lane)
-  unfold is_sound(ours, theirs, lineup, lane)
 }
 
 // Says that a team has gone on, or stayed as it was, and has had its own dice if the game needed
@@ -448,14 +407,7 @@ proof fn game_stays_sound(
   )
   claim is_sound(our_next, their_next, lineup, lane)
 
-  unfold is_sound(ours, theirs, lineup, lane)
-  if is_decided(ours, theirs, lane) {
-    unfold ours.is_coherent(lane)
-    unfold our_next.comes_after(ours, lane)
-    unfold their_next.comes_after(theirs, lane)
-    prove is_decided(our_next, their_next, lane)
-    unfold is_sound(our_next, their_next, lineup, lane)
-  } else {
+  if is_decided(ours, theirs, lane) {} else {
     followed_game_is_sound(our_next, their_next, lineup, lane)
   }
 }

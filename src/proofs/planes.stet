@@ -33,11 +33,7 @@ spec fn ones_below(word: u32, bits: Int) -> Int {
   if bits == 0 { 0 } else { ones_below(word, bits - 1) + Int((word >> (bits - 1)) & 1) }
 }
 
-proof fn ones_are_bits(word: u32) {
-  claim word.count_ones() == ones_below(word, 32)
-
-  unfold ones_below(word, 32) 33
-}
+proof fn ones_are_bits(word: u32) { claim word.count_ones() == ones_below(word, 32) }
 
 // How many of the lanes below `end` are set in word `k`.
 spec fn set_below(lanes: Plane, k: Int, end: Int) -> Int {
@@ -55,9 +51,6 @@ proof fn lanes_add_up(lanes: Plane, end: Int) {
   if end > 0 {
     last = end - 1
     lanes_add_up(lanes, last)
-    unfold bit_in(lanes[last % word_count], last)
-    prove set_below(lanes, last % word_count, end)
-      == set_below(lanes, last % word_count, last) + Int(is_set(lanes, last))
     sum_differs_at(
       range_list(0, word_count),
       last % word_count,
@@ -74,6 +67,4 @@ proof fn words_add_up(lanes: Plane) {
   prove every k in 0..word_count { set_below(lanes, k, lane_count) == lanes[k].count_ones() } by {
     ones_are_bits(lanes[k])
   }
-
-  unfold size_of(lanes)
 }

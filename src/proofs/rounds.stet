@@ -31,19 +31,6 @@ spec fn Part.has_added(self, before: Part, whole: Match, lanes: Plane, first: In
     }
 }
 
-proof fn part_is_inside(start: Int, end: Int, blocks: Int, part: Int) {
-  spec first = start + part * (blocks * lane_count)
-
-  require start >= 0,
-    start % batch_size == 0,
-    blocks > 0,
-    0 <= part < (end - start).ceil_div(blocks * lane_count)
-
-  claim start <= first < end and first % batch_size == 0
-
-  prove first == start + lane_count * (part * blocks)
-}
-
 proof fn forced_games_count(whole: Match, winner: Seat, start: Game, end: Game, a: Int, b: Int) {
   require 0 <= a < whole.positions.size,
     0 <= b < whole.positions.size,
@@ -54,11 +41,7 @@ proof fn forced_games_count(whole: Match, winner: Seat, start: Game, end: Game, 
 
   claim whole.won_by_both(a, b).count(start, end) == if winner == :player { end - start } else { 0 }
 
-  prove every game in start..end { whole.won_by_both(a, b).has(game) == (winner == :player) } by {
-    prove wins_from_all(winner, whole.positions, whole.opponent, whole.seed, game)
-  }
-
-  unfold whole.won_by_both(a, b).count(start, end)
+  prove every game in start..end { whole.won_by_both(a, b).has(game) == (winner == :player) }
 }
 
 proof fn lanes_split(sample: Sample, lanes: Plane, some_lanes: Plane, the_rest: Plane, first: Int) {
@@ -68,10 +51,6 @@ proof fn lanes_split(sample: Sample, lanes: Plane, some_lanes: Plane, the_rest: 
 
   claim in_lanes(lanes, first, sample)
     == in_lanes(some_lanes, first, sample) + in_lanes(the_rest, first, sample)
-
-  unfold in_lanes(lanes, first, sample)
-  unfold in_lanes(some_lanes, first, sample)
-  unfold in_lanes(the_rest, first, sample)
 }
 
 proof fn sure_lanes_count(whole: Match, winner: Seat, lanes: Plane, first: Int, a: Int, b: Int) {
@@ -87,9 +66,6 @@ proof fn sure_lanes_count(whole: Match, winner: Seat, lanes: Plane, first: Int, 
   prove every lane: Lane {
     not is_set(lanes, lane) or whole.won_by_both(a, b).has(first + lane) == (winner == :player)
   }
-
-  unfold in_lanes(lanes, first, whole.won_by_both(a, b))
-  unfold planes.size_of(lanes)
 }
 
 proof fn decided_lanes_count(sample: Sample, a: Plane, b: Plane, lanes: Plane, first: Int) {
@@ -100,7 +76,6 @@ proof fn decided_lanes_count(sample: Sample, a: Plane, b: Plane, lanes: Plane, f
   claim shared_lanes(a, b, lanes) == in_lanes(lanes, first, sample)
 
   unfold shared_lanes(a, b, lanes)
-  unfold in_lanes(lanes, first, sample)
 }
 
 proof fn scattered_lanes_count(sample: Sample, a: Plane, b: Plane, lanes: Plane, numbers: [Game]) {
@@ -124,7 +99,6 @@ proof fn first_lanes_count(sample: Sample, lanes: Plane, first: Int, size: Int) 
   claim in_lanes(lanes, first, sample) == sample.count(first, first + size)
 
   unfold in_lanes(lanes, first, sample)
-  unfold sample.count(first, first + size)
   prove every end in 0..lane_count + 1 {
     range_list(0, end).count(lane => is_set(lanes, lane) and sample.has(first + lane))
       == range_list(first, first + min(end, size)).count(game => sample.has(game))

@@ -138,45 +138,11 @@ proof fn one_more_roll(
 
   claim covers_rolls(more, throws, turns, side, turn, branches, i + 1)
 
-  unfold covers(more, throws, turns, next, turn + 1, found)
   prove every reading: Reading {
     if reading.follows(more, throws)
         and reading.misses(side, turn, turns)
         and reading.dice.roll(turn).index() < i + 1 {
       reading.passes(branches)
     }
-  } by {
-    if reading.dice.roll(turn).index() == i {
-      every_roll_is_listed(reading.dice.roll(turn))
-      unfold turns_from(board_of(side.counts), reading.dice, turn)
-      prove reading.misses(next, turn + 1, turns)
-      prove reading.has(branches[earlier.size].roll) and reading.has(branches[earlier.size].then)
-    } else {
-      prove reading.passes(earlier)
-    }
-  }
-}
-
-proof fn test_covers(
-  tests: [List<Branch>],
-  more: [List<Branch>],
-  throws: Int,
-  turns: Int,
-  side: Side,
-  turn: Int,
-  branches: [Branch],
-  slot: Slot,
-) {
-  require tests.is_prefix_of(more),
-    covers_rolls(tests, throws, turns, side, turn, branches, all_rolls.size)
-  require first_test <= slot < first_test + more.size, more[slot - first_test] == branches
-  claim covers(more, throws, turns, side, turn, slot)
-
-  prove every reading: Reading {
-    if reading.follows(more, throws) and reading.misses(side, turn, turns) { reading.has(slot) }
-  } by {
-    every_roll_is_listed(reading.dice.roll(turn))
-    prove reading.passes(branches)
-    unfold reading.follows(more, throws)
   }
 }

@@ -66,17 +66,13 @@ proof fn one_more_lane(lanes: Plane, first: Int, sample: Sample, piece: Int, lan
       + Int(piece == lane % 16 / 2 and is_set(lanes, lane) and sample.has(first + lane))
 
   unfold in_piece_below(lanes, first, sample, piece, lane + 1)
-  unfold in_piece_below(lanes, first, sample, piece, lane)
   at = lane / 16 + 32 * (lane % 2)
   prove every bit in 0..64 {
     (2 * piece + distance_of(bit) == lane) == (bit == at and piece == lane % 16 / 2)
   }
 
   if piece == lane % 16 / 2 {
-    unfold bit_in(lanes[lane % 16], lane)
     words_side_by_side(lanes[2 * piece], lanes[2 * piece + 1], lane / 16)
-    prove has_bit(two_words(lanes, piece), at) == is_set(lanes, lane)
-    unfold has_game(two_words(lanes, piece), first + 2 * piece, sample, at)
   }
 
   count_differs_at(

@@ -15,9 +15,6 @@ proof fn triangle_grows(m: Int, n: Int) {
   about triangle(m), triangle(n)
   claim if 0 <= m < n { triangle(m) + m + 1 <= triangle(n) }
   claim if n == m + 1 { triangle(n) == triangle(m) + n }
-
-  unfold triangle(m)
-  unfold triangle(n)
 }
 
 // Says that each pair whose place is below `end` has had its games added, and no other has.
@@ -58,10 +55,6 @@ proof fn shared_lanes_split(a: Plane, b: Plane, counted: Plane, by_all: Plane, s
   }
 
   claim shared_lanes(a, b, counted) == planes.size_of(by_all) + shared_lanes(a, b, split)
-
-  unfold shared_lanes(a, b, counted)
-  unfold shared_lanes(a, b, split)
-  unfold planes.size_of(by_all)
 }
 
 spec fn cell_in(cells: [Count], width: Int, row: Int, column: Int) -> Int {
