@@ -47,15 +47,21 @@ A game is only played until its winner is certain, which never changes a count:
 On four cores with AVX-512, a usual position takes under 1 ms, over half of which is starting the program. Plays that tie take 0.02 to 0.3 s for a hundred million games, or about twice that with only AVX2. It needs 2 to 4 MB, however many games there are. `python3 bench/load.py PROGRAM` times 1,200 varied endings.
 
 ## What's proved, and what's tested
-Proved, for every position:
-- In a position that's read or that a listed play leads to, the side's checkers, on and off the board, total fifteen. The moves that lead to each listed play's position are legal.
-- The policy, as it's written for one game, always chooses a legal move. That version finds the games that needn't be played, and the lanes have their own.
-- Given how many games each of two plays alone won, they're called too close exactly when the lead is within four standard deviations, and the one that won fewer is never called better.
+The proofs refer to a plain version that plays one game at a time. It's in src/model.stet (a side and the policy) and src/games.stet (the dice and a game). The claims on `contest.run` and `plays.legal_plays` are the ones to read first, and the longer lemmas are in src/proofs/.
+
+Proved, for every position, roll, seed and number of trials:
+- **Fifteen checkers.** A side's checkers, on and off the board, total fifteen in a position that's read, after each listed play, and in every lane after every die.
+- **Legal moves.** In every lane, each die shows one face and moves exactly one checker, legally, unless that side has finished. The one-game policy, which finds the games that needn't be played, only makes legal moves too.
+- **The list of plays.** Every position that the roll can legally lead to is listed, once. Each play's moves are legal, use the roll's dice, and lead to its position.
+- **Win counts.** Each play's count is exactly the plain version's for the same games, and so is each pair's count of the games that only one of them won. That covers the lanes' dice, forced races, sieves, stragglers, games that stop early, rounds that are shared among the cores, and plays that catch up.
+- **Extra games.** A play only stops short of the limit if the leader has been shown to beat it. The leader only does once it has beaten every other play and it's clear who's ahead. No play gets more games than the leader, or won more of the games that they both played.
+- **Verdicts.** Two plays are too close exactly when the lead on their shared games is within four standard deviations, and the places that are worked out for the last column are exactly those plays'. The advice names the leader, and calls it the best of several exactly when it has beaten all the others. The last line says that a side is ahead exactly when its lead, after the leading play, is over four standard deviations.
+
+The proofs are about runs that finish. They don't rule out a panic: some indexes, sums and preconditions are checked as the program runs. The searches and each core's games are proved to end, but the command as a whole isn't.
 
 Only tested:
-- In every lane, each die moves exactly one checker, legally, unless that side has finished, and the side's checkers total fifteen. The lanes are compared with the one-game policy for every die in all 54,264 positions.
-- Win counts match a plain version that plays one game at a time with the same dice. That also covers the policy, which dice a roll gives, whose turn it is, and the games that aren't played to the end.
-- The list of plays is complete, and the moves that are printed lead to the positions that are played out.
-- The dice are fair, the games are counted correctly, and the margins are right.
-- A play only stops getting games when the leader has been shown to beat it, or at the limit.
-- Reading the command, and all that's printed.
+- The plain version's dice are fair. It seeds its generators with the same library call as the program.
+- That plain version plays the game and the policy as they're described above. The tests compare the program with a second one, which shares no code with it (src/plain.tests and src/plain_dice.tests).
+- Reading the command, and `main` passing the positions, plays and counts from one step to the next.
+- Turning the results into text: how moves and places are written, the table, the shares and margins, the order of the plays after the first, and which other play the advice names. Tests read what the command prints, and check its wins and verdicts against the plain version's games.
+- A clear result needs only the first round, and the shortcuts are taken when they can be. The proofs would also hold of a program that always played every game.
