@@ -37,6 +37,16 @@ test "the seed decides the dice" with scenarios {
   })
 }
 
+test "a play is listed above one that it has beaten, even if it's further behind" with scenarios {
+  // Of the 64,000 games that these two both played, 42 were only won by the first and 12 only by
+  // the second. The first went on, and did worse against the leader in its later games.
+  with_tool(() => {
+    printed = run_command("0,0,2,2,1,5 0,7,3,0,3,2 2-2").stdout
+    expect printed.lines()[8].starts_with(" 2  4/2(2) 2/off(2) ")
+    expect printed.lines()[9].starts_with(" 3  6/4 4/2(2) 2/off ")
+  })
+}
+
 table Refusal | arguments: Str                           | message: Str {
   too_many    | "9,9,0,0,0,0 1,0,0,0,0,0 6-5"            | "PLAYER has more than fifteen checkers"
   game_over   | "1,0,0,0,0,0 0,0,0,0,0,0 6-5"            | "OPPONENT has no checkers left"
