@@ -40,6 +40,19 @@ spec fn Standing.is_of(self, plays: [Play], outcome: Outcome) -> Bool {
     and @record == outcome.scores.records[@index]
 }
 
+// Says that one of the `others` has been shown to beat this play.
+spec fn Standing.is_beaten(self, others: [Standing], scores: Scores) -> Bool {
+  any other in others { scores.verdict(other.index, @index) == :ahead }
+}
+
+// Says that the first of these plays hasn't been beaten by another, unless they all have. Pairs are
+// compared on different numbers of games, so luck could make plays beat each other in a circle.
+spec fn starts_unbeaten(standings: [Standing], scores: Scores) -> Bool {
+  standings.is_empty()
+    or not standings[0].is_beaten(standings, scores)
+    or every standing in standings { standing.is_beaten(standings, scores) }
+}
+
 // `outcome` has a record for each of `plays`.
 pub fn results(roll: Roll, plays: [Play], outcome: Outcome) -> Text {
   require plays.size == outcome.scores.records.size
@@ -60,8 +73,11 @@ pub fn results(roll: Roll, plays: [Play], outcome: Outcome) -> Text {
 // Plays are ranked by their gaps and not their own chances, since one that stopped early may have
 // had a lucky run of dice that the leader shared.
 fn rank(plays: [Play], outcome: Outcome) -> List<Standing> {
-  proved require plays.size == outcome.scores.records.size
+  proved require plays.size == outcome.scores.records.size, outcome.is_led()
   claim is_ranking(result, plays, outcome)
+
+  // No play is listed above one that has been shown to beat it, if any could take its place.
+  claim every at in 0..result.size { starts_unbeaten(result[at..], outcome.scores) }
 
   var standings = List<Standing>()
   for i, record in outcome.scores.records {
