@@ -71,7 +71,8 @@ pub fn results(roll: Roll, plays: [Play], outcome: Outcome) -> Text {
 }
 
 // Plays are ranked by their gaps and not their own chances, since one that stopped early may have
-// had a lucky run of dice that the leader shared.
+// had a lucky run of dice that the leader shared. Two gaps may be over different games, so where
+// two plays' own games show which is better, that comes first.
 fn rank(plays: [Play], outcome: Outcome) -> List<Standing> {
   proved require plays.size == outcome.scores.records.size, outcome.is_led()
   claim is_ranking(result, plays, outcome)
@@ -96,7 +97,31 @@ fn rank(plays: [Play], outcome: Outcome) -> List<Standing> {
   }
 
   standings.sort_by(standing => standing.gap)
-  [leading] + standings
+  [leading] + winners_first(standings, outcome.scores)
+}
+
+// Holds each play back until those that have beaten it are listed, and otherwise keeps their order.
+fn winners_first(take standings: List<Standing>, scores: Scores) -> List<Standing> {
+  decreases standings.size
+  claim is_permutation(result, old standings)
+  claim every at in 0..result.size { starts_unbeaten(result[at..], scores) }
+
+  if standings.is_empty() { return [] }
+
+  first = standings.remove(first_unbeaten(standings, scores))
+  [first] + winners_first(standings, scores)
+}
+
+// Returns where the first play is that none of the others has beaten. In a circle, it's the first.
+fn first_unbeaten(standings: [Standing], scores: Scores) -> Size {
+  proved require standings.size > 0
+  claim result < standings.size
+  claim not standings[result].is_beaten(standings, scores)
+    or every standing in standings { standing.is_beaten(standings, scores) }
+
+  standings.find_where(standing => {
+    standings.all(other => scores.duel(other.index, standing.index).verdict() != :ahead)
+  }) else 0
 }
 
 // Returns the places, counting from 1, of the other plays that this one can't be separated from.
