@@ -47,6 +47,15 @@ test "a play is listed above one that it has beaten, even if it's further behind
   })
 }
 
+test "the two sides' shares total 100% when each is halfway between two figures" with scenarios {
+  // The player wins 45 games, which is 28.125%.
+  with_tool(() => {
+    printed = run_command("0,1,0,1,0,1 1,1,0,0,1,0 2-1 --trials 160 --seed 2").stdout
+    expect printed.lines()[7].starts_with("1  2/off 6/5  28.12% ")
+    expect printed.ends_with("The opponent is ahead, and wins 71.88% of the games.\n")
+  })
+}
+
 table Refusal | arguments: Str                           | message: Str {
   too_many    | "9,9,0,0,0,0 1,0,0,0,0,0 6-5"            | "PLAYER has more than fifteen checkers"
   game_over   | "1,0,0,0,0,0 0,0,0,0,0,0 6-5"            | "OPPONENT has no checkers left"
