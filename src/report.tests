@@ -1,5 +1,6 @@
 import ./fixtures { scores_of, side }
 import ./plays
+import ./tally { Tally }
 
 // Reports on the plays of 2-1 from the 6-point and the 5-point, given the games that each won.
 fn results_of(records: [List<u64>], leader: Size) -> Text {
@@ -50,6 +51,52 @@ test "a share is only shown as 0% or 100% if it's exactly that" {
   expect [0.0, 0.00004, 0.5, 0.99996, 1.0].map(share => percent(share))
     == ["0.00%", "<0.01%", "50.00%", ">99.99%", "100.00%"]
   expect margin_text(0.000001) == "±0.01%"
+}
+
+// What's printed of a roll's only play, in hundredths of a percent.
+data Figures { wins: Int, opponent_wins: Int? }
+
+// Reads "<0.01%" and ">99.99%" as the figures in them.
+fn hundredths_in(word: Str) -> Int {
+  word.trim_chars(ascii_set("<>%")).replace(".", "").to_int() else panic("not a share")
+}
+
+fn figures_for(record: Record) -> Figures {
+  var round = Tally.new(1), scores = Scores.new(1)
+  round.add_won_by(:player, record.wins)
+  scores.add([0], 0, record.games, round)
+
+  roll = Roll.of(6, 6)
+  only = plays.legal_plays(side([0, 0, 0, 0, 0, 5]), roll)
+  text = results(roll, only, Outcome { scores, leader: 0 })
+  row = text.lines()[3].words().list()
+  (_, rest) = text.cut_text("The opponent is ahead, and wins ")
+  Figures {
+    wins: hundredths_in(row[2]),
+    opponent_wins: rest.map(it => hundredths_in(it.cut(' ').0)),
+  }
+}
+
+fn expect_true_shares(record: Record) {
+  figures = figures_for(record)
+  if figures.opponent_wins is some(theirs) { expect figures.wins + theirs == 10_000 }
+
+  // It's the nearest figure, unless that would read as a certainty.
+  error = (i128(figures.wins) * record.games - i128(record.wins) * 10_000).abs()
+  expect 2 * error <= record.games or (figures.wins is 1 | 9999 and error < record.games)
+  expect (figures.wins == 0) == (record.wins == 0)
+  expect (figures.wins == 10_000) == (record.losses() == 0)
+}
+
+test "every share of a round is rounded to the nearest, and the two sides' total 100%" {
+  games = each(1, 3, 32, 800, 16_000)
+  for wins in 0..=games { expect_true_shares(Record { games, wins }) }
+}
+
+data AnyRecord { games: Int, wins: Int } where 0 <= wins <= games and games > 0
+
+test "any share is rounded to the nearest, and the two sides' total 100%" (drawn: AnyRecord) {
+  expect_true_shares(Record { games: drawn.games, wins: drawn.wins })
 }
 
 test "runs of three or more places are shortened" {
