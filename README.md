@@ -16,8 +16,8 @@ The player rolled 2-1, and has 6 legal plays.
 1  2/off 4/3  26.33%  ±0.09%  1,000,000          2
 2  2/off 6/5  26.29%  ±0.09%  1,000,000   0.04%  1
 3  4/2 2/1    12.13%  ±0.52%     16,000  14.39%  4
-4  6/4 4/3    12.13%  ±0.52%     16,000  14.40%  3
-5  4/2 6/5    11.97%  ±0.52%     16,000  14.55%
+4  6/4 4/3    12.12%  ±0.52%     16,000  14.40%  3
+5  4/2 6/5    11.98%  ±0.52%     16,000  14.55%
 6  6/4 2/1     9.61%  ±0.47%     16,000  16.91%
 
 Too close to separate: 2/off 4/3 and 2/off 6/5.

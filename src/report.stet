@@ -4,7 +4,7 @@ import ./board { Roll, Side }
 import ./contest { Outcome }
 import ./notation
 import ./plays { Play }
-import ./tally { Record, Scores }
+import ./tally { Count, Duel, Record, Scores }
 
 pub fn position(player: Side, opponent: Side) -> Text {
   heading: List<Text> = ["Point", "1", "2", "3", "4", "5", "6", "Off", "Pips"]
@@ -18,8 +18,8 @@ fn side_row(name: Str, side: Side) -> List<Text> {
   row + ["{side.counts[0]}", "{side.pips()}"]
 }
 
-// A play's line in the table. `gap` is how far it trails the leader on the games that both played.
-type Standing { index: Size, play: read Play, record: Record, gap: F64 }
+// A play's line in the table. `duel` compares the leader with it, on the games that both played.
+type Standing { index: Size, play: read Play, record: Record, duel: Duel }
 
 // Says that every play has one line, with its own counts, and that the leader's is the first.
 spec fn is_ranking(standings: [Standing], plays: [Play], outcome: Outcome) -> Bool {
@@ -87,8 +87,8 @@ fn rank(plays: [Play], outcome: Outcome) -> List<Standing> {
       standing.index == at and standing.is_of(plays, outcome)
     }
 
-    gap = outcome.scores.duel(outcome.leader, i).gap()
-    standings.push(Standing { index: i, play: plays[i], record, gap })
+    duel = outcome.scores.duel(outcome.leader, i)
+    standings.push(Standing { index: i, play: plays[i], record, duel })
   }
 
   leading = standings.remove(outcome.leader)
@@ -96,7 +96,7 @@ fn rank(plays: [Play], outcome: Outcome) -> List<Standing> {
     i == outcome.leader or standings[i - Int(i > outcome.leader)].index == i
   }
 
-  standings.sort_by(standing => standing.gap)
+  standings.sort_by(standing => standing.duel.gap())
   [leading] + winners_first(standings, outcome.scores)
 }
 
@@ -151,14 +151,14 @@ fn standings_table(standings: [Standing], scores: Scores) -> Text {
   ]
 
   for i, standing in standings {
-    record = standing.record
+    (record, duel) = (standing.record, standing.duel)
     rows.push([
       "{i + 1}",
       notation.play_text(standing.play.moves),
-      percent(record.chance()),
+      percent(record.wins, record.games),
       if standing.play.position.has_finished() { "certain" } else { margin_text(record.margin()) },
       record.games.with_commas(),
-      if i == 0 { "" } else { percent(standing.gap) },
+      if i == 0 { "" } else { percent(duel.only_first - duel.only_second, duel.games) },
       places_text(rivals(standings, scores, i)),
     ])
   }
@@ -205,18 +205,30 @@ fn race_text(outcome: Outcome) -> Text {
 
   best = outcome.scores.records[outcome.leader]
   match outcome.race() {
-    :ahead => "The player is ahead, and wins {percent(best.chance())} of the games."
-    :behind => "The opponent is ahead, and wins {percent(1.0 - best.chance())} of the games."
+    :ahead => "The player is ahead, and wins {percent(best.wins, best.games)} of the games."
+    :behind => "The opponent is ahead, and wins {percent(best.losses(), best.games)} of the games."
     :too_close => "The race is too close to say who's ahead."
   }
 }
 
-// It never rounds to 0% or 100%, which would read as a certainty.
-fn percent(share: F64) -> Text {
-  if 0.0 < share < 0.0001 { return "<0.01%" }
-  if 0.9999 < share < 1.0 { return ">99.99%" }
-  "{(100.0 * share).to_fixed(2)}%"
+// Rounds a share to hundredths of a percent. A tie goes to the even one, so that a share and the
+// rest of its games always total 100%.
+fn hundredths(part: Count, games: Count) -> Int {
+  require part <= games, games > 0
+
+  10_000.mul_div(part, games, :half_even) else never
 }
+
+// It never rounds to 0% or 100%, which would read as a certainty.
+fn percent(part: Count, games: Count) -> Text {
+  if is_sliver(part, games) { return "<0.01%" }
+  if is_sliver(games - part, games) { return ">99.99%" }
+
+  rounded = hundredths(part, games)
+  "{rounded / 100}.{(rounded % 100).zero_pad(2)}%"
+}
+
+fn is_sliver(part: Count, games: Count) -> Bool { 0 < i128(part) * 10_000 < games }
 
 // A margin is rounded up, so that it's never understated.
 fn margin_text(margin: F64) -> Text { "±{((10_000.0 * margin).ceil() / 100.0).to_fixed(2)}%" }

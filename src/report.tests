@@ -48,8 +48,8 @@ test "several equal plays are all too close, and so is an even race" {
 }
 
 test "a share is only shown as 0% or 100% if it's exactly that" {
-  expect [0.0, 0.00004, 0.5, 0.99996, 1.0].map(share => percent(share))
-    == ["0.00%", "<0.01%", "50.00%", ">99.99%", "100.00%"]
+  expect [0, 4, 9, 10, 50_000, 99_990, 99_991, 99_996, 100_000].map(wins => percent(wins, 100_000))
+    == ["0.00%", "<0.01%", "<0.01%", "0.01%", "50.00%", "99.99%", ">99.99%", ">99.99%", "100.00%"]
   expect margin_text(0.000001) == "±0.01%"
 }
 
