@@ -54,7 +54,7 @@ test "a share is only shown as 0% or 100% if it's exactly that" {
 }
 
 // What's printed of a roll's only play, in hundredths of a percent.
-data Figures { wins: Int, opponent_wins: Int? }
+data Figures { wins: Int, margin: Int, opponent_wins: Int? }
 
 // Reads "<0.01%" and ">99.99%" as the figures in them.
 fn hundredths_in(word: Str) -> Int {
@@ -73,6 +73,7 @@ fn figures_for(record: Record) -> Figures {
   (_, rest) = text.cut_text("The opponent is ahead, and wins ")
   Figures {
     wins: hundredths_in(row[2]),
+    margin: hundredths_in(row[3].trim_prefix("±")),
     opponent_wins: rest.map(it => hundredths_in(it.cut(' ').0)),
   }
 }
@@ -97,6 +98,13 @@ data AnyRecord { games: Int, wins: Int } where 0 <= wins <= games and games > 0
 
 test "any share is rounded to the nearest, and the two sides' total 100%" (drawn: AnyRecord) {
   expect_true_shares(Record { games: drawn.games, wins: drawn.wins })
+}
+
+test "a margin allows for the rounding of its share" {
+  // The true chance of 3/off 2/1 in "0,1,1,0,1,0 0,0,0,1,0,1 3-1" is 52.8399%. This count is only
+  // one standard deviation above that, and yet 52.85% ±0.01% would leave it out.
+  figures = figures_for(Record { games: 100_000_000, wins: 52_845_100 })
+  expect figures.wins == 5285 and figures.margin == 2
 }
 
 test "runs of three or more places are shortened" {
