@@ -100,6 +100,33 @@ test "any share is rounded to the nearest, and the two sides' total 100%" (drawn
   expect_true_shares(Record { games: drawn.games, wins: drawn.wins })
 }
 
+// Says that the games rule out this chance, and all beyond it, at the 95% level.
+fn is_ruled_out(record: Record, chance_in_hundredths: Int) -> Bool {
+  if not (0 < chance_in_hundredths < 10_000) { return true }
+
+  (games, chance) = (F64(record.games), F64(chance_in_hundredths) / 10_000.0)
+  (F64(record.wins) / games - chance).abs() >= 1.96 * (chance * (1.0 - chance) / games).sqrt()
+}
+
+fn expect_true_margin(record: Record) {
+  Figures { wins, margin, .. } = figures_for(record)
+  expect margin > 0 and is_ruled_out(record, wins - margin) and is_ruled_out(record, wins + margin)
+
+  // Rounding is all that it may be widened for.
+  expect F64(margin) < 10_000.0 * record.margin() + 1.5
+}
+
+test "a printed margin takes in every chance that a round's games leave open" {
+  games = each(100, 16_000, 1_000_000, 25_000_000, 100_000_000)
+  for step in 0..=997 {
+    expect_true_margin(Record { games, wins: games * step / 997 })
+  }
+}
+
+test "a printed margin takes in every chance that any games leave open" (drawn: AnyRecord) {
+  expect_true_margin(Record { games: drawn.games, wins: drawn.wins })
+}
+
 test "a margin allows for the rounding of its share" {
   // The true chance of 3/off 2/1 in "0,1,1,0,1,0 0,0,0,1,0,1 3-1" is 52.8399%. This count is only
   // one standard deviation above that, and yet 52.85% ±0.01% would leave it out.
