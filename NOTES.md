@@ -17,8 +17,9 @@
 - Two ways of playing a roll that leave the same position are one play.
 - A side with no checkers left is refused, since that game is over.
 - A play that takes off the last checker shows "certain" in place of a margin.
-- A share is only printed as 0.00% or 100.00% if it's exactly that, and margins are rounded up.
+- A share is only printed as 0.00% or 100.00% if it's exactly that.
 - A share that's halfway between two figures goes to the even one, so the two sides' total 100%.
+- A margin is measured from the share as it's printed, and rounded up.
 - A play that dropped out comes back, and catches up, if a new leader hasn't been shown to beat it.
 - Plays that tie exactly are listed with the larger die and the farthest checker first.
 - If luck makes plays beat each other in a circle, the one that's least behind is listed first.

@@ -156,7 +156,7 @@ fn standings_table(standings: [Standing], scores: Scores) -> Text {
       "{i + 1}",
       notation.play_text(standing.play.moves),
       percent(record.wins, record.games),
-      if standing.play.position.has_finished() { "certain" } else { margin_text(record.margin()) },
+      if standing.play.position.has_finished() { "certain" } else { margin_text(record) },
       record.games.with_commas(),
       if i == 0 { "" } else { percent(duel.only_first - duel.only_second, duel.games) },
       places_text(rivals(standings, scores, i)),
@@ -230,8 +230,12 @@ fn percent(part: Count, games: Count) -> Text {
 
 fn is_sliver(part: Count, games: Count) -> Bool { 0 < i128(part) * 10_000 < games }
 
-// A margin is rounded up, so that it's never understated.
-fn margin_text(margin: F64) -> Text { "±{((10_000.0 * margin).ceil() / 100.0).to_fixed(2)}%" }
+// A margin is read from the share that's printed, so it takes in that share's rounding. It's
+// rounded up, so that it's never understated.
+fn margin_text(record: Record) -> Text {
+  rounding = (F64(hundredths(record.wins, record.games)) - 10_000.0 * record.chance()).abs()
+  "±{((10_000.0 * record.margin() + rounding).ceil() / 100.0).to_fixed(2)}%"
+}
 
 // Writes rising numbers as in "1, 2, 4-7".
 fn places_text(places: [Int]) -> Text {

@@ -22,7 +22,7 @@ test "plays are ranked on their shared games, and each names those that it's too
 
     #  Play       Wins   Margin  Games  Behind  Too close to separate from
     1  5/3 3/2  33.85%   ±6.96%    192          2
-    2  6/4 4/3  33.33%   ±6.94%    192   0.52%  1
+    2  6/4 4/3  33.33%   ±6.95%    192   0.52%  1
     3  6/4 5/4  50.00%  ±11.90%     64  50.00%
 
     Too close to separate: 5/3 3/2 and 6/4 4/3.
@@ -50,7 +50,7 @@ test "several equal plays are all too close, and so is an even race" {
 test "a share is only shown as 0% or 100% if it's exactly that" {
   expect [0, 4, 9, 10, 50_000, 99_990, 99_991, 99_996, 100_000].map(wins => percent(wins, 100_000))
     == ["0.00%", "<0.01%", "<0.01%", "0.01%", "50.00%", "99.99%", ">99.99%", ">99.99%", "100.00%"]
-  expect margin_text(0.000001) == "±0.01%"
+  expect margin_text(Record { games: 100_000_000, wins: 0 }) == "±0.01%"
 }
 
 // What's printed of a roll's only play, in hundredths of a percent.

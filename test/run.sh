@@ -27,8 +27,8 @@ grep -q '^The opponent is ahead' out
 test "$(grep -c ' 1,000,000 ' out)" = 108
 expect_line 'Too close to separate: 6/5(3) 5/4 and 107 others (2-108).'
 
-# The next three have a hundred million games, and their lines are those of the earlier version
-# that played every game out. Here the player is all but sure to win, so most games are sifted out.
+# The next three have a hundred million games, and their shares are those that playing every game
+# out gives. Here the player is all but sure to win, so most games are sifted out.
 "$PROGRAM" 0,1,0,0,1,2 2,1,4,1,3,4 4-2 --trials 100000000 > out
 expect_line '3  5/1 6/4    >99.99%  ±0.01%  100,000,000  <0.01%  1, 2, 5'
 expect_line '5  6/2 5/3    >99.99%  ±0.01%   65,536,000  <0.01%  3, 4'
@@ -40,8 +40,8 @@ expect_line '3  5/off 3/1  <0.01%  ±0.01%    4,096,000  <0.01%'
 
 # And here two plays tie in a long race.
 "$PROGRAM" 1,1,0,1,4,3 2,3,1,3,4,1 2-2 --trials 100000000 > out
-expect_line ' 2  6/4 5/3(2) 2/off   84.61%  ±0.01%  100,000,000  <0.01%  1'
-expect_line ' 3  6/4 5/3 4/2 2/off  84.41%  ±0.20%      128,000   0.17%'
+expect_line ' 2  6/4 5/3(2) 2/off   84.61%  ±0.02%  100,000,000  <0.01%  1'
+expect_line ' 3  6/4 5/3 4/2 2/off  84.41%  ±0.21%      128,000   0.17%'
 
 # The player wins every one of these games, though the dice could go the other way. A share is only
 # printed as 100.00% if it's exactly that, so this shows a single game that no core played.
