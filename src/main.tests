@@ -27,6 +27,14 @@ test "a roll that ends the game" with scenarios {
   })
 }
 
+test "a player who takes off the last checker is ahead, however few the games" with scenarios {
+  trials = each(1, 16, 17)
+  with_tool(() => {
+    printed = run_command("1,0,0,0,0,1 0,1,0,0,0,0 1-6 --trials {trials}").stdout
+    expect printed.ends_with("The player is ahead, and wins 100.00% of the games.\n")
+  })
+}
+
 test "the seed decides the dice" with scenarios {
   race = "2,0,3,1,0,4 2,0,3,1,1,2 6-5 --trials 500"
   with_tool(() => {
