@@ -65,7 +65,7 @@ pub fn results(roll: Roll, plays: [Play], outcome: Outcome) -> Text {
 
     {standings_table(standings, outcome.scores)}
     {advice(standings, plays, outcome)}
-    {race_text(outcome)}
+    {race_text(plays, outcome)}
 
     """
 }
@@ -196,7 +196,12 @@ fn advice(standings: [Standing], plays: [Play], outcome: Outcome) -> Text {
   }
 }
 
-fn race_text(outcome: Outcome) -> Text {
+fn race_text(plays: [Play], outcome: Outcome) -> Text {
+  // Nobody who can take off their last checker is told that the race is in doubt.
+  claim every play in plays {
+    if play.position.counts[0] == 15 { result.starts_with("The player is ahead") }
+  }
+
   claim match outcome.race_verdict() {
     :ahead => result.starts_with("The player is ahead")
     :behind => result.starts_with("The opponent is ahead")
