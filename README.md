@@ -26,7 +26,7 @@ The opponent is ahead, and wins 73.67% of the games.
 
 - **Wins** is the share of its games that the play won, and **Margin** is the 95% margin of error.
 - **Behind** is how far it trails the first play on the games that both played. Every play gets the same dice, so this is much surer than the margins suggest. It sets the order, except that a play is listed below any that has been shown to beat it.
-- Two plays are **too close to separate** unless one leads by over four standard deviations on those games. Saying who's ahead takes the same lead, which is about twice the margin.
+- Two plays are **too close to separate** unless one leads by over four standard deviations on those games. Saying who's ahead takes the same lead, which is about twice the margin, unless the roll takes off the last checker.
 - Every play gets 16,000 **games**. Those that are too close to the leader get more, doubling each round, until the best play and the race are both clear or they've had a million.
 
 `--trials N` changes that million, and `--seed N` gives other dice. The same command always prints the same answer. A mistake in the command exits with 2.
@@ -55,7 +55,7 @@ Proved, for every position, roll, seed and number of trials:
 - **The list of plays.** Every position that the roll can legally lead to is listed, once. Each play's moves are legal, use the roll's dice, and lead to its position.
 - **Win counts.** Each play's count is exactly the plain version's for the same games, and so is each pair's count of the games that only one of them won. That covers the lanes' dice, forced races, sieves, stragglers, games that stop early, rounds that are shared among the cores, and plays that catch up.
 - **Extra games.** A play only stops short of the limit if the leader has been shown to beat it. The leader only does once it has beaten every other play and it's clear who's ahead. No play gets more games than the leader, or won more of the games that they both played.
-- **Verdicts.** Two plays are too close exactly when the lead on their shared games is within four standard deviations, and the places that are worked out for the last column are exactly those plays'. No play is ranked above one that has beaten it, unless each of the plays from there on has been beaten by another of them. The advice names the leader, and calls it the best of several exactly when it has beaten all the others. The last line says that a side is ahead exactly when its lead, after the leading play, is over four standard deviations.
+- **Verdicts.** Two plays are too close exactly when the lead on their shared games is within four standard deviations, and the places that are worked out for the last column are exactly those plays'. No play is ranked above one that has beaten it, unless each of the plays from there on has been beaten by another of them. The advice names the leader, and calls it the best of several exactly when it has beaten all the others. The last line says that the player is ahead if a play takes off the last checker. Otherwise it says that a side is ahead exactly when its lead, after the leading play, is over four standard deviations.
 
 The proofs are about runs that finish. They don't rule out a panic: some indexes, sums and preconditions are checked as the program runs. The searches and each core's games are proved to end, but the command as a whole isn't.
 

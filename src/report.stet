@@ -197,19 +197,19 @@ fn advice(standings: [Standing], plays: [Play], outcome: Outcome) -> Text {
 }
 
 fn race_text(plays: [Play], outcome: Outcome) -> Text {
-  // Nobody who can take off their last checker is told that the race is in doubt.
-  claim every play in plays {
-    if play.position.counts[0] == 15 { result.starts_with("The player is ahead") }
-  }
+  spec can_finish = any play in plays { play.position.counts[0] == 15 }
 
-  claim match outcome.race_verdict() {
+  // A player who can take off the last checker is ahead, however few games there were.
+  claim if can_finish { result.starts_with("The player is ahead") }
+  claim can_finish or match outcome.race_verdict() {
     :ahead => result.starts_with("The player is ahead")
     :behind => result.starts_with("The opponent is ahead")
     :too_close => result.starts_with("The race is too close")
   }
 
   best = outcome.scores.records[outcome.leader]
-  match outcome.race() {
+  verdict = if plays.any(play => play.position.has_finished()) { :ahead } else { outcome.race() }
+  match verdict {
     :ahead => "The player is ahead, and wins {percent(best.wins, best.games)} of the games."
     :behind => "The opponent is ahead, and wins {percent(best.losses(), best.games)} of the games."
     :too_close => "The race is too close to say who's ahead."
