@@ -20,4 +20,5 @@ test "a roll is read in either order, with or without a dash" {
 test "a repeated move is written once" {
   off = Move { from: 4, die: 4 }
   expect play_text([Move { from: 6, die: 4 }, off, off, off]) == "6/2 4/off(3)"
+  expect play_text([Move { from: 4, die: 6 }, off]) == "4/off(2)"
 }

@@ -47,6 +47,21 @@ test "several equal plays are all too close, and so is an even race" {
   expect text.contains("The race is too close to say who's ahead.")
 }
 
+test "the advice names the play that's too close, even if it isn't second" {
+  // The second wins 20 fewer of the leader's games, and the third wins 100 others instead.
+  all = u64.max_value()
+  text = results_of([[all, all, 0, 0], [all, all >> 20, 0, 0], [0, 0, all, all >> 28]], 0)
+  expect text.contains("\n3  5/3 3/2 ")
+  expect text.contains("Too close to separate: 6/4 5/4 and 5/3 3/2.")
+}
+
+test "the advice only counts the plays that are too close" {
+  scores = scores_of([[0xffff_ffff], [0xffff_ffff], [0], [0xffff_ffff]])
+  roll = Roll.of(3, 1)
+  choices = plays.legal_plays(side([0, 1, 1, 0, 1, 0]), roll)
+  expect results(roll, choices, Outcome { scores, leader: 0 }).contains(" and 2 others (2, 3).")
+}
+
 test "a share is only shown as 0% or 100% if it's exactly that" {
   expect [0, 4, 9, 10, 50_000, 99_990, 99_991, 99_996, 100_000].map(wins => percent(wins, 100_000))
     == ["0.00%", "<0.01%", "<0.01%", "0.01%", "50.00%", "99.99%", ">99.99%", ">99.99%", "100.00%"]

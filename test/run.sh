@@ -57,3 +57,9 @@ code=0
 "$PROGRAM" 9,9,0,0,0,0 1,0,0,0,0,0 6-5 2> out || code=$?
 test "$code" = 2
 expect_line 'bearoff: PLAYER has more than fifteen checkers (see --help)'
+
+# An answer that couldn't be written isn't a success. Standard output is closed here.
+code=0
+"$PROGRAM" 1,0,0,0,0,0 1,0,0,0,0,0 6-5 2> out >&- || code=$?
+test "$code" = 1
+grep -q '^bearoff: the output was lost' out
