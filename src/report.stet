@@ -109,7 +109,20 @@ fn winners_first(take standings: List<Standing>, scores: Scores) -> List<Standin
   if standings.is_empty() { return [] }
 
   first = standings.remove(first_unbeaten(standings, scores))
-  [first] + winners_first(standings, scores)
+  ordered = [first] + winners_first(standings, scores)
+  proof order_is_ignored(ordered, old standings, scores)
+  ordered
+}
+
+proof fn order_is_ignored(a: [Standing], b: [Standing], scores: Scores) {
+  require is_permutation(a, b)
+  claim every standing in a {
+    standing.is_beaten(a, scores) == standing.is_beaten(b, scores)
+  }
+
+  claim if every standing in b { standing.is_beaten(b, scores) } {
+    every standing in a { standing.is_beaten(a, scores) }
+  }
 }
 
 // Returns where the first play is that none of the others has beaten. In a circle, it's the first.
