@@ -77,6 +77,7 @@ fn Builder.doubt(edit self, side: Side, turn: Size) -> Slot? {
 
   var branches = List<Branch>()
   for i, roll in all_rolls {
+    // Tests are only ever added, so the slots that have been handed out keep their meaning.
     invariant (old @slots).keys().is_prefix_of(@slots.keys())
 
     // The branches so far catch every miss that starts with one of the rolls so far.

@@ -111,7 +111,6 @@ proof fn round_keeps_scores_plain(
   prove every i in 0..whole.positions.size {
     every j in 0..whole.positions.size { is_plain_pair(after, whole, i, j) }
   } by {
-    unfold is_plain_pair(before, whole, i, j)
     counts_join(whole.won_by_both(i, i), 0, start, end)
     counts_join(whole.won_by_both(i, j), 0, start, end)
   }
