@@ -3,7 +3,11 @@
 ## Open questions
 - The spec asks for "a simple move policy" and doesn't name one. The chances are those of two
   players who follow the policy in README.md, and not those of perfect play. Is that close enough?
+  It can name the wrong side: `0,1,1,0,0,1 1,0,0,1,0,1 2-1` says that the player is ahead with
+  50.92%, where perfect play gives 46.51%. A stronger policy would be slower.
 - The spec doesn't mention the doubling cube or gammons, so a win is a win, and neither is counted.
+- With 16 trials or fewer, a race that no dice can change is still called too close, unless the roll
+  ends it. The spec has the trials decide. Should the program use what it knows, and say "certain"?
 
 ## Rules that always hold
 1. Each side's checkers, on and off the board, total fifteen.
@@ -12,6 +16,7 @@
    games one at a time gives.
 4. Two plays are called too close to separate exactly when their games can't tell them apart.
 5. A play that might still be the best gets as many games as the leader.
+6. No play is listed above one that has been shown to beat it, if any could take its place.
 
 ## Other rules
 - Two ways of playing a roll that leave the same position are one play.

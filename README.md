@@ -34,7 +34,7 @@ The opponent is ahead, and wins 73.67% of the games.
 ## How the games are played
 After the first play, both sides follow one policy. They play the larger die first. With each die, they take a checker off that die's point if they can, or else move the farthest checker that lands on an empty point, or else move the farthest checker.
 
-**The margins cover the luck of the dice, and not the policy's mistakes.** In 1,500 random close races, the policy's chances differed from those of always playing for the fewest rolls by half a percentage point on average, and by five at worst.
+**The margins cover the luck of the dice, and not the policy's mistakes.** In 10,000 random close races with up to eight checkers a side, its chances differed from those of perfect play by half a percentage point on average, and by seven at worst. Perfect play had a better move in one in 50 of the races where one was called the best, and the other side ahead in one in 200 of those where a side was named.
 
 ## Speed
 Games run 512 at a time, one in each SIMD lane. Each lane has a small count of the checkers on each point, kept as one bit in each of several vectors, so the policy is a circuit of about 120 instructions for all 512. Long rounds use all the cores.
@@ -64,4 +64,6 @@ Only tested:
 - That plain version plays the game and the policy as they're described above. The tests compare the program with a second one, which shares no code with it (src/plain.tests and src/plain_dice.tests).
 - Reading the command, and `main` passing the positions, plays and counts from one step to the next.
 - Turning the results into text: how moves and places are written, the table, the shares and margins, the order of plays that are too close to separate, and which other play the advice names. Tests read what the command prints, and check its wins and verdicts against the plain version's games.
-- A clear result needs only the first round, and the shortcuts are taken when they can be. The proofs would also hold of a program that always played every game.
+- A clear result needs only the first round, a forced race isn't played, and a long round is shared among the cores. The proofs would also hold of a program that always played every game.
+
+Only bench/load.py would notice if long rounds were no longer sifted, or stragglers no longer set aside.
