@@ -64,6 +64,6 @@ Only tested:
 - That plain version plays the game and the policy as they're described above. The tests compare the program with a second one, which shares no code with it (src/plain.tests and src/plain_dice.tests).
 - Reading the command, and `main` passing the positions, plays and counts from one step to the next.
 - Turning the results into text: how moves and places are written, the table, the shares and margins, the order of plays that are too close to separate, and which other play the advice names. Tests read what the command prints, and check its wins and verdicts against the plain version's games.
-- A clear result needs only the first round, a forced race isn't played, and a long round is shared among the cores. The proofs would also hold of a program that always played every game.
+- A clear result needs only the first round, and a forced race isn't played. The proofs would also hold of a program that always played every game.
 
-Only bench/load.py would notice if long rounds were no longer sifted, or stragglers no longer set aside.
+Only bench/load.py would notice if long rounds were no longer sifted or shared among the cores, or stragglers no longer set aside.
