@@ -1,13 +1,7 @@
 # Notes
 
 ## Open questions
-- The spec asks for "a simple move policy" and doesn't name one. The chances are those of two
-  players who follow the policy in README.md, and not those of perfect play. Is that close enough?
-  It can name the wrong side: `0,1,1,0,0,1 1,0,0,1,0,1 2-1` says that the player is ahead with
-  50.92%, where perfect play gives 46.51%. A stronger policy would be slower.
-- The spec doesn't mention the doubling cube or gammons, so a win is a win, and neither is counted.
-- With 16 trials or fewer, a race that no dice can change is still called too close, unless the roll
-  ends it. The spec has the trials decide. Should the program use what it knows, and say "certain"?
+None.
 
 ## Rules that always hold
 1. Each side's checkers, on and off the board, total fifteen.
@@ -17,6 +11,12 @@
 4. Two plays are called too close to separate exactly when their games can't tell them apart.
 5. A play that might still be the best gets as many games as the leader.
 6. No play is listed above one that has been shown to beat it, if any could take its place.
+7. The chance before the roll counts each of the 36 throws exactly once, and each roll's wins are
+   exactly what playing its games one at a time gives.
+8. The reports with and without a roll never disagree about that roll's play, or about whether it's
+   too close to separate.
+9. The race before the roll is called too close exactly when its games can't tell, and only once
+   all the trials are used. If all 21 plays take off the last checker, the player is ahead.
 
 ## Other rules
 - Two ways of playing a roll that leave the same position are one play.
@@ -28,3 +28,11 @@
 - A play that dropped out comes back, and catches up, if a new leader hasn't been shown to beat it.
 - Plays that tie exactly are listed with the larger die and the farthest checker first.
 - If luck makes plays beat each other in a circle, the one that's least behind is listed first.
+- With 16 trials or fewer, even a race that no dice can change is too close, unless the last checker
+  comes off.
+- The wins before the roll aren't rounded, so they may be a fraction of a game. Their share, margin
+  and verdict follow from them as a play's do. The margin is "certain" only if every roll's is.
+- Rolls with equally many wins are listed by the higher large die, and then the higher small die.
+- Luck is worked out from the counts, and its size is printed as a share is, after + or -. Exactly
+  none is 0.00%, with no sign.
+- An empty ROLL is a mistake, and isn't the same as leaving it out.

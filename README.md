@@ -32,7 +32,7 @@ The opponent is ahead, and wins 73.67% of the games.
 `--trials N` changes that million, and `--seed N` gives other dice. The same command always prints the same answer. A mistake in the command exits with 2.
 
 ## How the games are played
-After the first play, both sides follow one policy. They play the larger die first. With each die, they take a checker off that die's point if they can, or else move the farthest checker that lands on an empty point, or else move the farthest checker.
+After the first play, both sides follow one policy. They play the larger die first. With each die, they take a checker off that die's point if they can, or else move the farthest checker that lands on an empty point, or else move the farthest checker. A win is a win: the doubling cube and gammons aren't counted.
 
 **The margins cover the luck of the dice, and not the policy's mistakes.** In 10,000 random close races with up to eight checkers a side, its chances differed from those of perfect play by half a percentage point on average, and by seven at worst. Perfect play had a better move in one in 50 of the races where one was called the best, and the other side ahead in one in 200 of those where a side was named.
 
