@@ -49,6 +49,20 @@ pub fn Outcome.contenders(self) -> List<Size> {
   contenders
 }
 
+// Returns how many other plays the leader can't be separated from.
+pub fn Outcome.rival_count(self) -> Size {
+  claim result == range_list(0, @scores.records.size)
+    .count(other => other != @leader and @scores.verdict(@leader, other) == :too_close)
+  claim if @is_led() { (result == 0) == @has_best_play() }
+
+  var count = 0
+  for other in 0..@scores.records.size {
+    if other != @leader and @scores.duel(@leader, other).verdict() == :too_close { count += 1 }
+  }
+
+  count
+}
+
 // Says that the leader has beaten every other play, and that it's clear who's ahead.
 pub spec fn Outcome.is_settled(self) -> Bool { @has_best_play() and @race_verdict() != :too_close }
 
