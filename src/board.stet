@@ -81,6 +81,14 @@ pub fn Roll.of(first: Die, second: Die) -> Roll {
   Roll { high: max(first, second), low: min(first, second) }
 }
 
+// How many ways two dice can fall.
+pub const throws = 36
+
+// Returns how many of those ways give this roll.
+pub fn Roll.ways(self) -> Int {
+  if @high == @low { 1 } else { 2 }
+}
+
 // These are in the order 1-1, 2-1, 2-2, 3-1 and so on.
 pub const all_rolls: List<Roll> = list_rolls()
 

@@ -1,8 +1,10 @@
 // Positions for the tests.
 import ./board { Die, Point, Roll, Side }
+import ./forecast { Choice, Forecast, Prospect }
 import ./plain_dice { Cup, Rolls, batch_size }
 import ./plain
 import ./planes { Lane, Plane }
+import ./plays
 import ./tally { Duel, Scores, Tally }
 
 pub fn side(points: [u8; 6]) -> Side { Side.of(points) else panic("more than fifteen checkers") }
@@ -84,6 +86,16 @@ pub fn scores_of(words: [List<u64>]) -> Scores {
   }
 
   scores
+}
+
+// Makes up a forecast with these wins, in which no roll ends the game.
+pub fn forecast_of(games: Int, wins: fn(Roll) -> Int) -> Forecast {
+  prospects = all_rolls().map(roll => {
+    play = plays.legal_plays(side([0, 0, 0, 0, 0, 5]), roll)[0]
+    Prospect { choice: Choice { roll, play, rivals: 0 }, wins: wins(roll) }
+  })
+
+  Forecast { games, prospects }
 }
 
 pub fn plane_where(is_set: fn(Lane) -> Bool) -> Plane {

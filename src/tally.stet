@@ -1,4 +1,5 @@
 // Counts the plays' results, and says what they do and don't show.
+import ./board { throws }
 import ./cups { Seat }
 import ./planes { Lane, Plane, both, either, is_set, lane_count, no_lanes, without }
 
@@ -366,5 +367,33 @@ pub fn judge(ours: Count, theirs: Count) -> Verdict {
 
   lead = i128(ours) - theirs
   if lead * lead <= (i128(ours) + theirs) * deviations * deviations { return :too_close }
+  if lead > 0 { :ahead } else { :behind }
+}
+
+// The same rule for the race before the roll, whose wins are counted in 36ths of a game.
+pub spec fn verdict_on_weighted(wins: Int, games: Int) -> Verdict {
+  opaque
+
+  losses = 36 * games - wins
+  if (wins - losses) * (wins - losses) <= 16 * games * 36 * 36 { return :too_close }
+  if wins > losses { :ahead } else { :behind }
+}
+
+pub fn judge_weighted(wins: i128, games: Count) -> Verdict {
+  require 0 <= wins <= i128(games) * throws
+  claim result == verdict_on_weighted(wins, games)
+
+  // A whole number of wins is judged just as a play's is.
+  claim if wins % 36 == 0 { result == verdict_on(wins / 36, games - wins / 36) }
+
+  // It never favors the side that won less, or decides on a handful of games.
+  claim if result == :ahead { wins > 18 * games and games > 16 }
+  claim if result == :behind { wins < 18 * games and games > 16 }
+
+  lead = 2 * wins - i128(games) * throws
+  limit = i128(games) * deviations * deviations * throws * throws
+
+  // A square that's too large for an i128 is far over the limit.
+  if lead.checked_mul(lead) is some(square) and square <= limit { return :too_close }
   if lead > 0 { :ahead } else { :behind }
 }

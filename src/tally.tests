@@ -64,6 +64,22 @@ test "a lead counts once it's over four standard deviations" {
   expect judge(Int.max_value(), Int.max_value()) == :too_close
 }
 
+test "a lead before the roll is judged to a 36th of a game" {
+  expect judge_weighted(36 * 16, 16) == :too_close
+  expect judge_weighted(36 * 17, 17) == :ahead
+  expect judge_weighted(36 * 5200, 10_000) == :too_close
+  expect judge_weighted(36 * 5200 + 1, 10_000) == :ahead
+  expect judge_weighted(36 * 4800, 10_000) == :too_close
+  expect judge_weighted(36 * 4800 - 1, 10_000) == :behind
+}
+
+test "a lead before the roll is judged for the most games that there can be" {
+  most = Int.max_value()
+  expect judge_weighted(i128(most) * 36, most) == :ahead
+  expect judge_weighted(i128(most) * 18, most) == :too_close
+  expect judge_weighted(0, most) == :behind
+}
+
 test "the margin reaches the farther end of Wilson's interval" {
   // The intervals for 50, 10 and 0 of 100 are 40.38 to 59.62, 5.52 to 17.44, and 0 to 3.70.
   for (wins, expected) in [(50, "0.0962"), (10, "0.0744"), (0, "0.0370"), (100, "0.0370")] {
