@@ -16,6 +16,14 @@ pub data Plan {
   first_round: Trials = 16_000,  // Each later round doubles the games.
 } where first_round % batch_size == 0
 
+// Returns how many games a play has had after one more round.
+pub fn Plan.games_after(self, start: Count) -> Count {
+  proved require start <= @most_games
+  claim result == min(start + max(start, @first_round), @most_games)
+
+  start + min(max(start, @first_round), @most_games - start)
+}
+
 pub data Outcome { scores: Scores, leader: Size } where leader < scores.records.size
 
 pub spec fn Outcome.race_verdict(self) -> Verdict {
@@ -134,7 +142,7 @@ pub fn run(positions: [Side], opponent: Side, plan: Plan) -> Outcome {
     }
 
     start = outcome.scores.records[entrants[0]].games
-    end = start + min(max(start, plan.first_round), plan.most_games - start)
+    end = plan.games_after(start)
     playing = with_those_further_on(entrants, outcome.scores.records, start)
     next = Match { positions: playing.map(i => positions[i]), opponent, seed: plan.seed }
     round = next.play(start, end)

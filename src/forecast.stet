@@ -1,8 +1,9 @@
 // Works out who's ahead before the roll, from the best play of each of the 21 rolls.
 import ./board { Die, Roll, Side, all_rolls }
-import ./contest { Outcome, Plan, Trials }
+import ./contest { Outcome, Plan, Trials, is_win }
 import ./plays { Play }
-import ./tally { Count, Verdict, verdict_on_weighted }
+import ./rounds { Match }
+import ./tally { Count, Tally, Verdict, verdict_on_weighted }
 
 // The play that a roll's own report lists first, and how many others it can't be separated from.
 pub data Choice { roll: Roll, play: Play, rivals: Size }
@@ -48,6 +49,44 @@ pub fn Forecast.race(self) -> Verdict {
   claim result == @race_verdict()
 
   tally.judge_weighted(@weighted_wins(), @games)
+}
+
+// Gives every roll's best play the same games, until it's clear who's ahead or they've had the most
+// that the plan allows.
+pub fn run(player: Side, opponent: Side, plan: Plan) -> Forecast {
+  proved require not opponent.has_finished()
+
+  // Each roll has the play that its own report lists first.
+  claim every i, prospect in result.prospects {
+    prospect.choice == choose(player, opponent, all_rolls[i], plan)
+  }
+
+  // Each roll's win count is what playing its games one at a time gives.
+  claim every prospect in result.prospects {
+    prospect.wins == range_list(0, result.games)
+      .count(game => is_win(prospect.choice.play.position, opponent, plan.seed, game))
+  }
+
+  // It has at least a first round, and only stops short of the limit once the race is clear.
+  claim min(plan.first_round, plan.most_games) <= result.games <= plan.most_games
+  claim result.games == plan.most_games or result.race_verdict() != :too_close
+
+  choices = all_rolls.map(roll => choose(player, opponent, roll, plan))
+  positions = choices.map(choice => choice.play.position)
+  whole = Match { positions, opponent, seed: plan.seed }
+
+  // The games that chose the plays aren't added in, so this starts again from the seed's first.
+  var total = Tally.new(choices.size), games = 0
+  loop {
+    end = plan.games_after(games)
+    total.join(whole.play(games, end))
+    games = end
+
+    prospects =
+      List.filled_by(choices.size, i => Prospect { choice: choices[i], wins: total.wins(i) })
+    forecast = Forecast { games, prospects }
+    if games == plan.most_games or forecast.race() != :too_close { return forecast }
+  }
 }
 
 fn choose(player: Side, opponent: Side, roll: Roll, plan: Plan) -> Choice {
