@@ -4,7 +4,7 @@ import ./board { Roll, Side }
 import ./contest { Outcome }
 import ./notation
 import ./plays { Play }
-import ./tally { Count, Duel, Record, Scores }
+import ./tally { Count, Duel, Record, Scores, Verdict }
 
 pub fn position(player: Side, opponent: Side) -> Text {
   heading: List<Text> = ["Point", "1", "2", "3", "4", "5", "6", "Off", "Pips"]
@@ -169,7 +169,7 @@ fn standings_table(standings: [Standing], scores: Scores) -> Text {
       "{i + 1}",
       notation.play_text(standing.play.moves),
       percent(record.wins, record.games),
-      if standing.play.position.has_finished() { "certain" } else { margin_text(record) },
+      play_margin(standing.play, record),
       record.games.with_commas(),
       if i == 0 { "" } else { percent(duel.only_first - duel.only_second, duel.games) },
       places_text(rivals(standings, scores, i)),
@@ -222,37 +222,50 @@ fn race_text(plays: [Play], outcome: Outcome) -> Text {
 
   best = outcome.scores.records[outcome.leader]
   verdict = if plays.any(play => play.position.has_finished()) { :ahead } else { outcome.race() }
+  verdict_text(verdict, best.wins, best.games)
+}
+
+// The player's share is `wins` out of `whole`.
+fn verdict_text(verdict: Verdict, wins: i128, whole: i128) -> Text {
   match verdict {
-    :ahead => "The player is ahead, and wins {percent(best.wins, best.games)} of the games."
-    :behind => "The opponent is ahead, and wins {percent(best.losses(), best.games)} of the games."
+    :ahead => "The player is ahead, and wins {percent(wins, whole)} of the games."
+    :behind => "The opponent is ahead, and wins {percent(whole - wins, whole)} of the games."
     :too_close => "The race is too close to say who's ahead."
   }
 }
 
 // Rounds a share to hundredths of a percent. A tie goes to the even one, so that a share and the
 // rest of its games always total 100%.
-fn hundredths(part: Count, games: Count) -> Int {
-  require part <= games, games > 0
+fn hundredths(part: i128, whole: i128) -> Int {
+  require 0 <= part <= whole, whole > 0
 
-  10_000.mul_div(part, games, :half_even) else never
+  Int((part * 10_000).div_round(whole, :half_even) else never)
 }
 
 // It never rounds to 0% or 100%, which would read as a certainty.
-fn percent(part: Count, games: Count) -> Text {
-  if is_sliver(part, games) { return "<0.01%" }
-  if is_sliver(games - part, games) { return ">99.99%" }
+fn percent(part: i128, whole: i128) -> Text {
+  if is_sliver(part, whole) { return "<0.01%" }
+  if is_sliver(whole - part, whole) { return ">99.99%" }
 
-  rounded = hundredths(part, games)
+  rounded = hundredths(part, whole)
   "{rounded / 100}.{(rounded % 100).zero_pad(2)}%"
 }
 
-fn is_sliver(part: Count, games: Count) -> Bool { 0 < i128(part) * 10_000 < games }
+fn is_sliver(part: i128, whole: i128) -> Bool { 0 < part * 10_000 < whole }
+
+fn play_margin(play: Play, record: Record) -> Text {
+  if play.position.has_finished() { "certain" } else { margin_text(record) }
+}
+
+fn margin_text(record: Record) -> Text {
+  rounded_margin(hundredths(record.wins, record.games), record.chance(), record.margin())
+}
 
 // A margin is read from the share that's printed, so it takes in that share's rounding. It's
 // rounded up, so that it's never understated.
-fn margin_text(record: Record) -> Text {
-  rounding = (F64(hundredths(record.wins, record.games)) - 10_000.0 * record.chance()).abs()
-  "±{((10_000.0 * record.margin() + rounding).ceil() / 100.0).to_fixed(2)}%"
+fn rounded_margin(printed_hundredths: Int, chance: F64, margin: F64) -> Text {
+  rounding = (F64(printed_hundredths) - 10_000.0 * chance).abs()
+  "±{((10_000.0 * margin + rounding).ceil() / 100.0).to_fixed(2)}%"
 }
 
 // Writes rising numbers as in "1, 2, 4-7".

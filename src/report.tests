@@ -68,6 +68,13 @@ test "a share is only shown as 0% or 100% if it's exactly that" {
   expect margin_text(Record { games: 100_000_000, wins: 0 }) == "±0.01%"
 }
 
+test "a share of 36ths of a game is written as the same share of whole games is" (
+  drawn: AnyRecord,
+) {
+  (part, whole) = (i128(drawn.wins) * 36, i128(drawn.games) * 36)
+  expect percent(part, whole) == percent(drawn.wins, drawn.games)
+}
+
 // What's printed of a roll's only play, in hundredths of a percent.
 data Figures { wins: Int, margin: Int, opponent_wins: Int? }
 

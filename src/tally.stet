@@ -306,12 +306,12 @@ pub fn Record.chance(self) -> F64 {
   F64(@wins) / F64(@games)
 }
 
+pub fn Record.margin(self) -> F64 { margin_of(@chance(), @games) }
+
 // Returns the distance to the farther end of Wilson's 95% interval. Unlike the textbook margin, it
 // isn't 0 just because every game so far went the same way.
-pub fn Record.margin(self) -> F64 {
-  chance = @chance()
-  games = F64(@games)
-  spread = 1.96 * 1.96 / games
+pub fn margin_of(chance: F64, games: Count) -> F64 {
+  spread = 1.96 * 1.96 / F64(games)
   center = (chance + spread / 2.0) / (1.0 + spread)
   half_width = (spread * chance * (1.0 - chance) + spread * spread / 4.0).sqrt() / (1.0 + spread)
   (center - chance).abs() + half_width
