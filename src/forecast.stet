@@ -1,5 +1,5 @@
 // Works out who's ahead before the roll, from the best play of each of the 21 rolls.
-import ./board { Die, Roll, Side, all_rolls }
+import ./board { Die, Roll, Side, all_rolls, throws }
 import ./contest { Outcome, Plan, Trials, is_win }
 import ./plays { Play }
 import ./rounds { Match }
@@ -38,6 +38,18 @@ pub fn Forecast.weighted_wins(self) -> i128 {
   claim result == @wins_of_all_throws()
 
   @prospects.sum(prospect => i128(prospect.wins) * prospect.choice.roll.ways())
+}
+
+// Returns the games in 36ths too.
+pub fn Forecast.weighted_games(self) -> i128 { i128(@games) * throws }
+
+pub fn Forecast.chance(self) -> F64 { F64(@weighted_wins()) / F64(@weighted_games()) }
+
+pub fn Forecast.margin(self) -> F64 { tally.margin_of(@chance(), @games) }
+
+// Says whether every roll's play takes off the last checker.
+pub fn Forecast.is_certain(self) -> Bool {
+  @prospects.all(prospect => prospect.choice.play.position.has_finished())
 }
 
 pub spec fn Forecast.race_verdict(self) -> Verdict {

@@ -1,7 +1,8 @@
 // Lays out what the command prints.
 import unicode
-import ./board { Roll, Side }
+import ./board { Roll, Side, throws }
 import ./contest { Outcome }
+import ./forecast { Choice, Forecast, Prospect }
 import ./notation
 import ./plays { Play }
 import ./tally { Count, Duel, Record, Scores, Verdict }
@@ -225,6 +226,64 @@ fn race_text(plays: [Play], outcome: Outcome) -> Text {
   verdict_text(verdict, best.wins, best.games)
 }
 
+pub fn before_roll(forecast: Forecast) -> Text {
+  """
+    The player is about to roll. Each roll had {forecast.games.with_noun("game")}.
+
+    {rolls_table(forecast)}
+    {forecast_text(forecast)}
+
+    """
+}
+
+fn rolls_table(forecast: Forecast) -> Text {
+  var rows: List<List<Text>> = [
+    ["Roll", "Ways", "Play", "Wins", "Margin", "Luck", "Too close to separate from"],
+  ]
+
+  (wins, whole) = (forecast.weighted_wins(), forecast.weighted_games())
+  for prospect in luckiest_first(forecast.prospects) {
+    Choice { roll, play, rivals } = prospect.choice
+    rows.push([
+      "{roll.high}-{roll.low}",
+      "{roll.ways()}",
+      notation.play_text(play.moves),
+      percent(prospect.wins, forecast.games),
+      play_margin(play, Record { games: forecast.games, wins: prospect.wins }),
+      signed_percent(i128(prospect.wins) * throws - wins, whole),
+      if rivals == 0 { "" } else { rivals.with_noun("other play") },
+    ])
+  }
+
+  margin: Text = if forecast.is_certain() {
+    "certain"
+  } else {
+    rounded_margin(hundredths(wins, whole), forecast.chance(), forecast.margin())
+  }
+
+  rows.push(["All", "{throws}", "", percent(wins, whole), margin])
+  unicode.format_table(rows, [:left, :right, :left, :right, :right, :right, :left])
+}
+
+fn luckiest_first(prospects: [Prospect]) -> List<Prospect> {
+  prospects.sorted_by(it => (-it.wins, -Int(it.choice.roll.high), -Int(it.choice.roll.low)))
+}
+
+fn forecast_text(forecast: Forecast) -> Text {
+  spec always_finishes = every it in forecast.prospects { it.choice.play.position.counts[0] == 15 }
+
+  // A player who takes off the last checker with every roll is ahead, however few games there were.
+  claim if always_finishes { result.starts_with("The player is ahead") }
+  claim always_finishes or match forecast.race_verdict() {
+    :ahead => result.starts_with("The player is ahead")
+    :behind => result.starts_with("The opponent is ahead")
+    :too_close => result.starts_with("The race is too close")
+  }
+
+  verdict = if forecast.is_certain() { :ahead } else { forecast.race() }
+  verdict_text(verdict, forecast.weighted_wins(), forecast.weighted_games())
+}
+
 // The player's share is `wins` out of `whole`.
 fn verdict_text(verdict: Verdict, wins: i128, whole: i128) -> Text {
   match verdict {
@@ -252,6 +311,11 @@ fn percent(part: i128, whole: i128) -> Text {
 }
 
 fn is_sliver(part: i128, whole: i128) -> Bool { 0 < part * 10_000 < whole }
+
+fn signed_percent(part: i128, whole: i128) -> Text {
+  sign = if part > 0 { "+" } else if part < 0 { "-" } else { "" }
+  "{sign}{percent(part.abs(), whole)}"
+}
 
 fn play_margin(play: Play, record: Record) -> Text {
   if play.position.has_finished() { "certain" } else { margin_text(record) }

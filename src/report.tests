@@ -1,4 +1,4 @@
-import ./fixtures { scores_of, side }
+import ./fixtures { forecast_of, scores_of, side }
 import ./plays
 import ./tally { Tally }
 
@@ -159,4 +159,44 @@ test "a margin allows for the rounding of its share" {
 test "runs of three or more places are shortened" {
   expect places_text([]) == ""
   expect places_text([1, 2, 4, 5, 6, 7, 9, 11, 12, 13]) == "1, 2, 4-7, 9, 11-13"
+}
+
+// Returns the words of the line that starts with this roll, or with "All".
+fn row_of(text: Str, name: Str) -> List<Text> {
+  line = text.lines().first_where(it => it.starts_with("{name} ")) else panic("no such row")
+  line.words().map(word => "{word}")
+}
+
+test "rolls are listed by their wins, then their large die, and then their small die" {
+  text = before_roll(forecast_of(100, roll => if roll.low == 2 { 60 } else { 50 }))
+  expect text.lines()[3..25].map(line => "{line[..3]}").join(" ")
+    == "6-2 5-2 4-2 3-2 2-2 6-6 6-5 6-4 6-3 6-1 5-5 5-4 5-3 5-1 4-4 4-3 4-1 3-3 3-1 2-1 1-1 All"
+}
+
+test "luck has a sign unless there's exactly none" {
+  expect [-50_000, -10, -9, 0, 1, 15, 25].map(part => signed_percent(part, 100_000))
+    == ["-50.00%", "-0.01%", "-<0.01%", "0.00%", "+<0.01%", "+0.02%", "+0.02%"]
+}
+
+test "luck comes from the counts, and not from the shares that are printed" {
+  text = before_roll(forecast_of(3, roll => if roll == Roll.of(6, 6) { 1 } else { 0 }))
+  expect row_of(text, "6-6") == ["6-6", "1", "6/off(4)", "33.33%", "±45.91%", "+32.41%"]
+  expect row_of(text, "All")[2] == "0.93%"
+}
+
+test "if no roll is luckier than another, the last row has their share and margin" (
+  drawn: AnyRecord,
+) {
+  text = before_roll(forecast_of(drawn.games, _ => drawn.wins))
+  (six, all) = (row_of(text, "6-6"), row_of(text, "All"))
+  expect all == ["All", "36", six[3], six[4]] and six[5] == "0.00%"
+}
+
+test "the report before the roll takes the most games that there can be" {
+  most = Int.max_value()
+  text = before_roll(forecast_of(most, roll => if roll.high == roll.low { most } else { 0 }))
+  expect text.contains("Each roll had 9,223,372,036,854,775,807 games.")
+  expect row_of(text, "6-6").last() == "+83.33%" and row_of(text, "6-5").last() == "-16.67%"
+  expect row_of(text, "All") == ["All", "36", "16.67%", "±0.01%"]
+  expect text.ends_with("The opponent is ahead, and wins 83.33% of the games.\n")
 }
