@@ -1,6 +1,6 @@
 # bearoff
 
-Settles a backgammon race in which both sides have all their checkers on their last six points. Give it the position and the roll. It lists the legal plays, finishes the game from each one thousands of times, and says which play is best and who's ahead.
+Settles a backgammon race in which both sides have all their checkers on their last six points. Give it the position and the roll. It lists the legal plays, finishes the game from each one thousands of times, and says which play is best and who's ahead. Leave the roll out, and it says who was ahead before it.
 
 Build it with `stet release -o out/bearoff`, and run `out/bearoff PLAYER OPPONENT ROLL`. Each side is six counts, from its own 1-point to its 6-point, and the rest of its fifteen checkers are off. The player is the side that rolled.
 
@@ -30,6 +30,51 @@ The opponent is ahead, and wins 73.67% of the games.
 - Every play gets 16,000 **games**. Those that are too close to the leader get more, doubling each round, until the best play and the race are both clear or they've had a million.
 
 `--trials N` changes that million, and `--seed N` gives other dice. The same command always prints the same answer. A mistake in the command exits with 2.
+
+## Who was ahead before the roll
+Run `out/bearoff PLAYER OPPONENT`, with no ROLL. The player is then the side that's about to roll, and `--trials` and `--seed` work as above.
+
+```text
+$ out/bearoff 1,2,2,3,3,4 2,2,2,3,3,3
+Point     1  2  3  4  5  6  Off  Pips
+Player    1  2  2  3  3  4    0    62
+Opponent  2  2  2  3  3  3    0    57
+
+The player is about to roll. Each roll had 128,000 games.
+
+Roll  Ways  Play                Wins  Margin     Luck  Too close to separate from
+6-6      1  6/off(4)          89.50%  ±0.18%  +38.89%
+5-5      1  6/1 5/off(3)      77.11%  ±0.24%  +26.50%
+4-4      1  6/2 4/off(3)      67.35%  ±0.27%  +16.74%
+3-3      1  6/3 3/off(3)      62.58%  ±0.27%  +11.97%
+6-5      2  6/off 5/off       58.75%  ±0.28%   +8.14%
+6-4      2  6/off 4/off       55.91%  ±0.28%   +5.30%
+6-3      2  6/off 3/off       53.48%  ±0.28%   +2.87%
+5-4      2  5/off 4/off       52.18%  ±0.28%   +1.57%
+2-2      1  4/2 2/off(3)      51.42%  ±0.28%   +0.81%
+6-2      2  6/off 2/off       51.33%  ±0.28%   +0.72%
+5-3      2  5/off 3/off       49.87%  ±0.28%   -0.74%
+6-1      2  6/off 1/off       48.23%  ±0.28%   -2.38%
+5-2      2  5/off 2/off       47.59%  ±0.28%   -3.02%
+4-3      2  4/off 3/off       47.38%  ±0.28%   -3.23%
+4-2      2  4/off 2/off       45.22%  ±0.28%   -5.39%
+5-1      2  5/off 1/off       44.56%  ±0.28%   -6.05%
+3-2      2  3/off 2/off       42.88%  ±0.28%   -7.73%
+4-1      2  4/off 1/off       42.08%  ±0.28%   -8.53%
+1-1      1  6/5 2/1 1/off(2)  40.17%  ±0.28%  -10.44%
+3-1      2  3/off 1/off       39.94%  ±0.28%  -10.67%
+2-1      2  2/off 1/off       37.50%  ±0.28%  -13.11%
+All     36                    50.61%  ±0.28%
+
+The player is ahead, and wins 50.61% of the games.
+```
+
+- **Play** is the one that's listed first when the command is given that roll, with the same trials and seed. If that report can't separate it from some other plays, the last column says how many.
+- Those 21 plays then all get the same games, from the seed's first on: 16,000, or the trials if that's fewer. The games double, never past the trials, until it's clear who's ahead. Games that were spent on choosing the plays aren't added in, so a roll's share may differ a little from the one in its own report.
+- **All** is the chance before the roll. It weighs each roll's wins by its **Ways** of coming up, out of 36. Its margin, and who's ahead, are worked out as for a play. If all 21 plays take off the last checker, the player is ahead however few the games.
+- **Luck** is the roll's share less the share before the roll.
+
+The limits of the policy, below, apply here too.
 
 ## How the games are played
 After the first play, both sides follow one policy. They play the larger die first. With each die, they take a checker off that die's point if they can, or else move the farthest checker that lands on an empty point, or else move the farthest checker. A win is a win: the doubling cube and gammons aren't counted.

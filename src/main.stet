@@ -1,15 +1,16 @@
 import cli
 import io
 import ./contest
+import ./forecast
 import ./notation
 import ./plays
 import ./report
 
 // Settles a backgammon race in which both sides are bearing off.
 data Options {
-  player: Text,  // the checkers of the side that rolled, on points 1 to 6, as in 2,0,3,1,0,4
+  player: Text,  // the checkers of the side whose turn it is, on points 1 to 6, as in 2,0,3,1,0,4
   opponent: Text,  // the other side's checkers, on its own points 1 to 6
-  roll: Text,  // the player's dice, as in 6-5
+  roll: Text?,  // the player's dice, as in 6-5; leave it out if the player is about to roll
   trials: contest.Trials = 1_000_000,  // the most games to play for any one play
   seed: u64 = 1,  // another seed gives other dice
 }
@@ -24,13 +25,18 @@ fn main() -> u8 {
   options = cli.read<Options>("bearoff") catch e { return cli.report(e) }
   player = notation.parse_side(options.player) catch e { return refuse("PLAYER", e) }
   opponent = notation.parse_side(options.opponent) catch e { return refuse("OPPONENT", e) }
-  roll = notation.parse_roll(options.roll) catch e { return refuse("ROLL", e) }
-
-  choices = plays.legal_plays(player, roll)
   plan = contest.Plan { seed: options.seed, most_games: options.trials }
-  outcome = contest.run(choices.map(play => play.position), opponent, plan)
 
-  text = "{report.position(player, opponent)}\n{report.results(roll, choices, outcome)}"
+  results = if options.roll is some(dice) {
+    roll = notation.parse_roll(dice) catch e { return refuse("ROLL", e) }
+    choices = plays.legal_plays(player, roll)
+    outcome = contest.run(choices.map(play => play.position), opponent, plan)
+    report.results(roll, choices, outcome)
+  } else {
+    report.before_roll(forecast.run(player, opponent, plan))
+  }
+
+  text = "{report.position(player, opponent)}\n{results}"
   io.write_stdout(text) catch e { return io.report(1, "bearoff: the output was lost: {e}") }
   0
 }

@@ -58,6 +58,12 @@ code=0
 test "$code" = 2
 expect_line 'bearoff: PLAYER has more than fifteen checkers (see --help)'
 
+# An empty ROLL isn't the same as none.
+code=0
+"$PROGRAM" 1,0,0,0,0,0 1,0,0,0,0,0 '' 2> out || code=$?
+test "$code" = 2
+expect_line 'bearoff: ROLL must be two dice from 1 to 6, such as 6-5 or 65 (see --help)'
+
 # An answer that couldn't be written isn't a success. Standard output is closed here.
 code=0
 "$PROGRAM" 1,0,0,0,0,0 1,0,0,0,0,0 6-5 2> out >&- || code=$?
