@@ -468,3 +468,45 @@ test "a player who finishes with every roll is ahead after one game" with scenar
     """
   expect_report("2,0,0,0,0,0 1,0,0,0,0,0 --trials 1", expected)
 }
+
+// Returns the words of the row that starts with this word.
+fn row_of(printed: Str, first: Str) -> List<Text> {
+  row = printed.lines().first_where(it => it.words().first() == first) else panic("no such row")
+  row.words().map(word => "{word}")
+}
+
+// Checks each roll's play, and its count of rivals, against what that roll's own report prints.
+fn expect_reports_agree(race: Str) {
+  before = run_command(race).stdout
+  for roll in fixtures.all_rolls() {
+    dice = "{roll.high}-{roll.low}"
+    own = row_of(run_command("{race} {dice}").stdout, "1")
+    own_wins_at = own.find_where(word => word.ends_with("%")) else panic("a line has a share")
+    rivals = places_in(own[own_wins_at + 3..].map(word => word[..]))
+
+    row = row_of(before, dice)
+    wins_at = row.find_where(word => word.ends_with("%")) else panic("a line has a share")
+    expect row[2..wins_at] == own[1..own_wins_at]
+    expect row[wins_at + 3..].join(" ") == match rivals.size {
+      0 => ""
+      1 => "1 other play"
+      count => "{count} other plays"
+    }
+  }
+}
+
+test "the two reports agree about plays that took several rounds to choose" with scenarios {
+  with_tool(() => expect_reports_agree("0,0,2,2,1,5 0,7,3,0,3,2 --trials 100000"))
+}
+
+type FewTrials = Int where 1 <= it <= 2000
+
+test "the two reports agree about each roll's play, and how many are too close to it" (
+  ours: FewCheckers,
+  theirs: FewCheckers,
+  trials: FewTrials,
+  seed: u64,
+) with scenarios {
+  race = "{written(placed(ours))} {written(placed(theirs))} --trials {trials} --seed {seed}"
+  with_tool(() => expect_reports_agree(race))
+}
