@@ -1,6 +1,7 @@
 // Works out who's ahead before the roll, from the best play of each of the 21 rolls.
 import ./board { Die, Roll, Side, all_rolls, throws }
-import ./contest { Outcome, Plan, Trials, is_win }
+import ./contest { Outcome, Plan, Trials, is_win, pair_counts_games }
+import ./games { counts_join }
 import ./plays { Play }
 import ./rounds { Match }
 import ./tally { Count, Tally, Verdict, verdict_on_weighted }
@@ -90,8 +91,24 @@ pub fn run(player: Side, opponent: Side, plan: Plan) -> Forecast {
   // The games that chose the plays aren't added in, so this starts again from the seed's first.
   var total = Tally.new(choices.size), games = 0
   loop {
+    invariant total.plays == choices.size and 0 <= games < plan.most_games
+    invariant every i in 0..choices.size {
+      total.together(i, i) == whole.won_by_both(i, i).count(0, games)
+    }
+
+    decreases plan.most_games - games
+
     end = plan.games_after(games)
     total.join(whole.play(games, end))
+    prove every i in 0..choices.size {
+      total.together(i, i)
+        == whole.won_by_both(i, i).count(0, end)
+        == range_list(0, end).count(game => is_win(whole.positions[i], opponent, plan.seed, game))
+    } by {
+      counts_join(whole.won_by_both(i, i), 0, games, end)
+      pair_counts_games(whole, i, i, end)
+    }
+
     games = end
 
     prospects =

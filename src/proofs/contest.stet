@@ -116,7 +116,7 @@ proof fn round_keeps_scores_plain(
   }
 }
 
-proof fn pair_counts_games(whole: Match, i: Int, j: Int, end: Int) {
+pub proof fn pair_counts_games(whole: Match, i: Int, j: Int, end: Int) {
   require 0 <= i < whole.positions.size, 0 <= j < whole.positions.size, end >= 0
   claim whole.won_by_both(i, i).count(0, end) == range_list(0, end)
     .count(game => is_win(whole.positions[i], whole.opponent, whole.seed, game))
