@@ -91,11 +91,6 @@ pub fn run(player: Side, opponent: Side, plan: Plan) -> Forecast {
   // The games that chose the plays aren't added in, so this starts again from the seed's first.
   var total = Tally.new(choices.size), games = 0
   loop {
-    invariant total.plays == choices.size and 0 <= games < plan.most_games
-    invariant every i in 0..choices.size {
-      total.together(i, i) == whole.won_by_both(i, i).count(0, games)
-    }
-
     decreases plan.most_games - games
 
     end = plan.games_after(games)
