@@ -53,6 +53,27 @@ expect_line '4  5/3 3/2  100.00%  ±0.01%  4,000,000   0.00%  1-3'
 "$PROGRAM" 2,2,2,3,3,3 1,0,0,0,0,0 1-1 --trials 9223372036854775807 > out
 test "$(grep -c ' 9,223,372,036,854,775,807 ' out)" = 108
 
+# This is README.md's example with no roll.
+"$PROGRAM" 1,2,2,3,3,4 2,2,2,3,3,3 > out
+expect_line 'The player is about to roll. Each roll had 128,000 games.'
+expect_line '6-6      1  6/off(4)          89.50%  ±0.18%  +38.89%'
+expect_line 'All     36                    50.61%  ±0.28%'
+
+# The longest race, before the roll.
+"$PROGRAM" 0,0,0,0,0,15 0,0,0,0,0,15 > out
+expect_line 'The player is ahead, and wins 59.64% of the games.'
+
+# This race is so even that it uses all the trials, on all the cores.
+"$PROGRAM" 0,1,3,0,0,0 1,0,1,0,1,0 --trials 100000000 > out
+expect_line 'The player is about to roll. Each roll had 100,000,000 games.'
+expect_line 'All     36                     50.00%   ±0.02%'
+expect_line "The race is too close to say who's ahead."
+
+# Choosing these plays takes the most trials, and none of those games is added in.
+"$PROGRAM" 2,2,2,3,3,3 1,0,0,0,0,0 --trials 9223372036854775807 > out
+expect_line 'The player is about to roll. Each roll had 16,000 games.'
+expect_line '1-1      1  6/5(3) 5/4      0.00%  ±0.03%  0.00%  107 other plays'
+
 code=0
 "$PROGRAM" 9,9,0,0,0,0 1,0,0,0,0,0 6-5 2> out || code=$?
 test "$code" = 2
