@@ -92,7 +92,7 @@ A game is only played until its winner is certain, which never changes a count:
 On four cores with AVX-512, a usual position takes under 1 ms, over half of which is starting the program. Plays that tie take 0.02 to 0.3 s for a hundred million games, or about twice that with only AVX2. It needs 2 to 4 MB, however many games there are. `python3 bench/load.py PROGRAM` times 1,200 varied endings.
 
 ## What's proved, and what's tested
-The proofs refer to a plain version that plays one game at a time. It's in src/model.stet (a side and the policy) and src/games.stet (the dice and a game). The claims on `contest.run` and `plays.legal_plays` are the ones to read first, and the longer lemmas are in src/proofs/.
+The proofs refer to a plain version that plays one game at a time. It's in src/model.stet (a side and the policy) and src/games.stet (the dice and a game). The claims on `contest.run`, `forecast.run` and `plays.legal_plays` are the ones to read first, and the longer lemmas are in src/proofs/.
 
 Proved, for every position, roll, seed and number of trials:
 - **Fifteen checkers.** A side's checkers, on and off the board, total fifteen in a position that's read, after each listed play, and in every lane after every die.
@@ -101,6 +101,9 @@ Proved, for every position, roll, seed and number of trials:
 - **Win counts.** Each play's count is exactly the plain version's for the same games, and so is each pair's count of the games that only one of them won. That covers the lanes' dice, forced races, sieves, stragglers, games that stop early, rounds that are shared among the cores, and plays that catch up.
 - **Extra games.** A play only stops short of the limit if the leader has been shown to beat it. The leader only does once it has beaten every other play and it's clear who's ahead. No play gets more games than the leader, or won more of the games that they both played.
 - **Verdicts.** Two plays are too close exactly when the lead on their shared games is within four standard deviations, and the places that are worked out for the last column are exactly those plays'. No play is ranked above one that has beaten it, unless each of the plays from there on has been beaten by another of them. The advice names the leader, and calls it the best of several exactly when it has beaten all the others. The last line says that the player is ahead if a play takes off the last checker. Otherwise it says that a side is ahead exactly when its lead, after the leading play, is over four standard deviations.
+- **Each roll's play, before the roll.** It's the leader of that roll's legal plays, with the same trials and seed, and the leader is the play that's ranked first. Its count of rivals is exactly how many other plays are too close to it.
+- **The chance before the roll.** Each roll's win count is exactly the plain version's for the same games, from the seed's first on, and the wins before the roll count each of the 36 throws once.
+- **Who's ahead before the roll.** The last line says that the player is ahead if all 21 plays take off the last checker. Otherwise it says that a side is ahead exactly when its lead is over four standard deviations. The games never go past the trials, and only stop short of them once that's so.
 
 The proofs are about runs that finish. They don't rule out a panic: some indexes, sums and preconditions are checked as the program runs. The searches and each core's games are proved to end, but the command as a whole isn't.
 
@@ -108,7 +111,7 @@ Only tested:
 - The plain version's dice are fair. It seeds its generators with the same library call as the program.
 - That plain version plays the game and the policy as they're described above. The tests compare the program with a second one, which shares no code with it (src/plain.tests and src/plain_dice.tests).
 - Reading the command, and `main` passing the positions, plays and counts from one step to the next.
-- Turning the results into text: how moves and places are written, the table, the shares and margins, the order of plays that are too close to separate, and which other play the advice names. Tests read what the command prints, and check its wins and verdicts against the plain version's games.
-- A clear result needs only the first round, and a forced race isn't played. The proofs would also hold of a program that always played every game.
+- Turning the results into text: how moves and places are written, the tables, the shares, margins and luck, the order of the rolls and of plays that are too close to separate, and which other play the advice names. Tests read what the command prints, and check its wins and verdicts against the plain version's games, and each roll's row against that roll's own report.
+- A clear result needs only the first round, the games before the roll double just until the race is clear, and a forced race isn't played. The proofs would also hold of a program that always played every game.
 
 Only bench/load.py would notice if long rounds were no longer sifted or shared among the cores, or stragglers no longer set aside.
