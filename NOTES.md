@@ -1,7 +1,11 @@
 # Notes
 
 ## Open questions
-None.
+- The ticket for `--played` calls the top play "the best play" and any other "a mistake". Where the
+  games can't tell the play from the top one, or the top one from another, that would break rule 4
+  and contradict the report above it. So the rule is kept, and the line says "which was too close to
+  separate from …", with no cost. `0,1,0,1,0,1 1,1,0,0,1,0 2-1 --played "2/off 6/5"` shows it. Is
+  that the wording that you want?
 
 ## Rules that always hold
 1. Each side's checkers, on and off the board, total fifteen.
@@ -17,6 +21,9 @@ None.
    too close to separate.
 9. The race before the roll is called too close exactly when its games can't tell, and only once
    all the trials are used. If all 21 plays take off the last checker, the player is ahead.
+10. `--played` accepts every play in the table as it's written there, and never gives a verdict on a
+    position that the roll can't lead to.
+11. Naming a play changes nothing above the line that gives its verdict.
 
 ## Other rules
 - Two ways of playing a roll that leave the same position are one play.
@@ -36,3 +43,8 @@ None.
 - Luck is worked out from the counts, and its size is printed as a share is, after + or -. Exactly
   none is 0.00%, with no sign.
 - An empty ROLL is a mistake, and isn't the same as leaving it out.
+- PLAY may have extra spaces before, between and after its moves. A tab or a comma doesn't separate
+  them, and `off` is only read in lower case.
+- Only the position that PLAY leaves has to fit the roll, so `6/3 3/1` names `6/2 2/1` after a 4-1.
+- `--played` is refused before any game is played. Having no ROLL is reported first, then a badly
+  written move anywhere in PLAY, and then a play that isn't legal.
