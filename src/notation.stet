@@ -1,11 +1,12 @@
-// Reads positions and rolls, and writes plays, as the players do.
-import ./board { Die, Move, Roll, Side }
+// Reads positions, rolls and plays, and writes plays, as the players do.
+import ./board { Die, Move, Point, Roll, Side }
 
 pub table Mistake | message: LogLine {
   not_six_counts  | "must be six counts, from the 1-point to the 6-point, such as 2,0,3,1,0,4"
   too_many        | "has more than fifteen checkers"
   game_over       | "has no checkers left, so the game is over"
   not_two_dice    | "must be two dice from 1 to 6, such as 6-5 or 65"
+  not_moves       | "must be moves such as 6/2 4/off(2)"
 }
 
 pub fn parse_side(text: Str) -> Side {
@@ -34,6 +35,40 @@ pub fn parse_roll(text: Str) -> Roll {
 
 fn parse_die(digit: u8) -> Die {
   if digit is not '1'..='6' { fail Mistake.not_two_dice }
+  digit - '0'
+}
+
+// Reads a play such as "6/1 4/off(2)". It doesn't say which dice were used, so each move is given
+// the die that goes exactly that far.
+pub fn parse_play(text: Str) -> List<Move> {
+  var moves = List<Move>()
+  for word in text.split(' ') {
+    match word.bytes {
+      [] => continue
+      [.., '(', times, ')'] if times is '2'..='4' => {
+        moves.grow_by(times - '0', parse_move(word.bytes[..word.size - 3]))
+      }
+      else => moves.push(parse_move(word))
+    }
+  }
+
+  if moves.is_empty() { fail Mistake.not_moves }
+  moves
+}
+
+fn parse_move(word: [u8]) -> Move {
+  (from, to) = match word {
+    [start, '/', 'o', 'f', 'f'] => (parse_point(start), u8(0))
+    [start, '/', end] => (parse_point(start), u8(parse_point(end)))
+    else => fail Mistake.not_moves
+  }
+
+  if to >= from { fail Mistake.not_moves }
+  Move { from, die: from - to }
+}
+
+fn parse_point(digit: u8) -> Point {
+  if digit is not '1'..='6' { fail Mistake.not_moves }
   digit - '0'
 }
 
