@@ -1,4 +1,4 @@
-// Lists the legal ways to play a roll.
+// Lists the legal ways to play a roll, and finds the one that was made.
 import ./board { Die, Move, Point, Roll, Side, has_moved, is_legal }
 
 pub data Play { moves: List<Move>, position: Side }
@@ -161,4 +161,21 @@ fn continuations(play: Play, die: Die) -> List<Play> {
   }
 
   longer
+}
+
+// Returns which of `plays` leaves the same position as these moves, whatever dice they used.
+// Returns none if no play does, or if a move can't be made in its turn.
+pub fn find_played(side: Side, moves: [Move], plays: [Play]) -> Size? {
+  end = try after_moves(side, moves)
+  plays.find_where(play => play.position == end)
+}
+
+fn after_moves(side: Side, moves: [Move]) -> Side? {
+  var position = side
+  for move in moves {
+    if not position.allows(move) { return none }
+    position = position.after(move)
+  }
+
+  position
 }
