@@ -172,13 +172,15 @@ fn standings_table(standings: [Standing], scores: Scores) -> Text {
       percent(record.wins, record.games),
       play_margin(standing.play, record),
       record.games.with_commas(),
-      if i == 0 { "" } else { percent(duel.only_first - duel.only_second, duel.games) },
+      if i == 0 { "" } else { behind_text(duel) },
       places_text(rivals(standings, scores, i)),
     ])
   }
 
   unicode.format_table(rows, [:right, :left, :right, :right, :right, :right, :left])
 }
+
+fn behind_text(duel: Duel) -> Text { percent(duel.only_first - duel.only_second, duel.games) }
 
 fn advice(standings: [Standing], plays: [Play], outcome: Outcome) -> Text {
   spec leading = notation.play_text(plays[outcome.leader].moves)
@@ -224,6 +226,31 @@ fn race_text(plays: [Play], outcome: Outcome) -> Text {
   best = outcome.scores.records[outcome.leader]
   verdict = if plays.any(play => play.position.has_finished()) { :ahead } else { outcome.race() }
   verdict_text(verdict, best.wins, best.games)
+}
+
+// Returns the line about `plays[at]`, the play that was made. Like the advice, it doesn't choose
+// between plays that are too close to separate.
+pub fn played(plays: [Play], outcome: Outcome, at: Size) -> Text {
+  require at < plays.size == outcome.scores.records.size
+  proved require outcome.is_led()
+
+  "The player played {notation.play_text(plays[at].moves)}, which was {judgment(plays, outcome, at)}.\n"
+}
+
+fn judgment(plays: [Play], outcome: Outcome, at: Size) -> Text {
+  proved require at < plays.size == outcome.scores.records.size, outcome.is_led()
+
+  if plays.size == 1 { return "the only play" }
+  if at == outcome.leader {
+    return match outcome.rival_count() {
+      0 => "the best play"
+      count => "too close to separate from {count.with_noun("other play")}"
+    }
+  }
+
+  duel = outcome.scores.duel(outcome.leader, at)
+  if duel.verdict() == :ahead { return "a mistake and cost {behind_text(duel)}" }
+  "too close to separate from {notation.play_text(plays[outcome.leader].moves)}"
 }
 
 pub fn before_roll(forecast: Forecast) -> Text {
