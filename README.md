@@ -31,6 +31,25 @@ The opponent is ahead, and wins 73.67% of the games.
 
 `--trials N` changes that million, and `--seed N` gives other dice. The same command always prints the same answer. A mistake in the command exits with 2.
 
+## What the play that was made cost
+Add `--played PLAY` to a command with a ROLL, and the same report ends with one more line.
+
+```text
+$ out/bearoff 2,0,3,1,0,4 1,2,2,2,1,2 4-1 --played 6/1
+…
+The best play is 4/off 1/off.
+The opponent is ahead, and wins 62.34% of the games.
+The player played 6/2 2/1, which was a mistake and cost 13.92%.
+```
+
+PLAY is one or more moves, separated by spaces, as in `--played "6/2 4/off(3)"`. Each goes from a point to a lower point or `off`, and `(2)`, `(3)` or `(4)` repeats it. They're made in the order written, and each needs a checker on its point. A move may stand for several dice. PLAY names the listed play that leaves the same position, and the line writes it as the table does. It says that the play was:
+- **the only play**
+- **the best play**, if it has been shown to beat all the others
+- **a mistake**, if the top play has been shown to beat it. The cost is its Behind figure.
+- **too close to separate**, otherwise. The line names the top play, as in `which was too close to separate from 2/off 4/3`. For the top play itself, it counts the others, as in `from 1 other play`.
+
+The command exits with 2, and prints no report, if there's no ROLL, or if PLAY is badly written or isn't a legal play of the roll.
+
 ## Who was ahead before the roll
 Run `out/bearoff PLAYER OPPONENT`, with no ROLL. The player is then the side that's about to roll, and `--trials` and `--seed` work as above.
 

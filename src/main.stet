@@ -1,9 +1,10 @@
 import cli
 import io
+import ./board { Side }
 import ./contest
 import ./forecast
 import ./notation
-import ./plays
+import ./plays { Play }
 import ./report
 
 // Settles a backgammon race in which both sides are bearing off.
@@ -13,12 +14,22 @@ data Options {
   roll: Text?,  // the player's dice, as in 6-5; leave it out if the player is about to roll
   trials: contest.Trials = 1_000_000,  // the most games to play for any one play
   seed: u64 = 1,  // another seed gives other dice
+  played: Text?,  // say what this play of the ROLL cost, as in "6/2 4/off"
 }
 
-Options is cli.Cli { player as "PLAYER", opponent as "OPPONENT", roll as "ROLL" }
+Options is cli.Cli {
+  player as "PLAYER", opponent as "OPPONENT", roll as "ROLL", played as "--played PLAY"
+}
 
 fn refuse(operand: LogLine, mistake: notation.Mistake) -> u8 {
   cli.report(cli.invalid("bearoff", "{operand} {mistake.message}"))
+}
+
+// Returns which of the choices --played names, or none if it was left out.
+fn read_played(option: Text?, player: Side, choices: [Play]) -> Size? {
+  moves = notation.parse_play(try option)
+  at = plays.find_played(player, moves, choices) else fail notation.Mistake.not_legal
+  at
 }
 
 fn main() -> u8 {
@@ -30,9 +41,12 @@ fn main() -> u8 {
   results = if options.roll is some(dice) {
     roll = notation.parse_roll(dice) catch e { return refuse("ROLL", e) }
     choices = plays.legal_plays(player, roll)
+    played = read_played(options.played, player, choices) catch e { return refuse("--played", e) }
     outcome = contest.run(choices.map(play => play.position), opponent, plan)
-    report.results(roll, choices, outcome)
+    verdict = played.map(at => report.played(choices, outcome, at)) else ""
+    report.results(roll, choices, outcome) + verdict
   } else {
+    if options.played is not none { return refuse("--played", :no_roll) }
     report.before_roll(forecast.run(player, opponent, plan))
   }
 

@@ -510,3 +510,160 @@ test "the two reports agree about each roll's play, and how many are too close t
   race = "{written(placed(ours))} {written(placed(theirs))} --trials {trials} --seed {seed}"
   with_tool(() => expect_reports_agree(race))
 }
+
+test "the best play is named as the table writes it, in whatever order it was given"
+    with scenarios {
+  expected = """
+    Point     1  2  3  4  5  6  Off  Pips
+    Player    2  0  3  1  0  4    5    39
+    Opponent  1  2  2  2  1  2    5    36
+
+    The player rolled 4-1, and has 8 legal plays.
+
+    #  Play           Wins  Margin   Games  Behind  Too close to separate from
+    1  4/off 1/off  37.66%  ±0.76%  16,000
+    2  6/2 1/off    37.36%  ±0.76%  16,000   0.30%
+    3  4/off 6/5    34.82%  ±0.75%  16,000   2.84%  4
+    4  6/2 6/5      34.63%  ±0.75%  16,000   3.02%  3
+    5  4/off 3/2    29.89%  ±0.72%  16,000   7.77%
+    6  6/2 3/2      28.80%  ±0.71%  16,000   8.86%
+    7  6/2 4/3      25.85%  ±0.69%  16,000  11.81%
+    8  6/2 2/1      23.74%  ±0.67%  16,000  13.92%
+
+    The best play is 4/off 1/off.
+    The opponent is ahead, and wins 62.34% of the games.
+    The player played 4/off 1/off, which was the best play.
+
+    """
+  expect_report("2,0,3,1,0,4 1,2,2,2,1,2 4-1 --played '1/off 4/off'", expected)
+}
+
+test "a move may stand for both dice, and a mistake costs its Behind figure" with scenarios {
+  expected = """
+    Point     1  2  3  4  5  6  Off  Pips
+    Player    2  0  3  1  0  4    5    39
+    Opponent  1  2  2  2  1  2    5    36
+
+    The player rolled 4-1, and has 8 legal plays.
+
+    #  Play           Wins  Margin   Games  Behind  Too close to separate from
+    1  4/off 1/off  37.66%  ±0.76%  16,000
+    2  6/2 1/off    37.36%  ±0.76%  16,000   0.30%
+    3  4/off 6/5    34.82%  ±0.75%  16,000   2.84%  4
+    4  6/2 6/5      34.63%  ±0.75%  16,000   3.02%  3
+    5  4/off 3/2    29.89%  ±0.72%  16,000   7.77%
+    6  6/2 3/2      28.80%  ±0.71%  16,000   8.86%
+    7  6/2 4/3      25.85%  ±0.69%  16,000  11.81%
+    8  6/2 2/1      23.74%  ±0.67%  16,000  13.92%
+
+    The best play is 4/off 1/off.
+    The opponent is ahead, and wins 62.34% of the games.
+    The player played 6/2 2/1, which was a mistake and cost 13.92%.
+
+    """
+  expect_report("2,0,3,1,0,4 1,2,2,2,1,2 4-1 --played 6/1", expected)
+}
+
+test "a double's moves may be repeated either way" with scenarios {
+  expected = """
+    Point     1  2  3  4  5  6  Off  Pips
+    Player    0  2  1  0  2  1    9    23
+    Opponent  1  1  1  1  1  1    9    21
+
+    The player rolled 2-2, and has 16 legal plays.
+
+     #  Play                 Wins  Margin   Games  Behind  Too close to separate from
+     1  5/3 3/1 2/off(2)   61.85%  ±0.54%  32,000
+     2  6/4 4/2 2/off(2)   61.12%  ±0.54%  32,000   0.73%  3, 4
+     3  6/4 5/3 2/off(2)   60.65%  ±0.76%  16,000   1.17%  2, 4
+     4  6/4 3/1 2/off(2)   60.61%  ±0.77%  16,000   1.21%  2, 3
+     5  5/3(2) 2/off(2)    56.29%  ±0.78%  16,000   5.52%
+     6  6/4 5/3 3/1 2/off  55.24%  ±0.78%  16,000   6.58%
+     7  5/3(2) 3/1 2/off   54.30%  ±0.78%  16,000   7.52%
+     8  6/4 5/3 4/2 2/off  53.13%  ±0.78%  16,000   8.69%
+     9  6/4 5/3(2) 2/off   50.84%  ±0.78%  16,000  10.98%
+    10  5/3 3/1(2) 2/off   49.78%  ±0.78%  16,000  12.04%  11
+    11  6/4 5/3(2) 3/1     49.05%  ±0.78%  16,000  12.77%  10, 12
+    12  6/4 4/2 3/1 2/off  48.36%  ±0.78%  16,000  13.46%  11
+    13  6/4 5/3 4/2 3/1    43.19%  ±0.78%  16,000  18.63%
+    14  6/4 5/3 3/1(2)     41.72%  ±0.78%  16,000  20.09%
+    15  5/3(2) 3/1(2)      36.71%  ±0.76%  16,000  25.11%  16
+    16  6/4 5/3(2) 4/2     35.44%  ±0.75%  16,000  26.38%  15
+
+    The best play is 5/3 3/1 2/off(2).
+    The player is ahead, and wins 61.85% of the games.
+    The player played 5/3(2) 2/off(2), which was a mistake and cost 5.52%.
+
+    """
+  expect_report("0,2,1,0,2,1 1,1,1,1,1,1 2-2 --played '2/off(2) 5/3 5/3'", expected)
+}
+
+test "the only play is named however it used the dice" with scenarios {
+  expected = """
+    Point     1  2  3  4  5  6  Off  Pips
+    Player    0  0  0  1  0  0   14     4
+    Opponent  0  0  0  0  0  1   14     6
+
+    The player rolled 6-1, and has 1 legal play.
+
+    #  Play      Wins   Margin   Games  Behind  Too close to separate from
+    1  4/off  100.00%  certain  16,000
+
+    The only play is 4/off.
+    The player is ahead, and wins 100.00% of the games.
+    The player played 4/off, which was the only play.
+
+    """
+  expect_report("0,0,0,1,0,0 0,0,0,0,0,1 6-1 --played '4/3 3/off'", expected)
+}
+
+test "failing to take off the last checker is a mistake" with scenarios {
+  expected = """
+    Point     1  2  3  4  5  6  Off  Pips
+    Player    1  0  0  0  1  0   13     6
+    Opponent  0  0  0  0  0  1   14     6
+
+    The player rolled 5-1, and has 2 legal plays.
+
+    #  Play            Wins   Margin  Games  Behind  Too close to separate from
+    1  5/off 1/off  100.00%  certain  2,000
+    2  5/4 4/off     25.05%   ±1.95%  2,000  74.95%
+
+    The best play is 5/off 1/off.
+    The player is ahead, and wins 100.00% of the games.
+    The player played 5/4 4/off, which was a mistake and cost 74.95%.
+
+    """
+  expect_report("1,0,0,0,1,0 0,0,0,0,0,1 5-1 --trials 2000 --seed 7 --played '5/4 4/off'", expected)
+}
+
+table BadPlay   | arguments: Str           | message: Str {
+  half_played   | "4-1 --played 4/off"     | "--played isn't a legal play of this roll"
+  no_checker    | "4-1 --played '2/1 6/2'" | "--played isn't a legal play of this roll"
+  dashes        | "4-1 --played '6-2 6-5'" | "--played must be moves such as 6/2 4/off(2)"
+  empty         | "4-1 --played ''"        | "--played must be moves such as 6/2 4/off(2)"
+  text_first    | "4-1 --played '5/1 6-5'" | "--played must be moves such as 6/2 4/off(2)"
+  no_roll       | "--played '4/off 1/off'" | "--played needs a ROLL"
+  no_roll_first | "--played ''"            | "--played needs a ROLL"
+  roll_first    | "7-1 --played ''"        | "ROLL must be two dice from 1 to 6, such as 6-5 or 65"
+}
+
+test "a bad --played is refused for the first thing that's wrong" with scenarios {
+  bad = each(BadPlay.all)
+  with_tool(() => {
+    expect run_command("2,0,3,1,0,4 1,2,2,2,1,2 {bad.arguments}")
+      == CommandResult { exit_code: 2, stderr: "bearoff: {bad.message} (see --help)\n" }
+  })
+}
+
+test "the sides are checked before --played" with scenarios {
+  with_tool(() => {
+    expect run_command("1,0,0,0,0,0 0,0,0,0,0,0 --played x").stderr.contains("OPPONENT has no")
+  })
+}
+
+test "the help describes --played" with scenarios {
+  with_tool(() => {
+    expect run_command("--help").stdout.contains("--played PLAY  say what this play")
+  })
+}

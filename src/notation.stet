@@ -7,6 +7,8 @@ pub table Mistake | message: LogLine {
   game_over       | "has no checkers left, so the game is over"
   not_two_dice    | "must be two dice from 1 to 6, such as 6-5 or 65"
   not_moves       | "must be moves such as 6/2 4/off(2)"
+  not_legal       | "isn't a legal play of this roll"
+  no_roll         | "needs a ROLL"
 }
 
 pub fn parse_side(text: Str) -> Side {
