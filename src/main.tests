@@ -667,3 +667,56 @@ test "the help describes --played" with scenarios {
     expect run_command("--help").stdout.contains("--played PLAY  say what this play")
   })
 }
+
+test "plays that the report can't separate are neither the best nor a mistake" with scenarios {
+  race = "0,1,0,1,0,1 1,1,0,0,1,0 2-1 --trials 16000"
+  with_tool(() => {
+    expect run_command(race).stdout.contains("Too close to separate: 2/off 4/3 and 2/off 6/5.")
+    expect run_command("{race} --played '4/3 2/off'").stdout
+      .ends_with("played 2/off 4/3, which was too close to separate from 1 other play.\n")
+    expect run_command("{race} --played '6/5 2/off'").stdout
+      .ends_with("played 2/off 6/5, which was too close to separate from 2/off 4/3.\n")
+  })
+}
+
+// Names each play as the table writes it. That has to add one line, which agrees with its row.
+fn expect_rows_agree(race: Str) {
+  report = run_command(race).stdout
+  lines = report.lines()
+  rows = lines[7..lines.size - 3]
+
+  var top = ""
+  for i, row in rows {
+    words = row.words().list()
+    wins_at = words.find_where(word => word.ends_with("%")) else panic("a line has a share")
+    play = words[1..wins_at].join(" ")
+    rivals = places_in(words[wins_at + if i == 0 { 3 } else { 4 }..])
+    if i == 0 { top = play }
+
+    verdict: Text = match (i, rivals) {
+      (0, []) => if rows.size == 1 { "the only play" } else { "the best play" }
+      (0, [_]) => "too close to separate from 1 other play"
+      (0, _) => "too close to separate from {rivals.size} other plays"
+      (_, [1, ..]) => "too close to separate from {top}"
+      else => "a mistake and cost {words[wins_at + 3]}"
+    }
+
+    expect run_command("{race} --played '{play}'")
+      == CommandResult { stdout: "{report}The player played {play}, which was {verdict}.\n" }
+  }
+}
+
+test "the line agrees with the table when plays had different numbers of games" with scenarios {
+  with_tool(() => expect_rows_agree("0,0,2,2,1,5 0,7,3,0,3,2 2-2 --trials 100000"))
+}
+
+test "naming any play in the table only adds a line, which agrees with its row" (
+  ours: FewCheckers,
+  theirs: FewCheckers,
+  roll: Roll,
+  trials: FewTrials,
+  seed: u64,
+) with scenarios {
+  race = "{written(placed(ours))} {written(placed(theirs))} {roll.high}-{roll.low}"
+  with_tool(() => expect_rows_agree("{race} --trials {trials} --seed {seed}"))
+}
