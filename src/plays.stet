@@ -166,16 +166,66 @@ fn continuations(play: Play, die: Die) -> List<Play> {
 // Returns which of `plays` leaves the same position as these moves, whatever dice they used.
 // Returns none if no play does, or if a move can't be made in its turn.
 pub fn find_played(side: Side, moves: [Move], plays: [Play]) -> Size? {
+  // The play that's found leaves the position that the moves lead to.
+  claim if result is some(at) {
+    at < plays.size and leads_to(side, moves, plays[at].position)
+  }
+
+  // If there's such a play, it's found.
+  claim every play in plays {
+    if leads_to(side, moves, play.position) {
+      result is some(at) and plays[at].position == play.position
+    }
+  }
+
   end = try after_moves(side, moves)
   plays.find_where(play => play.position == end)
 }
 
 fn after_moves(side: Side, moves: [Move]) -> Side? {
+  claim every end: Side { leads_to(side, moves, end) == (result == end) }
+
   var position = side
-  for move in moves {
-    if not position.allows(move) { return none }
+  for at, move in moves {
+    invariant every end: Side { leads_to(side, moves[..at], end) == (position == end) }
+
+    if not position.allows(move) {
+      proof dead_end(side, moves, at + 1)
+      return none
+    }
+
     position = position.after(move)
   }
 
   position
+}
+
+// If the first moves can't be made, then nor can all of them.
+proof fn dead_end(start: Side, moves: [Move], count: Size) {
+  require count <= moves.size, every end: Side { not leads_to(start, moves[..count], end) }
+  decreases moves.size
+  claim every end: Side { not leads_to(start, moves, end) }
+
+  if count < moves.size { dead_end(start, moves[..moves.size - 1], count) }
+}
+
+// A move is read with the die that goes exactly as far, which may be smaller than the one that took
+// its checker off. A listed play's moves still lead to its position, so `find_played` finds it.
+pub proof fn exact_dice_will_do(start: Side, moves: [Move], written: [Move], end: Side) {
+  require leads_to(start, moves, end), written.size == moves.size
+  require every i, move in moves {
+    written[i].from == move.from and written[i].die == min(move.die, move.from)
+  }
+
+  decreases moves.size
+  claim leads_to(start, written, end)
+
+  if moves.size > 0 {
+    count = moves.size - 1
+    prove every middle: Side {
+      if leads_to(start, moves[..count], middle) { leads_to(start, written[..count], middle) }
+    } by {
+      exact_dice_will_do(start, moves[..count], written[..count], middle)
+    }
+  }
 }

@@ -234,11 +234,29 @@ pub fn played(plays: [Play], outcome: Outcome, at: Size) -> Text {
   require at < plays.size == outcome.scores.records.size
   proved require outcome.is_led()
 
-  "The player played {notation.play_text(plays[at].moves)}, which was {judgment(plays, outcome, at)}.\n"
+  play = notation.play_text(plays[at].moves)
+  "The player played {play}, which was {judgment(plays, outcome, at)}.\n"
 }
 
 fn judgment(plays: [Play], outcome: Outcome, at: Size) -> Text {
   proved require at < plays.size == outcome.scores.records.size, outcome.is_led()
+
+  claim (result == "the only play") == (plays.size == 1)
+  claim (result == "the best play")
+    == (plays.size > 1 and at == outcome.leader and outcome.has_best_play())
+  claim result.starts_with("a mistake")
+    == (at != outcome.leader and outcome.scores.verdict(outcome.leader, at) == :ahead)
+  claim result.starts_with("too close to separate")
+    == if at == outcome.leader {
+      not outcome.has_best_play()
+    } else {
+      outcome.scores.verdict(outcome.leader, at) == :too_close
+    }
+
+  // Nobody is blamed for a play that won as many of the shared games as the leader.
+  claim if result.starts_with("a mistake") {
+    outcome.scores.alone(at, outcome.leader) < outcome.scores.alone(outcome.leader, at)
+  }
 
   if plays.size == 1 { return "the only play" }
   if at == outcome.leader {
