@@ -74,6 +74,23 @@ expect_line "The race is too close to say who's ahead."
 expect_line 'The player is about to roll. Each roll had 16,000 games.'
 expect_line '1-1      1  6/5(3) 5/4      0.00%  ±0.03%  0.00%  107 other plays'
 
+# This is README.md's example with --played.
+"$PROGRAM" 2,0,3,1,0,4 1,2,2,2,1,2 4-1 --played 6/1 > out
+expect_line 'The player played 6/2 2/1, which was a mistake and cost 13.92%.'
+
+# All 108 plays lose every one of the most trials, so none is a mistake.
+most='2,2,2,3,3,3 1,0,0,0,0,0 1-1 --trials 9223372036854775807'
+"$PROGRAM" $most --played '2/1(2) 1/off(2)' > out
+expect_line 'The player played 2/1(2) 1/off(2), which was too close to separate from 6/5(3) 5/4.'
+
+# This PLAY is nearly as long as an argument can be. It's refused before any game is played, or
+# this tie would never end.
+code=0
+"$PROGRAM" 0,0,0,0,1,2 0,0,0,0,0,15 2-1 --trials 9223372036854775807 \
+  --played "$(yes '6/5(4)' | head -n 18000 | tr '\n' ' ')" 2> out || code=$?
+test "$code" = 2
+expect_line "bearoff: --played isn't a legal play of this roll (see --help)"
+
 code=0
 "$PROGRAM" 9,9,0,0,0,0 1,0,0,0,0,0 6-5 2> out || code=$?
 test "$code" = 2
