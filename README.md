@@ -120,6 +120,7 @@ Proved, for every position, roll, seed and number of trials:
 - **Win counts.** Each play's count is exactly the plain version's for the same games, and so is each pair's count of the games that only one of them won. That covers the lanes' dice, forced races, sieves, stragglers, games that stop early, rounds that are shared among the cores, and plays that catch up.
 - **Extra games.** A play only stops short of the limit if the leader has been shown to beat it. The leader only does once it has beaten every other play and it's clear who's ahead. No play gets more games than the leader, or won more of the games that they both played.
 - **Verdicts.** Two plays are too close exactly when the lead on their shared games is within four standard deviations, and the places that are worked out for the last column are exactly those plays'. No play is ranked above one that has beaten it, unless each of the plays from there on has been beaten by another of them. The advice names the leader, and calls it the best of several exactly when it has beaten all the others. The last line says that the player is ahead if a play takes off the last checker. Otherwise it says that a side is ahead exactly when its lead, after the leading play, is over four standard deviations.
+- **The play that was made.** Once PLAY's moves have been read, they name a listed play exactly when each has a checker and they leave that play's position. Its verdict is "the only play" exactly when there's no other, "the best play" exactly when it's the leader of several and has beaten them all, and "a mistake" exactly when the leader has beaten it. Otherwise it's too close to separate.
 - **Each roll's play, before the roll.** It's the leader of that roll's legal plays, with the same trials and seed, and the leader is the play that's ranked first. Its count of rivals is exactly how many other plays are too close to it.
 - **The chance before the roll.** Each roll's win count is exactly the plain version's for the same games, from the seed's first on, and the wins before the roll count each of the 36 throws once.
 - **Who's ahead before the roll.** The last line says that the player is ahead if all 21 plays take off the last checker. Otherwise it says that a side is ahead exactly when its lead is over four standard deviations. The games never go past the trials, and only stop short of them once that's so.
@@ -131,6 +132,7 @@ Only tested:
 - That plain version plays the game and the policy as they're described above. The tests compare the program with a second one, which shares no code with it (src/plain.tests and src/plain_dice.tests).
 - Reading the command, and `main` passing the positions, plays and counts from one step to the next.
 - Turning the results into text: how moves and places are written, the tables, the shares, margins and luck, the order of the rolls and of plays that are too close to separate, and which other play the advice names. Tests read what the command prints, and check its wins and verdicts against the plain version's games, and each roll's row against that roll's own report.
+- Reading PLAY, and so that each play is accepted as the table writes it. The rest of its line: the plays that it names or counts, and that the cost is the Behind figure. That nothing above the line changes.
 - A clear result needs only the first round, the games before the roll double just until the race is clear, and a forced race isn't played. The proofs would also hold of a program that always played every game.
 
 Only bench/load.py would notice if long rounds were no longer sifted or shared among the cores, or stragglers no longer set aside.
