@@ -113,26 +113,38 @@ On four cores with AVX-512, a usual position takes under 1 ms, over half of whic
 ## What's proved, and what's tested
 The proofs refer to a plain version that plays one game at a time. It's in src/model.stet (a side and the policy) and src/games.stet (the dice and a game). The claims on `contest.run`, `forecast.run` and `plays.legal_plays` are the ones to read first, and the longer lemmas are in src/proofs/.
 
-Proved, for every position, roll, seed and number of trials:
-- **Fifteen checkers.** A side's checkers, on and off the board, total fifteen in a position that's read, after each listed play, and in every lane after every die.
-- **Legal moves.** In every lane, each die shows one face and moves exactly one checker, legally, unless that side has finished. The one-game policy, which finds the games that needn't be played, only makes legal moves too.
-- **The list of plays.** Every position that the roll can legally lead to is listed, once. Each play's moves are legal, use the roll's dice, and lead to its position.
-- **Win counts.** Each play's count is exactly the plain version's for the same games, and so is each pair's count of the games that only one of them won. That covers the lanes' dice, forced races, sieves, stragglers, games that stop early, rounds that are shared among the cores, and plays that catch up.
-- **Extra games.** A play only stops short of the limit if the leader has been shown to beat it. The leader only does once it has beaten every other play and it's clear who's ahead. No play gets more games than the leader, or won more of the games that they both played.
-- **Verdicts.** Two plays are too close exactly when the lead on their shared games is within four standard deviations, and the places that are worked out for the last column are exactly those plays'. No play is ranked above one that has beaten it, unless each of the plays from there on has been beaten by another of them. The advice names the leader, and calls it the best of several exactly when it has beaten all the others. The last line says that the player is ahead if a play takes off the last checker. Otherwise it says that a side is ahead exactly when its lead, after the leading play, is over four standard deviations.
-- **The play that was made.** Once PLAY's moves have been read, they name a listed play exactly when each has a checker and they leave that play's position. Its verdict is "the only play" exactly when there's no other, "the best play" exactly when it's the leader of several and has beaten them all, and "a mistake" exactly when the leader has beaten it. Otherwise it's too close to separate.
-- **Each roll's play, before the roll.** It's the leader of that roll's legal plays, with the same trials and seed, and the leader is the play that's ranked first. Its count of rivals is exactly how many other plays are too close to it.
-- **The chance before the roll.** Each roll's win count is exactly the plain version's for the same games, from the seed's first on, and the wins before the roll count each of the 36 throws once.
-- **Who's ahead before the roll.** The last line says that the player is ahead if all 21 plays take off the last checker. Otherwise it says that a side is ahead exactly when its lead is over four standard deviations. The games never go past the trials, and only stop short of them once that's so.
+**What's proved is that the answers follow from the games that were played.** Those use the simple policy above, so a play that's called a mistake may be the best with perfect play, and the other side may be ahead.
 
-The proofs are about runs that finish. They don't rule out a panic: some indexes, sums and preconditions are checked as the program runs. The searches and each core's games are proved to end, but the command as a whole isn't.
+Below, a lead is *clear* if it's over four standard deviations. One play has *beaten* another if it has a clear lead on the games that both played. The *top play* is the one that's listed first.
+
+Proved, for every position, roll, seed and number of trials:
+- **Fifteen checkers.** A side's checkers, on and off the board, total fifteen at the start, after each listed play, and after every simulated move.
+- **Legal moves.** Each simulated die moves exactly one checker, legally, unless that side has finished.
+- **The list of plays.** Every position that the roll can legally lead to is listed, once. Each play's moves are legal, use the roll's dice, and lead to its position.
+- **Win counts.** Each play wins exactly as many games as in the plain version with the same dice. The same goes for the games that one play won and another lost. Nothing under Speed changes a count.
+- **Extra games.** A play gets all the trials unless the top play has beaten it. The top play gets them all unless it has beaten every other and it's clear who's ahead.
+- **The order.** No play gets more games than the top play, or wins more of the games that they both played. No play is listed above one that has beaten it, unless plays beat each other in a circle.
+- **Too close to separate.** Two plays are called that exactly when neither has beaten the other. The top play is called the best of several exactly when it has beaten all the others.
+- **Who's ahead.** The player is called ahead if a play takes off the last checker. Otherwise a side is called ahead exactly when it has a clear lead in the top play's games.
+- **The play that was made.** The moves that were read from PLAY name a listed play exactly when each has a checker and they leave that play's position. It's called:
+  - "the only play" exactly when there's no other
+  - "the best play" exactly when it's the top play of several, and has beaten all the others
+  - "a mistake" exactly when the top play has beaten it
+  - "too close to separate" otherwise
+- **Each roll's play, before the roll.** It's that roll's top play with the same trials and seed, and the count of plays that are too close to it is exact.
+- **The chance before the roll.** Each roll wins exactly as many games as in the plain version, and the total counts each of the 36 throws once.
+- **Who's ahead before the roll.** The player is called ahead if all 21 plays take off the last checker. Otherwise a side is called ahead exactly when it has a clear lead. The games never go past the trials, and only stop short of them if the lead is clear.
+
+The proofs are about runs that finish. They don't rule out a panic: some indexes, sums and preconditions are checked as the program runs. Nor is the command as a whole proved to end.
 
 Only tested:
 - The plain version's dice are fair. It seeds its generators with the same library call as the program.
-- That plain version plays the game and the policy as they're described above. The tests compare the program with a second one, which shares no code with it (src/plain.tests and src/plain_dice.tests).
-- Reading the command, and `main` passing the positions, plays and counts from one step to the next.
-- Turning the results into text: how moves and places are written, the tables, the shares, margins and luck, the order of the rolls and of plays that are too close to separate, and which other play the advice names. Tests read what the command prints, and check its wins and verdicts against the plain version's games, and each roll's row against that roll's own report.
-- Reading PLAY, and so that each play is accepted as the table writes it. The rest of its line: the plays that it names or counts, and that the cost is the Behind figure. That nothing above the line changes.
-- A clear result needs only the first round, the games before the roll double just until the race is clear, and a forced race isn't played. The proofs would also hold of a program that always played every game.
+- The plain version follows the rules of the game, and the policy that's described above. The tests compare the program with a second version, which shares no code with it (src/plain.tests and src/plain_dice.tests).
+- Reading the command, including PLAY, and so that each play is accepted as the table writes it.
+- `main` passes the right positions, plays and counts from one step to the next.
+- Every figure that's worked out from the counts: Wins, Margin, Behind, Luck, and what a mistake cost.
+- The rest of what's printed: how moves and tables are written, the order of the rolls and of plays that are too close to separate, and which other plays a verdict names. Tests read what the command prints, and check its wins and verdicts against the plain version's games, and each roll's row against that roll's own report.
+- `--played` changes nothing above its line.
+- Every play gets the whole first round. A clear result needs no more, the games before the roll double just until the race is clear, and a forced race isn't played. The proofs would also hold of a program that always played every game.
 
 Only bench/load.py would notice if long rounds were no longer sifted or shared among the cores, or stragglers no longer set aside.
