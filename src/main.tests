@@ -720,3 +720,88 @@ test "naming any play in the table only adds a line, which agrees with its row" 
   race = "{written(placed(ours))} {written(placed(theirs))} {roll.high}-{roll.low}"
   with_tool(() => expect_rows_agree("{race} --trials {trials} --seed {seed}"))
 }
+
+test "a mistake that's the best with perfect play comes with a warning" with scenarios {
+  expected = """
+    Point     1  2  3  4  5  6  Off  Pips
+    Player    2  3  1  1  1  1    6    26
+    Opponent  4  1  1  1  1  1    6    24
+
+    The player rolled 5-3, and has 6 legal plays.
+
+    #  Play           Wins  Margin    Games  Behind  Too close to separate from
+    1  5/off 6/3    69.68%  ±0.13%  512,000
+    2  5/off 3/off  69.49%  ±0.13%  512,000   0.20%
+    3  6/1 3/off    56.97%  ±0.78%   16,000  12.59%
+    4  5/off 4/1    51.78%  ±0.78%   16,000  17.79%
+    5  6/1 5/2      36.48%  ±0.76%   16,000  33.09%  6
+    6  6/1 4/1      36.30%  ±0.75%   16,000  33.26%  5
+
+    These games use a simple policy. Perfect play could reverse a close verdict.
+    The best play is 5/off 6/3.
+    The player is ahead, and wins 69.68% of the games.
+    The player played 5/off 3/off, which was a mistake and cost 0.20%.
+
+    """
+  expect_report("2,3,1,1,1,1 4,1,1,1,1,1 5-3 --played '5/off 3/off'", expected)
+}
+
+test "a lead that perfect play would reverse comes with a warning" with scenarios {
+  expected = """
+    Point     1   2  3  4  5  6  Off  Pips
+    Player    3  10  2  0  0  0    0    29
+    Opponent  0   0  4  1  1  4    5    45
+
+    The player rolled 5-2, and has 2 legal plays.
+
+    #  Play           Wins  Margin    Games  Behind  Too close to separate from
+    1  3/off 2/off  50.38%  ±0.14%  512,000
+    2  3/off 3/1    48.66%  ±0.78%   16,000   1.55%
+
+    These games use a simple policy. Perfect play could reverse a close verdict.
+    The best play is 3/off 2/off.
+    The player is ahead, and wins 50.38% of the games.
+
+    """
+  expect_report("3,10,2,0,0,0 0,0,4,1,1,4 5-2", expected)
+}
+
+test "before the roll, one roll that doesn't end the game is enough for the warning"
+    with scenarios {
+  expected = """
+    Point     1  2  3  4  5  6  Off  Pips
+    Player    1  0  1  0  0  0   13     4
+    Opponent  1  0  0  0  0  0   14     1
+
+    The player is about to roll. Each roll had 16,000 games.
+
+    Roll  Ways  Play                 Wins   Margin     Luck  Too close to separate from
+    6-6      1  3/off 1/off       100.00%  certain   +5.56%
+    6-5      2  3/off 1/off       100.00%  certain   +5.56%
+    6-4      2  3/off 1/off       100.00%  certain   +5.56%
+    6-3      2  3/off 1/off       100.00%  certain   +5.56%
+    6-2      2  3/off 1/off       100.00%  certain   +5.56%
+    6-1      2  3/off 1/off       100.00%  certain   +5.56%
+    5-5      1  3/off 1/off       100.00%  certain   +5.56%
+    5-4      2  3/off 1/off       100.00%  certain   +5.56%
+    5-3      2  3/off 1/off       100.00%  certain   +5.56%
+    5-2      2  3/off 1/off       100.00%  certain   +5.56%
+    5-1      2  3/off 1/off       100.00%  certain   +5.56%
+    4-4      1  3/off 1/off       100.00%  certain   +5.56%
+    4-3      2  3/off 1/off       100.00%  certain   +5.56%
+    4-2      2  3/off 1/off       100.00%  certain   +5.56%
+    4-1      2  3/off 1/off       100.00%  certain   +5.56%
+    3-3      1  3/off 1/off       100.00%  certain   +5.56%
+    3-2      2  3/off 1/off       100.00%  certain   +5.56%
+    3-1      2  3/off 1/off       100.00%  certain   +5.56%
+    2-2      1  3/1 1/off(2)      100.00%  certain   +5.56%
+    1-1      1  3/2 2/1 1/off(2)  100.00%  certain   +5.56%
+    2-1      2  3/1 1/off           0.00%   ±0.03%  -94.44%
+    All     36                     94.44%   ±0.38%
+
+    These games use a simple policy. Perfect play could reverse a close verdict.
+    The player is ahead, and wins 94.44% of the games.
+
+    """
+  expect_report("1,0,1,0,0,0 1,0,0,0,0,0", expected)
+}
