@@ -805,3 +805,36 @@ test "before the roll, one roll that doesn't end the game is enough for the warn
     """
   expect_report("1,0,1,0,0,0 1,0,0,0,0,0", expected)
 }
+
+const warning = "These games use a simple policy. Perfect play could reverse a close verdict."
+
+// The warning is there once, between the table and the verdicts, unless every row is certain.
+fn expect_warning_if_due(race: Str, roll: Roll?) {
+  dice = roll.map(it => "{it.high}-{it.low}") else ""
+  printed = run_command("{race} {dice}").stdout
+  [_, _, rows, verdicts] = printed.split_text("\n\n").list() else panic("a report has four parts")
+
+  is_due = rows.lines()[1..].any(row => not row.words().has("certain"))
+  expect printed.count(warning) == Int(is_due)
+  expect verdicts.starts_with("{warning}\n") == is_due
+}
+
+test "any report warns of the policy, unless every row is certain" (
+  ours: FewCheckers,
+  theirs: FewCheckers,
+  roll: Roll?,
+  trials: FewTrials,
+  seed: u64,
+) with scenarios {
+  race = "{written(placed(ours))} {written(placed(theirs))} --trials {trials} --seed {seed}"
+  with_tool(() => expect_warning_if_due(race, roll))
+}
+
+test "so does every report on one or two checkers, where all, some or no rows are certain"
+    with scenarios {
+  race = "{written(each(fixtures.all_sides(2)))} 0,0,0,0,0,1 --trials 20"
+  with_tool(() => {
+    expect_warning_if_due(race, none)
+    for roll in fixtures.all_rolls() { expect_warning_if_due(race, roll) }
+  })
+}

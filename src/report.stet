@@ -54,10 +54,20 @@ spec fn starts_unbeaten(standings: [Standing], scores: Scores) -> Bool {
     or every standing in standings { standing.is_beaten(standings, scores) }
 }
 
+// Says that a line of the report tells the reader what its verdicts rest on.
+pub spec fn warns_of_policy(report: Str) -> Bool {
+  report.contains(
+    "\nThese games use a simple policy. Perfect play could reverse a close verdict.\n"
+  )
+}
+
 // `outcome` has a record for each of `plays`.
 pub fn results(roll: Roll, plays: [Play], outcome: Outcome) -> Text {
   require plays.size == outcome.scores.records.size
   proved require outcome.is_led()
+
+  // If any play leaves something to play, its games rest on the policy.
+  claim warns_of_policy(result) or every play in plays { play.position.counts[0] == 15 }
 
   standings = rank(plays, outcome)
   count = plays.size.with_noun("legal play", "legal plays")
@@ -272,6 +282,9 @@ fn judgment(plays: [Play], outcome: Outcome, at: Size) -> Text {
 }
 
 pub fn before_roll(forecast: Forecast) -> Text {
+  claim warns_of_policy(result)
+    or every it in forecast.prospects { it.choice.play.position.counts[0] == 15 }
+
   """
     The player is about to roll. Each roll had {forecast.games.with_noun("game")}.
 
