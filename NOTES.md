@@ -24,6 +24,7 @@
 10. `--played` accepts every play in the table as it's written there, and never gives a verdict on a
     position that the roll can't lead to.
 11. Naming a play changes nothing above the line that gives its verdict.
+12. No report gives a verdict that rests on the simple policy without saying so.
 
 ## Other rules
 - Two ways of playing a roll that leave the same position are one play.

@@ -20,6 +20,7 @@ The player rolled 2-1, and has 6 legal plays.
 5  4/2 6/5    11.98%  ±0.52%     16,000  14.55%
 6  6/4 2/1     9.61%  ±0.47%     16,000  16.91%
 
+These games use a simple policy. Perfect play could reverse a close verdict.
 Too close to separate: 2/off 4/3 and 2/off 6/5.
 The opponent is ahead, and wins 73.67% of the games.
 ```
@@ -28,6 +29,7 @@ The opponent is ahead, and wins 73.67% of the games.
 - **Behind** is how far it trails the first play on the games that both played. Every play gets the same dice, so this is much surer than the margins suggest. It sets the order, except that a play is listed below any that has been shown to beat it.
 - Two plays are **too close to separate** unless one leads by over four standard deviations on those games. Saying who's ahead takes the same lead, which is about twice the margin, unless the roll takes off the last checker.
 - Every play gets 16,000 **games**. Those that are too close to the leader get more, doubling each round, until the best play and the race are both clear or they've had a million.
+- The **warning** above the verdicts is about [the policy's limits](#how-the-games-are-played). With or without a ROLL, it's only left out if every row's margin is "certain", since nothing is then left to play.
 
 `--trials N` changes that million, and `--seed N` gives other dice. The same command always prints the same answer. A mistake in the command exits with 2.
 
@@ -37,6 +39,7 @@ Add `--played PLAY` to a command with a ROLL, and the same report ends with one 
 ```text
 $ out/bearoff 2,0,3,1,0,4 1,2,2,2,1,2 4-1 --played 6/1
 …
+These games use a simple policy. Perfect play could reverse a close verdict.
 The best play is 4/off 1/off.
 The opponent is ahead, and wins 62.34% of the games.
 The player played 6/2 2/1, which was a mistake and cost 13.92%.
@@ -85,6 +88,7 @@ Roll  Ways  Play                Wins  Margin     Luck  Too close to separate fro
 2-1      2  2/off 1/off       37.50%  ±0.28%  -13.11%
 All     36                    50.61%  ±0.28%
 
+These games use a simple policy. Perfect play could reverse a close verdict.
 The player is ahead, and wins 50.61% of the games.
 ```
 
@@ -134,6 +138,7 @@ Proved, for every position, roll, seed and number of trials:
 - **Each roll's play, before the roll.** It's that roll's top play with the same trials and seed, and the count of plays that are too close to it is exact.
 - **The chance before the roll.** Each roll wins exactly as many games as in the plain version, and the total counts each of the 36 throws once.
 - **Who's ahead before the roll.** The player is called ahead if all 21 plays take off the last checker. Otherwise a side is called ahead exactly when it has a clear lead. The games never go past the trials, and only stop short of them if the lead is clear.
+- **The warning.** With or without a roll, the report has the line about the simple policy if any play in its table leaves a checker on the board.
 
 The proofs are about runs that finish. They don't rule out a panic: some indexes, sums and preconditions are checked as the program runs. Nor is the command as a whole proved to end.
 
@@ -145,6 +150,7 @@ Only tested:
 - Every figure that's worked out from the counts: Wins, Margin, Behind, Luck, and what a mistake cost.
 - The rest of what's printed: how moves and tables are written, the order of the rolls and of plays that are too close to separate, and which other plays a verdict names. Tests read what the command prints, and check its wins and verdicts against the plain version's games, and each roll's row against that roll's own report.
 - `--played` changes nothing above its line.
+- The warning is printed once, straight above the verdicts, and is left out if every row is certain.
 - Every play gets the whole first round. A clear result needs no more, the games before the roll double just until the race is clear, and a forced race isn't played. The proofs would also hold of a program that always played every game.
 
 Only bench/load.py would notice if long rounds were no longer sifted or shared among the cores, or stragglers no longer set aside.

@@ -17,6 +17,7 @@ test "a roll that ends the game" with scenarios {
     1  6/off 1/off  100.00%  certain    100
     2  6/5 5/off      0.00%   ±3.70%    100  100.00%
 
+    These games use a simple policy. Perfect play could reverse a close verdict.
     The best play is 6/off 1/off.
     The player is ahead, and wins 100.00% of the games.
 
@@ -125,6 +126,11 @@ fn is_too_close(ours: Int, theirs: Int) -> Bool {
 
 fn written(position: Side) -> Text { position.counts[1..].map(count => "{count}").join(",") }
 
+// Returns the rows of a report's table of plays, which ends at its last blank line.
+fn play_rows(lines: [Str]) -> [Str] {
+  lines[7..(lines.find_last_where(line => line.is_empty()) else panic("no blank line"))]
+}
+
 // Checks the wins and verdicts that the command prints for 200 games, and returns its last two
 // lines.
 fn expect_plain_report(player: Side, opponent: Side, roll: Roll, seed: u64) -> List<Text> {
@@ -133,7 +139,7 @@ fn expect_plain_report(player: Side, opponent: Side, roll: Roll, seed: u64) -> L
   rows = printed.lines()
 
   var lines = List<Line>()
-  for i, row in rows[7..rows.size - 3] {
+  for i, row in play_rows(rows) {
     words = row.words().list()
     wins_at = words.find_where(word => word.ends_with("%")) else panic("a line has a share")
     expect words[0] == "{i + 1}" and words[wins_at + 2] == "200"
@@ -235,6 +241,7 @@ test "before the roll, a close race gets more games until it's clear" with scena
     2-1      2  2/off 1/off       37.50%  ±0.28%  -13.11%
     All     36                    50.61%  ±0.28%
 
+    These games use a simple policy. Perfect play could reverse a close verdict.
     The player is ahead, and wins 50.61% of the games.
 
     """
@@ -273,6 +280,7 @@ test "before the roll, the rolls that end the game are certain, and the race isn
     1-1      1  5/4 4/3 3/2 2/1        0.00%   ±0.03%  -52.78%  1 other play
     All     36                        52.78%   ±0.78%
 
+    These games use a simple policy. Perfect play could reverse a close verdict.
     The player is ahead, and wins 52.78% of the games.
 
     """
@@ -311,6 +319,7 @@ test "before the roll, the opponent may be ahead" with scenarios {
     2-1      2  5/3 1/off          32.09%  ±0.37%  -16.74%
     All     36                     48.83%  ±0.39%
 
+    These games use a simple policy. Perfect play could reverse a close verdict.
     The opponent is ahead, and wins 51.17% of the games.
 
     """
@@ -349,6 +358,7 @@ test "before the roll, a race that's too close uses all the trials" with scenari
     2-1      2  5/3 3/2                19.98%   ±0.57%  -30.21%  1 other play
     All     36                         50.19%   ±0.70%
 
+    These games use a simple policy. Perfect play could reverse a close verdict.
     The race is too close to say who's ahead.
 
     """
@@ -387,6 +397,7 @@ test "before the roll, a few trials leave plays that are too close to separate" 
     2-1      2  2/off 6/5               28.12%   ±7.43%  -41.79%  1 other play
     All     36                          69.91%   ±7.51%
 
+    These games use a simple policy. Perfect play could reverse a close verdict.
     The player is ahead, and wins 69.91% of the games.
 
     """
@@ -425,6 +436,7 @@ test "before the roll, a sliver of luck keeps its sign" with scenarios {
     3-1      2  5/2 2/1            99.92%   ±0.06%   -0.08%
     All     36                    >99.99%   ±0.04%
 
+    These games use a simple policy. Perfect play could reverse a close verdict.
     The player is ahead, and wins >99.99% of the games.
 
     """
@@ -530,6 +542,7 @@ test "the best play is named as the table writes it, in whatever order it was gi
     7  6/2 4/3      25.85%  ±0.69%  16,000  11.81%
     8  6/2 2/1      23.74%  ±0.67%  16,000  13.92%
 
+    These games use a simple policy. Perfect play could reverse a close verdict.
     The best play is 4/off 1/off.
     The opponent is ahead, and wins 62.34% of the games.
     The player played 4/off 1/off, which was the best play.
@@ -556,6 +569,7 @@ test "a move may stand for both dice, and a mistake costs its Behind figure" wit
     7  6/2 4/3      25.85%  ±0.69%  16,000  11.81%
     8  6/2 2/1      23.74%  ±0.67%  16,000  13.92%
 
+    These games use a simple policy. Perfect play could reverse a close verdict.
     The best play is 4/off 1/off.
     The opponent is ahead, and wins 62.34% of the games.
     The player played 6/2 2/1, which was a mistake and cost 13.92%.
@@ -590,6 +604,7 @@ test "a double's moves may be repeated either way" with scenarios {
     15  5/3(2) 3/1(2)      36.71%  ±0.76%  16,000  25.11%  16
     16  6/4 5/3(2) 4/2     35.44%  ±0.75%  16,000  26.38%  15
 
+    These games use a simple policy. Perfect play could reverse a close verdict.
     The best play is 5/3 3/1 2/off(2).
     The player is ahead, and wins 61.85% of the games.
     The player played 5/3(2) 2/off(2), which was a mistake and cost 5.52%.
@@ -629,6 +644,7 @@ test "failing to take off the last checker is a mistake" with scenarios {
     1  5/off 1/off  100.00%  certain  2,000
     2  5/4 4/off     25.05%   ±1.95%  2,000  74.95%
 
+    These games use a simple policy. Perfect play could reverse a close verdict.
     The best play is 5/off 1/off.
     The player is ahead, and wins 100.00% of the games.
     The player played 5/4 4/off, which was a mistake and cost 74.95%.
@@ -682,8 +698,7 @@ test "plays that the report can't separate are neither the best nor a mistake" w
 // Names each play as the table writes it. That has to add one line, which agrees with its row.
 fn expect_rows_agree(race: Str) {
   report = run_command(race).stdout
-  lines = report.lines()
-  rows = lines[7..lines.size - 3]
+  rows = play_rows(report.lines())
 
   var top = ""
   for i, row in rows {
@@ -804,6 +819,106 @@ test "before the roll, one roll that doesn't end the game is enough for the warn
 
     """
   expect_report("1,0,1,0,0,0 1,0,0,0,0,0", expected)
+}
+
+test "plays that are too close to separate come with the warning" with scenarios {
+  expected = """
+    Point     1  2  3  4  5  6  Off  Pips
+    Player    0  1  0  1  0  1   12    12
+    Opponent  1  1  0  0  1  0   12     8
+
+    The player rolled 2-1, and has 6 legal plays.
+
+    #  Play         Wins  Margin      Games  Behind  Too close to separate from
+    1  2/off 4/3  26.33%  ±0.09%  1,000,000          2
+    2  2/off 6/5  26.29%  ±0.09%  1,000,000   0.04%  1
+    3  4/2 2/1    12.13%  ±0.52%     16,000  14.39%  4
+    4  6/4 4/3    12.12%  ±0.52%     16,000  14.40%  3
+    5  4/2 6/5    11.98%  ±0.52%     16,000  14.55%
+    6  6/4 2/1     9.61%  ±0.47%     16,000  16.91%
+
+    These games use a simple policy. Perfect play could reverse a close verdict.
+    Too close to separate: 2/off 4/3 and 2/off 6/5.
+    The opponent is ahead, and wins 73.67% of the games.
+    The player played 2/off 6/5, which was too close to separate from 2/off 4/3.
+
+    """
+  expect_report("0,1,0,1,0,1 1,1,0,0,1,0 2-1 --played '2/off 6/5'", expected)
+}
+
+test "so does an only play in a race that's too close" with scenarios {
+  expected = """
+    Point     1  2  3  4  5  6  Off  Pips
+    Player    0  6  0  0  0  0    9    12
+    Opponent  2  3  1  0  0  0    9    11
+
+    The player rolled 6-5, and has 1 legal play.
+
+    #  Play        Wins  Margin      Games  Behind  Too close to separate from
+    1  2/off(2)  49.96%  ±0.10%  1,000,000
+
+    These games use a simple policy. Perfect play could reverse a close verdict.
+    The only play is 2/off(2).
+    The race is too close to say who's ahead.
+
+    """
+  expect_report("0,6,0,0,0,0 2,3,1,0,0,0 6-5", expected)
+}
+
+test "there's no warning if the only play ends the game" with scenarios {
+  expected = """
+    Point     1  2  3  4  5  6  Off  Pips
+    Player    1  1  0  0  0  0   13     3
+    Opponent  0  0  0  0  0  1   14     6
+
+    The player rolled 6-5, and has 1 legal play.
+
+    #  Play            Wins   Margin   Games  Behind  Too close to separate from
+    1  2/off 1/off  100.00%  certain  16,000
+
+    The only play is 2/off 1/off.
+    The player is ahead, and wins 100.00% of the games.
+
+    """
+  expect_report("1,1,0,0,0,0 0,0,0,0,0,1 6-5", expected)
+}
+
+test "before the roll, there's no warning if every roll ends the game" with scenarios {
+  expected = """
+    Point     1  2  3  4  5  6  Off  Pips
+    Player    0  0  1  0  0  0   14     3
+    Opponent  1  0  0  0  0  0   14     1
+
+    The player is about to roll. Each roll had 16,000 games.
+
+    Roll  Ways  Play              Wins   Margin   Luck  Too close to separate from
+    6-6      1  3/off          100.00%  certain  0.00%
+    6-5      2  3/off          100.00%  certain  0.00%
+    6-4      2  3/off          100.00%  certain  0.00%
+    6-3      2  3/off          100.00%  certain  0.00%
+    6-2      2  3/off          100.00%  certain  0.00%
+    6-1      2  3/off          100.00%  certain  0.00%
+    5-5      1  3/off          100.00%  certain  0.00%
+    5-4      2  3/off          100.00%  certain  0.00%
+    5-3      2  3/off          100.00%  certain  0.00%
+    5-2      2  3/off          100.00%  certain  0.00%
+    5-1      2  3/off          100.00%  certain  0.00%
+    4-4      1  3/off          100.00%  certain  0.00%
+    4-3      2  3/off          100.00%  certain  0.00%
+    4-2      2  3/off          100.00%  certain  0.00%
+    4-1      2  3/off          100.00%  certain  0.00%
+    3-3      1  3/off          100.00%  certain  0.00%
+    3-2      2  3/off          100.00%  certain  0.00%
+    3-1      2  3/off          100.00%  certain  0.00%
+    2-2      1  3/1 1/off      100.00%  certain  0.00%
+    2-1      2  3/1 1/off      100.00%  certain  0.00%
+    1-1      1  3/2 2/1 1/off  100.00%  certain  0.00%
+    All     36                 100.00%  certain
+
+    The player is ahead, and wins 100.00% of the games.
+
+    """
+  expect_report("0,0,1,0,0,0 1,0,0,0,0,0", expected)
 }
 
 const warning = "These games use a simple policy. Perfect play could reverse a close verdict."

@@ -7,6 +7,9 @@ import ./notation
 import ./plays { Play }
 import ./tally { Count, Duel, Record, Scores, Verdict }
 
+const policy_warning =
+  "These games use a simple policy. Perfect play could reverse a close verdict."
+
 pub fn position(player: Side, opponent: Side) -> Text {
   heading: List<Text> = ["Point", "1", "2", "3", "4", "5", "6", "Off", "Pips"]
   rows = [heading, side_row("Player", player), side_row("Opponent", opponent)]
@@ -55,7 +58,7 @@ spec fn starts_unbeaten(standings: [Standing], scores: Scores) -> Bool {
 }
 
 // Says that a line of the report tells the reader what its verdicts rest on.
-pub spec fn warns_of_policy(report: Str) -> Bool {
+spec fn warns_of_policy(report: Str) -> Bool {
   report.contains(
     "\nThese games use a simple policy. Perfect play could reverse a close verdict.\n"
   )
@@ -71,14 +74,24 @@ pub fn results(roll: Roll, plays: [Play], outcome: Outcome) -> Text {
 
   standings = rank(plays, outcome)
   count = plays.size.with_noun("legal play", "legal plays")
-  """
-    The player rolled {roll.high}-{roll.low}, and has {count}.
+  lay_out(
+    heading: "The player rolled {roll.high}-{roll.low}, and has {count}.",
+    rows: standings_table(standings, outcome.scores),
+    is_certain: plays.all(play => play.position.has_finished()),
+    verdicts: "{advice(standings, plays, outcome)}\n{race_text(plays, outcome)}",
+  )
+}
 
-    {standings_table(standings, outcome.scores)}
-    {advice(standings, plays, outcome)}
-    {race_text(plays, outcome)}
+// The verdicts come under a warning, unless every row is certain, and so nothing is left to play.
+fn lay_out(heading: Str, rows: Str, is_certain: Bool, verdicts: Str) -> Text {
+  claim is_certain or warns_of_policy(result)
 
-    """
+  above = "{heading}\n\n{rows}"
+  if is_certain { return "{above}\n{verdicts}\n" }
+
+  text = "{above}\n{policy_warning}\n{verdicts}\n"
+  prove appears_at(text, "\n{policy_warning}\n", above.size)
+  text
 }
 
 // Plays are ranked by their gaps and not their own chances, since one that stopped early may have
@@ -285,13 +298,12 @@ pub fn before_roll(forecast: Forecast) -> Text {
   claim warns_of_policy(result)
     or every it in forecast.prospects { it.choice.play.position.counts[0] == 15 }
 
-  """
-    The player is about to roll. Each roll had {forecast.games.with_noun("game")}.
-
-    {rolls_table(forecast)}
-    {forecast_text(forecast)}
-
-    """
+  lay_out(
+    heading: "The player is about to roll. Each roll had {forecast.games.with_noun("game")}.",
+    rows: rolls_table(forecast),
+    is_certain: forecast.is_certain(),
+    verdicts: forecast_text(forecast),
+  )
 }
 
 fn rolls_table(forecast: Forecast) -> Text {

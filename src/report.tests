@@ -25,6 +25,7 @@ test "plays are ranked on their shared games, and each names those that it's too
     2  6/4 4/3  33.33%   ±6.95%    192   0.52%  1
     3  6/4 5/4  50.00%  ±11.90%     64  50.00%
 
+    These games use a simple policy. Perfect play could reverse a close verdict.
     Too close to separate: 5/3 3/2 and 6/4 4/3.
     The opponent is ahead, and wins 66.15% of the games.
 
