@@ -51,6 +51,8 @@ PLAY is one or more moves, separated by spaces, as in `--played "6/2 4/off(3)"`.
 - **a mistake**, if the top play has been shown to beat it. The cost is its Behind figure.
 - **too close to separate**, otherwise. The line names the top play, as in `which was too close to separate from 2/off 4/3`. For the top play itself, it counts the others, as in `from 1 other play`.
 
+These verdicts rest on the simple policy, so a play that's called a mistake may be the best with perfect play. [The policy's limits](#how-the-games-are-played) say how often.
+
 The command exits with 2, and prints no report, if there's no ROLL, or if PLAY is badly written or isn't a legal play of the roll.
 
 ## Who was ahead before the roll
@@ -103,6 +105,8 @@ The limits of the policy, below, apply here too.
 After the first play, both sides follow one policy. They play the larger die first. With each die, they take a checker off that die's point if they can, or else move the farthest checker that lands on an empty point, or else move the farthest checker. A win is a win: the doubling cube and gammons aren't counted.
 
 **The margins cover the luck of the dice, and not the policy's mistakes.** In 10,000 random close races with up to eight checkers a side, its chances differed from those of perfect play by half a percentage point on average, and by seven at worst. Perfect play had a better move in one in 50 of the races where one was called the best, and the other side ahead in one in 200 of those where a side was named.
+
+Verdicts are reversed more often in larger races. In close races with 9 to 15 checkers a side, the perfect play is called a mistake in about one in 28 of those with a choice of plays, and the wrong side is called ahead in about one in 110 of those where a side is named. More trials don't help.
 
 ## Speed
 Games run 512 at a time, one in each SIMD lane. Each lane has a small count of the checkers on each point, kept as one bit in each of several vectors, so the policy is a circuit of about 120 instructions for all 512. Long rounds use all the cores.
