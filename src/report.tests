@@ -119,14 +119,18 @@ fn hundredths_in(word: Str) -> Int {
   word.trim_chars(ascii_set("<>%")).replace(".", "").to_int() else panic("not a share")
 }
 
-fn figures_for(record: Record) -> Figures {
+fn only_play_report(record: Record) -> Text {
   var round = Tally.new(1), scores = Scores.new(1)
   round.add_won_by(:player, record.wins)
   scores.add([0], 0, record.games, round)
 
   roll = Roll.of(6, 6)
   only = plays.legal_plays(side([0, 0, 0, 0, 0, 5]), roll)
-  text = results(roll, only, Outcome { scores, leader: 0 })
+  results(roll, only, Outcome { scores, leader: 0 })
+}
+
+fn figures_for(record: Record) -> Figures {
+  text = only_play_report(record)
   row = text.lines()[3].words().list()
   (_, rest) = text.cut_text("The opponent is ahead, and wins ")
   Figures {
@@ -235,4 +239,17 @@ test "the report before the roll takes the most games that there can be" {
   expect row_of(text, "6-6").last() == "+83.33%" and row_of(text, "6-5").last() == "-16.67%"
   expect row_of(text, "All") == ["All", "36", "16.67%", "±0.01%"]
   expect text.ends_with("The opponent is ahead, and wins 83.33% of the games.\n")
+}
+
+test "a lead that rounds to 50.00% doesn't read as a tie" {
+  // Each side in turn wins 50.004% of four billion games, which is a clear lead.
+  (games, wins) = (4_000_000_000, each(2_000_160_000, 1_999_840_000))
+  leader = if 2 * wins > games { "player" } else { "opponent" }
+  last_line = "\nThe {leader} is ahead, and wins >50.00% of the games.\n"
+
+  after = only_play_report(Record { games, wins })
+  expect after.ends_with(last_line) and row_of(after, "1")[2] == "50.00%"
+
+  before = before_roll(forecast_of(games, _ => wins))
+  expect before.ends_with(last_line) and row_of(before, "All")[2] == "50.00%"
 }

@@ -49,6 +49,11 @@ expect_line ' 3  6/4 5/3 4/2 2/off  84.41%  ±0.21%      128,000   0.17%'
 expect_line '1  6/4 6/5  100.00%  ±0.01%  4,000,000          2-4'
 expect_line '4  5/3 3/2  100.00%  ±0.01%  4,000,000   0.00%  1-3'
 
+# It takes two billion games to show this lead, which is too small for the table to show.
+"$PROGRAM" 0,6,0,0,0,0 2,3,1,0,0,0 6-5 --trials 4000000000 --seed 2 > out
+expect_line '1  2/off(2)  50.00%  ±0.01%  2,097,152,000'
+expect_line 'The opponent is ahead, and wins >50.00% of the games.'
+
 # No dice can change this result, so the most trials take no time.
 "$PROGRAM" 2,2,2,3,3,3 1,0,0,0,0,0 1-1 --trials 9223372036854775807 > out
 test "$(grep -c ' 9,223,372,036,854,775,807 ' out)" = 108
