@@ -83,6 +83,12 @@ pub spec fn Outcome.is_led(self) -> Bool {
   every i in 0..@scores.records.size { @scores.alone(i, @leader) <= @scores.alone(@leader, i) }
 }
 
+// Says that if some play takes off the last checker, the leader won all of its games.
+pub spec fn Outcome.wins_if_any_finishes(self, positions: [Side]) -> Bool {
+  best = @scores.records[@leader]
+  every position in positions { position.counts[0] < 15 or best.wins == best.games > 0 }
+}
+
 pub spec fn is_win(position: Side, opponent: Side, seed: u64, game: Int) -> Bool {
   player_wins(board_of(position.counts), board_of(opponent.counts), seed, game)
 }
@@ -125,6 +131,7 @@ pub fn run(positions: [Side], opponent: Side, plan: Plan) -> Outcome {
   }
 
   claim result.is_led()
+  claim result.wins_if_any_finishes(positions)
 
   spec whole = Match { positions, opponent, seed: plan.seed }
   var outcome = Outcome { scores: Scores.new(positions.size), leader: 0 }
@@ -138,6 +145,12 @@ pub fn run(positions: [Side], opponent: Side, plan: Plan) -> Outcome {
     if entrants.is_empty() {
       proof plain_scores_are_counts(outcome.scores, whole)
       proof leader_is_unbeaten(outcome, whole, plan)
+      prove every i, record in outcome.scores.records {
+        positions[i].counts[0] < 15 or record.wins == record.games
+      } by {
+        finished_side_wins(positions[i], opponent, plan.seed, record.games)
+      }
+
       return outcome
     }
 

@@ -1,6 +1,6 @@
 // Works out who's ahead before the roll, from the best play of each of the 21 rolls.
 import ./board { Die, Roll, Side, all_rolls, throws }
-import ./contest { Outcome, Plan, Trials, is_win, pair_counts_games }
+import ./contest { Outcome, Plan, Trials, finished_side_wins, is_win, pair_counts_games }
 import ./games { counts_join }
 import ./plays { Play }
 import ./rounds { Match }
@@ -53,6 +53,11 @@ pub fn Forecast.is_certain(self) -> Bool {
   @prospects.all(prospect => prospect.choice.play.position.has_finished())
 }
 
+// Says that a roll whose play takes off the last checker won all of its games.
+pub spec fn Forecast.wins_when_finished(self) -> Bool {
+  every it in @prospects { it.choice.play.position.counts[0] < 15 or it.wins == @games }
+}
+
 pub spec fn Forecast.race_verdict(self) -> Verdict {
   verdict_on_weighted(@wins_of_all_throws(), @games)
 }
@@ -80,6 +85,8 @@ pub fn run(player: Side, opponent: Side, plan: Plan) -> Forecast {
       .count(game => is_win(prospect.choice.play.position, opponent, plan.seed, game))
   }
 
+  claim result.wins_when_finished()
+
   // It has at least a first round, and only stops short of the limit once the race is clear.
   claim min(plan.first_round, plan.most_games) <= result.games <= plan.most_games
   claim result.games == plan.most_games or result.race_verdict() != :too_close
@@ -102,6 +109,12 @@ pub fn run(player: Side, opponent: Side, plan: Plan) -> Forecast {
     } by {
       counts_join(whole.won_by_both(i, i), 0, games, end)
       pair_counts_games(whole, i, i, end)
+    }
+
+    prove every i, position in whole.positions {
+      position.counts[0] < 15 or total.together(i, i) == end
+    } by {
+      finished_side_wins(position, opponent, plan.seed, end)
     }
 
     games = end

@@ -67,7 +67,7 @@ spec fn warns_of_policy(report: Str) -> Bool {
 // `outcome` has a record for each of `plays`.
 pub fn results(roll: Roll, plays: [Play], outcome: Outcome) -> Text {
   require plays.size == outcome.scores.records.size
-  proved require outcome.is_led()
+  proved require outcome.is_led(), outcome.wins_if_any_finishes(plays.map(play => play.position))
 
   // If any play leaves something to play, its games rest on the policy.
   claim warns_of_policy(result) or every play in plays { play.position.counts[0] == 15 }
@@ -237,6 +237,7 @@ fn advice(standings: [Standing], plays: [Play], outcome: Outcome) -> Text {
 
 fn race_text(plays: [Play], outcome: Outcome) -> Text {
   spec can_finish = any play in plays { play.position.counts[0] == 15 }
+  proved require outcome.wins_if_any_finishes(plays.map(play => play.position))
 
   // A player who can take off the last checker is ahead, however few games there were.
   claim if can_finish { result.starts_with("The player is ahead") }
@@ -245,6 +246,8 @@ fn race_text(plays: [Play], outcome: Outcome) -> Text {
     :behind => result.starts_with("The opponent is ahead")
     :too_close => result.starts_with("The race is too close")
   }
+
+  claim result.starts_with("The race is too close") or gives_over_half(result)
 
   best = outcome.scores.records[outcome.leader]
   verdict = if plays.any(play => play.position.has_finished()) { :ahead } else { outcome.race() }
@@ -295,6 +298,7 @@ fn judgment(plays: [Play], outcome: Outcome, at: Size) -> Text {
 }
 
 pub fn before_roll(forecast: Forecast) -> Text {
+  proved require forecast.wins_when_finished()
   claim warns_of_policy(result)
     or every it in forecast.prospects { it.choice.play.position.counts[0] == 15 }
 
@@ -341,6 +345,7 @@ fn luckiest_first(prospects: [Prospect]) -> List<Prospect> {
 
 fn forecast_text(forecast: Forecast) -> Text {
   spec always_finishes = every it in forecast.prospects { it.choice.play.position.counts[0] == 15 }
+  proved require forecast.wins_when_finished()
 
   // A player who takes off the last checker with every roll is ahead, however few games there were.
   claim if always_finishes { result.starts_with("The player is ahead") }
@@ -350,12 +355,27 @@ fn forecast_text(forecast: Forecast) -> Text {
     :too_close => result.starts_with("The race is too close")
   }
 
+  claim result.starts_with("The race is too close") or gives_over_half(result)
+
   verdict = if forecast.is_certain() { :ahead } else { forecast.race() }
   verdict_text(verdict, forecast.weighted_wins(), forecast.weighted_games())
 }
 
+// Says that a line ends by giving a side a share that anyone would read as more than half.
+spec fn gives_over_half(line: Str) -> Bool {
+  line.ends_with(" wins >50.00% of the games.")
+    or line.ends_with(" wins >99.99% of the games.")
+    or any share in 5001..=10_000 {
+      line.ends_with(" wins {share / 100}.{(share % 100).zero_pad(2)}% of the games.")
+    }
+}
+
 // The player's share is `wins` out of `whole`.
 fn verdict_text(verdict: Verdict, wins: i128, whole: i128) -> Text {
+  proved require if verdict == :ahead { 2 * wins > whole }
+  proved require if verdict == :behind { 2 * wins < whole }
+  claim verdict == :too_close or gives_over_half(result)
+
   match verdict {
     :ahead => "The player is ahead, and wins {percent(wins, whole)} of the games."
     :behind => "The opponent is ahead, and wins {percent(whole - wins, whole)} of the games."

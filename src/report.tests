@@ -162,6 +162,26 @@ test "any share is rounded to the nearest, and the two sides' total 100%" (drawn
   expect_true_shares(Record { games: drawn.games, wins: drawn.wins })
 }
 
+type LongRun = Int where 1 <= it <= 1_000_000_000_000
+
+test "a side that's ahead in a nearly even race is given a share that reads as over half" (
+  size: LongRun,
+) {
+  // The player's edge is in thousandths of a percent. Any is clear after 40 billion games.
+  edge = each(-12..13)
+  (games, wins) = (100_000 * (400_000 + size), (50_000 + edge) * (400_000 + size))
+  leader = if edge > 0 { "player" } else { "opponent" }
+  share = if edge.abs() <= 5 { ">50.00%" } else { "50.01%" }
+  last_line: Text = if edge == 0 {
+    "The race is too close to say who's ahead."
+  } else {
+    "The {leader} is ahead, and wins {share} of the games."
+  }
+
+  expect only_play_report(Record { games, wins }).lines().last() == last_line
+  expect before_roll(forecast_of(games, _ => wins)).lines().last() == last_line
+}
+
 // Says that the games rule out this chance, and all beyond it, at the 95% level.
 fn is_ruled_out(record: Record, chance_in_hundredths: Int) -> Bool {
   if not (0 < chance_in_hundredths < 10_000) { return true }

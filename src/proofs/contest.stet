@@ -171,6 +171,19 @@ proof fn leader_is_unbeaten(outcome: Outcome, whole: Match, plan: Plan) {
   }
 }
 
+pub proof fn finished_side_wins(position: Side, opponent: Side, seed: u64, games: Int) {
+  require games >= 0
+  claim if position.counts[0] == 15 {
+    range_list(0, games).count(game => is_win(position, opponent, seed, game)) == games
+  }
+
+  prove every game in 0..games {
+    position.counts[0] < 15 or is_win(position, opponent, seed, game)
+  } by {
+    unfold player_wins(board_of(position.counts), board_of(opponent.counts), seed, game)
+  }
+}
+
 spec fn games_left(records: [Record], plan: Plan) -> Int {
   opaque
 
