@@ -25,6 +25,7 @@
     position that the roll can't lead to.
 11. Naming a play changes nothing above the line that gives its verdict.
 12. No report gives a verdict that rests on the simple policy without saying so.
+13. The line that calls a side ahead never gives it a share that reads as half or less.
 
 ## Other rules
 - Two ways of playing a roll that leave the same position are one play.

@@ -27,7 +27,7 @@ The opponent is ahead, and wins 73.67% of the games.
 
 - **Wins** is the share of its games that the play won, and **Margin** is the 95% margin of error.
 - **Behind** is how far it trails the first play on the games that both played. Every play gets the same dice, so this is much surer than the margins suggest. It sets the order, except that a play is listed below any that has been shown to beat it.
-- Two plays are **too close to separate** unless one leads by over four standard deviations on those games. Saying who's ahead takes the same lead, which is about twice the margin, unless the roll takes off the last checker.
+- Two plays are **too close to separate** unless one leads by over four standard deviations on those games. Saying who's ahead takes the same lead, which is about twice the margin, unless the roll takes off the last checker. If that side's share rounds to 50.00%, the line that says so gives `>50.00%`, with or without a ROLL.
 - Every play gets 16,000 **games**. Those that are too close to the leader get more, doubling each round, until the best play and the race are both clear or they've had a million.
 - The **warning** above the verdicts is about [the policy's limits](#how-the-games-are-played). With or without a ROLL, it's only left out if every row's margin is "certain", since nothing is then left to play.
 
@@ -142,6 +142,7 @@ Proved, for every position, roll, seed and number of trials:
 - **Each roll's play, before the roll.** It's that roll's top play with the same trials and seed, and the count of plays that are too close to it is exact.
 - **The chance before the roll.** Each roll wins exactly as many games as in the plain version, and the total counts each of the 36 throws once.
 - **Who's ahead before the roll.** The player is called ahead if all 21 plays take off the last checker. Otherwise a side is called ahead exactly when it has a clear lead. The games never go past the trials, and only stop short of them if the lead is clear.
+- **The share of the side that's ahead.** With or without a roll, the line that calls a side ahead gives it `>50.00%`, `>99.99%`, or a figure from 50.01% to 100.00%. That it's the right one is only tested.
 - **The warning.** With or without a roll, the report has the line about the simple policy if any play in its table leaves a checker on the board.
 
 The proofs are about runs that finish. They don't rule out a panic: some indexes, sums and preconditions are checked as the program runs. Nor is the command as a whole proved to end.

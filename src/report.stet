@@ -377,8 +377,8 @@ fn verdict_text(verdict: Verdict, wins: i128, whole: i128) -> Text {
   claim verdict == :too_close or gives_over_half(result)
 
   match verdict {
-    :ahead => "The player is ahead, and wins {percent(wins, whole)} of the games."
-    :behind => "The opponent is ahead, and wins {percent(whole - wins, whole)} of the games."
+    :ahead => "The player is ahead, and wins {lead_percent(wins, whole)} of the games."
+    :behind => "The opponent is ahead, and wins {lead_percent(whole - wins, whole)} of the games."
     :too_close => "The race is too close to say who's ahead."
   }
 }
@@ -401,6 +401,13 @@ fn percent(part: i128, whole: i128) -> Text {
 }
 
 fn is_sliver(part: i128, whole: i128) -> Bool { 0 < part * 10_000 < whole }
+
+// Writes the share of a side that's ahead. It never rounds to 50%, which would read as a tie.
+fn lead_percent(part: i128, whole: i128) -> Text {
+  proved require 2 * part > whole
+
+  if hundredths(part, whole) == 5000 { ">50.00%" } else { percent(part, whole) }
+}
 
 fn signed_percent(part: i128, whole: i128) -> Text {
   sign = if part > 0 { "+" } else if part < 0 { "-" } else { "" }
