@@ -1,12 +1,5 @@
 # Notes
 
-## Open questions
-- The ticket for `--played` calls the top play "the best play" and any other "a mistake". Where the
-  games can't tell the play from the top one, or the top one from another, that would break rule 4
-  and contradict the report above it. So the rule is kept, and the line says "which was too close to
-  separate from …", with no cost. `0,1,0,1,0,1 1,1,0,0,1,0 2-1 --played "2/off 6/5"` shows it. Is
-  that the wording that you want?
-
 ## Rules that always hold
 1. Each side's checkers, on and off the board, total fifteen.
 2. Every move is legal, whether it's listed or simulated, and no legal play is left off the list.
