@@ -176,12 +176,6 @@ pub proof fn finished_side_wins(position: Side, opponent: Side, seed: u64, games
   claim if position.counts[0] == 15 {
     range_list(0, games).count(game => is_win(position, opponent, seed, game)) == games
   }
-
-  prove every game in 0..games {
-    position.counts[0] < 15 or is_win(position, opponent, seed, game)
-  } by {
-    unfold player_wins(board_of(position.counts), board_of(opponent.counts), seed, game)
-  }
 }
 
 spec fn games_left(records: [Record], plan: Plan) -> Int {
