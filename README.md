@@ -25,7 +25,8 @@ Too close to separate: 2/off 4/3 and 2/off 6/5.
 The opponent is ahead, and wins 73.67% of the games.
 ```
 
-- **Wins** is the share of its games that the play won, and **Margin** is the 95% margin of error.
+- Each row is one **Play**. Two ways of playing the roll that leave the same position are one play.
+- **Wins** is the share of its games that the play won, and **Margin** is the 95% margin of error. A play that takes off the last checker has already won, so its margin reads "certain".
 - **Behind** is how far it trails the first play on the games that both played. Every play gets the same dice, so this is much surer than the margins suggest. It sets the order, except that a play is listed below any that has been shown to beat it.
 - Two plays are **too close to separate** unless one leads by over four standard deviations on those games. Saying who's ahead takes the same lead, which is about twice the margin, unless the roll takes off the last checker. If that side's share rounds to 50.00%, the line that says so gives `>50.00%`, with or without a ROLL.
 - Every play gets 16,000 **games**. Those that are too close to the leader get more, doubling each round, until the best play and the race are both clear or they've had a million.
@@ -96,7 +97,7 @@ The player is ahead, and wins 50.61% of the games.
 
 - **Play** is the one that's listed first when the command is given that roll, with the same trials and seed. If that report can't separate it from some other plays, the last column says how many.
 - Those 21 plays then all get the same games, from the seed's first on: 16,000, or the trials if that's fewer. The games double, never past the trials, until it's clear who's ahead. Games that were spent on choosing the plays aren't added in, so a roll's share may differ a little from the one in its own report.
-- **All** is the chance before the roll. It weighs each roll's wins by its **Ways** of coming up, out of 36. Its margin, and who's ahead, are worked out as for a play. If all 21 plays take off the last checker, the player is ahead however few the games.
+- **All** is the chance before the roll. It weighs each roll's wins by its **Ways** of coming up, out of 36. Its margin, and who's ahead, are worked out as for a play. It's only "certain" if all 21 plays take off the last checker, and the player is then ahead however few the games.
 - **Luck** is the roll's share less the share before the roll.
 
 The limits of the policy, below, apply here too.
