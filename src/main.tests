@@ -4,6 +4,7 @@ import server/scenarios { CommandResult, run_command }
 import ./board { Roll, Side }
 import ./command { with_tool, written }
 import ./fixtures { Placing, placed, plain_duel, plain_results, plain_wins, side }
+import ./printed { number, play_rows, roll_row }
 
 type FewCheckers = Placing where 1 <= it.size <= 6
 type FewTrials = Int where 1 <= it <= 2000
@@ -70,10 +71,7 @@ test "the sides are checked before --played" with scenarios {
   })
 }
 
-// Reading a report back.
-
-// A line of the table of plays, and the plain version's games from the position that it leads to.
-data Line { play: Text, wins: Text, rivals: List<Int>, won: List<Bool> }
+// The report on a roll.
 
 // Makes the moves of a play that's written like "6/2 4/off(3)".
 fn after_written(start: Side, play: Str) -> Side {
@@ -89,32 +87,6 @@ fn after_written(start: Side, play: Str) -> Side {
   side([counts[1], counts[2], counts[3], counts[4], counts[5], counts[6]])
 }
 
-fn number(text: Str) -> Int { text.to_int() else panic("not a number") }
-
-// Reads places that are written like "1, 2, 4-7".
-fn places_in(words: [Str]) -> List<Int> {
-  var places = List<Int>()
-  for word in words {
-    (first, last) = word.trim_suffix(",").cut('-')
-    for place in number(first)..=number(last else first) { places.push(place) }
-  }
-
-  places
-}
-
-// Returns the rows of a report's table of plays, which ends at its last blank line.
-fn play_rows(lines: [Str]) -> [Str] {
-  lines[7..(lines.find_last_where(line => line.is_empty()) else panic("no blank line"))]
-}
-
-// Returns the words of the row that starts with this word.
-fn row_of(printed: Str, first: Str) -> List<Text> {
-  row = printed.lines().first_where(it => it.words().first() == first) else panic("no such row")
-  row.words().map(word => "{word}")
-}
-
-// The report on a roll.
-
 fn is_too_close(ours: Int, theirs: Int) -> Bool {
   F64((ours - theirs).abs()) <= 4.0 * F64(ours + theirs).sqrt()
 }
@@ -123,41 +95,30 @@ fn is_too_close(ours: Int, theirs: Int) -> Bool {
 // lines.
 fn expect_plain_report(player: Side, opponent: Side, roll: Roll, seed: u64) -> List<Text> {
   race = "{written(player)} {written(opponent)} {roll.high}-{roll.low}"
-  printed = run_command("{race} --trials 200 --seed {seed}").stdout
-  rows = printed.lines()
+  report = run_command("{race} --trials 200 --seed {seed}").stdout
+  rows = play_rows(report)
+  won = rows.map(row => plain_results(after_written(player, row.play), opponent, seed, 200))
 
-  var lines = List<Line>()
-  for i, row in play_rows(rows) {
-    words = row.words().list()
-    wins_at = words.find_where(word => word.ends_with("%")) else panic("a line has a share")
-    expect words[0] == "{i + 1}" and words[wins_at + 2] == "200"
-
-    play = words[1..wins_at].join(" ")
-    rivals = places_in(words[wins_at + if i == 0 { 3 } else { 4 }..])
-    won = plain_results(after_written(player, play), opponent, seed, 200)
-    lines.push(Line { play, wins: words[wins_at], rivals, won })
-  }
-
-  wins = lines.map(line => line.won.count(is_win => is_win))
+  wins = won.map(games => games.count(is_win => is_win))
   expect wins.reversed().is_sorted()
-  for i, line in lines {
-    expect line.wins == "{wins[i] / 2}.{(wins[i] % 2 * 50).zero_pad(2)}%"
-    for j, other in lines {
-      duel = plain_duel(line.won, other.won)
-      expect line.rivals.has(j + 1) == (i != j and is_too_close(duel.only_first, duel.only_second))
+  for i, row in rows {
+    expect row.place == i + 1 and row.games == "200"
+    expect row.wins == "{wins[i] / 2}.{(wins[i] % 2 * 50).zero_pad(2)}%"
+    for j in 0..rows.size {
+      duel = plain_duel(won[i], won[j])
+      expect row.rivals.has(j + 1) == (i != j and is_too_close(duel.only_first, duel.only_second))
     }
   }
 
-  (advice, verdict) = (rows[rows.size - 2], rows[rows.size - 1])
-  expect (advice == "The only play is {lines[0].play}.") == (lines.size == 1)
-  expect (advice == "The best play is {lines[0].play}.")
-    == (lines.size > 1 and lines[0].rivals.is_empty())
-  expect advice.starts_with("Too close to separate: {lines[0].play} and ")
-    == not lines[0].rivals.is_empty()
-  if lines[0].rivals is [place] { expect advice.ends_with(" and {lines[place - 1].play}.") }
+  top = rows[0]
+  [.., advice, verdict] = report.lines() else panic("a report ends with two verdicts")
+  expect (advice == "The only play is {top.play}.") == (rows.size == 1)
+  expect (advice == "The best play is {top.play}.") == (rows.size > 1 and top.rivals.is_empty())
+  expect advice.starts_with("Too close to separate: {top.play} and ") == not top.rivals.is_empty()
+  if top.rivals is [place] { expect advice.ends_with(" and {rows[place - 1].play}.") }
 
   is_clear = not is_too_close(wins[0], 200 - wins[0])
-  expect (verdict == "The player is ahead, and wins {lines[0].wins} of the games.")
+  expect (verdict == "The player is ahead, and wins {top.wins} of the games.")
     == (is_clear and wins[0] > 100)
   expect verdict.starts_with("The opponent is ahead") == (is_clear and wins[0] < 100)
   [advice, verdict]
@@ -198,8 +159,8 @@ test "the win counts that test/run.sh expects of the built program are the plain
 test "a player who takes off the last checker is ahead, however few the games" with scenarios {
   trials = each(1, 16, 17)
   with_tool(() => {
-    printed = run_command("1,0,0,0,0,1 0,1,0,0,0,0 1-6 --trials {trials}").stdout
-    expect printed.ends_with("The player is ahead, and wins 100.00% of the games.\n")
+    report = run_command("1,0,0,0,0,1 0,1,0,0,0,0 1-6 --trials {trials}").stdout
+    expect report.ends_with("The player is ahead, and wins 100.00% of the games.\n")
   })
 }
 
@@ -207,18 +168,18 @@ test "a play is listed above one that it has beaten, even if it's further behind
   // Of the 64,000 games that these two both played, 42 were only won by the first and 12 only by
   // the second. The first went on, and did worse against the leader in its later games.
   with_tool(() => {
-    printed = run_command("0,0,2,2,1,5 0,7,3,0,3,2 2-2").stdout
-    expect printed.lines()[8].starts_with(" 2  4/2(2) 2/off(2) ")
-    expect printed.lines()[9].starts_with(" 3  6/4 4/2(2) 2/off ")
+    report = run_command("0,0,2,2,1,5 0,7,3,0,3,2 2-2").stdout
+    expect report.lines()[8].starts_with(" 2  4/2(2) 2/off(2) ")
+    expect report.lines()[9].starts_with(" 3  6/4 4/2(2) 2/off ")
   })
 }
 
 test "the two sides' shares total 100% when each is halfway between two figures" with scenarios {
   // The player wins 45 games, which is 28.125%.
   with_tool(() => {
-    printed = run_command("0,1,0,1,0,1 1,1,0,0,1,0 2-1 --trials 160 --seed 2").stdout
-    expect printed.lines()[7].starts_with("1  2/off 6/5  28.12% ")
-    expect printed.ends_with("The opponent is ahead, and wins 71.88% of the games.\n")
+    report = run_command("0,1,0,1,0,1 1,1,0,0,1,0 2-1 --trials 160 --seed 2").stdout
+    expect report.lines()[7].starts_with("1  2/off 6/5  28.12% ")
+    expect report.ends_with("The opponent is ahead, and wins 71.88% of the games.\n")
   })
 }
 
@@ -229,14 +190,10 @@ fn expect_reports_agree(race: Str) {
   before = run_command(race).stdout
   for roll in fixtures.all_rolls() {
     dice = "{roll.high}-{roll.low}"
-    own = row_of(run_command("{race} {dice}").stdout, "1")
-    own_wins_at = own.find_where(word => word.ends_with("%")) else panic("a line has a share")
-    rivals = places_in(own[own_wins_at + 3..].map(word => word[..]))
-
-    row = row_of(before, dice)
-    wins_at = row.find_where(word => word.ends_with("%")) else panic("a line has a share")
-    expect row[2..wins_at] == own[1..own_wins_at]
-    expect row[wins_at + 3..].join(" ") == match rivals.size {
+    own = play_rows(run_command("{race} {dice}").stdout)[0]
+    row = roll_row(before, dice)
+    expect row.play == own.play
+    expect row.rivals == match own.rivals.size {
       0 => ""
       1 => "1 other play"
       count => "{count} other plays"
@@ -263,26 +220,18 @@ test "the two reports agree about each roll's play, and how many are too close t
 // Names each play as the table writes it. That has to add one line, which agrees with its row.
 fn expect_rows_agree(race: Str) {
   report = run_command(race).stdout
-  rows = play_rows(report.lines())
-
-  var top = ""
+  rows = play_rows(report)
   for i, row in rows {
-    words = row.words().list()
-    wins_at = words.find_where(word => word.ends_with("%")) else panic("a line has a share")
-    play = words[1..wins_at].join(" ")
-    rivals = places_in(words[wins_at + if i == 0 { 3 } else { 4 }..])
-    if i == 0 { top = play }
-
-    verdict: Text = match (i, rivals) {
+    verdict: Text = match (i, row.rivals) {
       (0, []) => if rows.size == 1 { "the only play" } else { "the best play" }
       (0, [_]) => "too close to separate from 1 other play"
-      (0, _) => "too close to separate from {rivals.size} other plays"
-      (_, [1, ..]) => "too close to separate from {top}"
-      else => "a mistake and cost {words[wins_at + 3]}"
+      (0, _) => "too close to separate from {row.rivals.size} other plays"
+      (_, [1, ..]) => "too close to separate from {rows[0].play}"
+      else => "a mistake and cost {row.behind}"
     }
 
-    expect run_command("{race} --played '{play}'")
-      == CommandResult { stdout: "{report}The player played {play}, which was {verdict}.\n" }
+    expect run_command("{race} --played '{row.play}'")
+      == CommandResult { stdout: "{report}The player played {row.play}, which was {verdict}.\n" }
   }
 }
 
@@ -319,11 +268,11 @@ const warning = "These games use a simple policy. Perfect play could reverse a c
 // The warning is there once, between the table and the verdicts, unless every row is certain.
 fn expect_warning_if_due(race: Str, roll: Roll?) {
   dice = roll.map(it => "{it.high}-{it.low}") else ""
-  printed = run_command("{race} {dice}").stdout
-  [_, _, rows, verdicts] = printed.split_text("\n\n").list() else panic("a report has four parts")
+  report = run_command("{race} {dice}").stdout
+  [_, _, rows, verdicts] = report.split_text("\n\n").list() else panic("a report has four parts")
 
   is_due = rows.lines()[1..].any(row => not row.words().has("certain"))
-  expect printed.count(warning) == Int(is_due)
+  expect report.count(warning) == Int(is_due)
   expect verdicts.starts_with("{warning}\n") == is_due
 }
 

@@ -1,5 +1,6 @@
 import ./fixtures { forecast_of, scores_of, side }
 import ./plays
+import ./printed { RollRow, play_rows, roll_row, roll_rows }
 import ./tally { Tally }
 
 // Reports on the plays of 2-1 from the 6-point and the 5-point, given the games that each won.
@@ -131,11 +132,11 @@ fn only_play_report(record: Record) -> Text {
 
 fn figures_for(record: Record) -> Figures {
   text = only_play_report(record)
-  row = text.lines()[3].words().list()
+  row = play_rows(text)[0]
   (_, rest) = text.cut_text("The opponent is ahead, and wins ")
   Figures {
-    wins: hundredths_in(row[2]),
-    margin: hundredths_in(row[3].trim_prefix("±")),
+    wins: hundredths_in(row.wins),
+    margin: hundredths_in(row.margin.trim_prefix("±")),
     opponent_wins: rest.map(it => hundredths_in(it.cut(' ').0)),
   }
 }
@@ -221,15 +222,9 @@ test "runs of three or more places are shortened" {
   expect places_text([1, 2, 4, 5, 6, 7, 9, 11, 12, 13]) == "1, 2, 4-7, 9, 11-13"
 }
 
-// Returns the words of the line that starts with this roll, or with "All".
-fn row_of(text: Str, name: Str) -> List<Text> {
-  line = text.lines().first_where(it => it.starts_with("{name} ")) else panic("no such row")
-  line.words().map(word => "{word}")
-}
-
 test "rolls are listed by their wins, then their large die, and then their small die" {
   text = before_roll(forecast_of(100, roll => if roll.low == 2 { 60 } else { 50 }))
-  expect text.lines()[3..25].map(line => "{line[..3]}").join(" ")
+  expect roll_rows(text).map(row => row.roll).join(" ")
     == "6-2 5-2 4-2 3-2 2-2 6-6 6-5 6-4 6-3 6-1 5-5 5-4 5-3 5-1 4-4 4-3 4-1 3-3 3-1 2-1 1-1 All"
 }
 
@@ -240,24 +235,37 @@ test "luck has a sign unless there's exactly none" {
 
 test "luck comes from the counts, and not from the shares that are printed" {
   text = before_roll(forecast_of(3, roll => if roll == Roll.of(6, 6) { 1 } else { 0 }))
-  expect row_of(text, "6-6") == ["6-6", "1", "6/off(4)", "33.33%", "±45.91%", "+32.41%"]
-  expect row_of(text, "All")[2] == "0.93%"
+  expect roll_row(text, "6-6") == RollRow {
+    roll: "6-6",
+    ways: 1,
+    play: "6/off(4)",
+    wins: "33.33%",
+    margin: "±45.91%",
+    luck: "+32.41%",
+  }
+
+  expect roll_row(text, "All").wins == "0.93%"
 }
 
 test "if no roll is luckier than another, the last row has their share and margin" (
   drawn: AnyRecord,
 ) {
   text = before_roll(forecast_of(drawn.games, _ => drawn.wins))
-  (six, all) = (row_of(text, "6-6"), row_of(text, "All"))
-  expect all == ["All", "36", six[3], six[4]] and six[5] == "0.00%"
+  six = roll_row(text, "6-6")
+  expect roll_row(text, "All")
+    == RollRow { roll: "All", ways: 36, wins: six.wins, margin: six.margin }
+  expect six.luck == "0.00%"
 }
 
 test "the report before the roll takes the most games that there can be" {
   most = Int.max_value()
   text = before_roll(forecast_of(most, roll => if roll.high == roll.low { most } else { 0 }))
   expect text.contains("Each roll had 9,223,372,036,854,775,807 games.")
-  expect row_of(text, "6-6").last() == "+83.33%" and row_of(text, "6-5").last() == "-16.67%"
-  expect row_of(text, "All") == ["All", "36", "16.67%", "±0.01%"]
+  (double, other) = (roll_row(text, "6-6"), roll_row(text, "6-5"))
+  expect (double.luck, double.rivals) == ("+83.33%", "")
+  expect (other.luck, other.rivals) == ("-16.67%", "")
+  expect roll_row(text, "All")
+    == RollRow { roll: "All", ways: 36, wins: "16.67%", margin: "±0.01%" }
   expect text.ends_with("The opponent is ahead, and wins 83.33% of the games.\n")
 }
 
@@ -268,8 +276,8 @@ test "a lead that rounds to 50.00% doesn't read as a tie" {
   last_line = "\nThe {leader} is ahead, and wins >50.00% of the games.\n"
 
   after = only_play_report(Record { games, wins })
-  expect after.ends_with(last_line) and row_of(after, "1")[2] == "50.00%"
+  expect after.ends_with(last_line) and play_rows(after)[0].wins == "50.00%"
 
   before = before_roll(forecast_of(games, _ => wins))
-  expect before.ends_with(last_line) and row_of(before, "All")[2] == "50.00%"
+  expect before.ends_with(last_line) and roll_row(before, "All").wins == "50.00%"
 }
