@@ -1,12 +1,5 @@
 import ./plain_dice { Cup }
-import ./fixtures { number_in }
-import ./planes { Lane }
-
-// Returns the higher die and then the lower.
-fn roll_in(rolls: Rolls, lane: Lane) -> (Int, Int) {
-  (first, second) = (number_in(rolls.first, lane) + 1, number_in(rolls.second, lane) + 1)
-  (max(first, second), min(first, second))
-}
+import ./fixtures { roll_in }
 
 test "a block gets the plain version's dice, whichever side throws first" (
   seed: u64,

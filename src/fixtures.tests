@@ -1,5 +1,6 @@
-// Positions for the tests.
+// Positions, dice and results that several modules' tests use.
 import ./board { Die, Point, Roll, Side }
+import ./cups
 import ./forecast { Choice, Forecast, Prospect }
 import ./plain_dice { Cup, Rolls, batch_size }
 import ./plain
@@ -112,4 +113,10 @@ pub fn number_in(digits: [Plane], lane: Lane) -> Int {
   var number = 0
   for bit, digit in digits { number += Int(planes.has(digit, lane)) << bit }
   number
+}
+
+// Reads one lane's roll, as the higher die and then the lower.
+pub fn roll_in(rolls: cups.Rolls, lane: Lane) -> (Int, Int) {
+  (first, second) = (number_in(rolls.first, lane) + 1, number_in(rolls.second, lane) + 1)
+  (max(first, second), min(first, second))
 }

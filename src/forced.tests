@@ -1,28 +1,13 @@
 import ./fixtures { all_sides, side }
 import ./plain
 
-// Returns the fewest and the most turns that the plain version can take.
-fn turn_range(checkers: plain.Checkers, edit known: Map<plain.Checkers, (Int, Int)>) -> (Int, Int) {
-  if checkers.is_empty() { return (0, 0) }
-  if known.get(checkers) is some(range) { return range }
-
-  var fewest = plain.most_turns, most = 0
-  for pair in 0..36 {
-    (low, high) = turn_range(plain.after_roll(checkers, pair / 6 + 1, pair % 6 + 1), edit known)
-    (fewest, most) = (min(fewest, low + 1), max(most, high + 1))
-  }
-
-  known[checkers] = (fewest, most)
-  (fewest, most)
-}
-
 test "a race is forced exactly when no dice change the plain version's winner" {
   long = side([u8(each(1, 4, 5, 8, 9, 12, 13, 15)), 0, 0, 0, 0, 0])
   var known = Map<plain.Checkers, (Int, Int)>()
   for short in all_sides(3) + [side([8, 0, 0, 0, 0, 0]), side([3, 3, 0, 0, 0, 0])] {
     for (ours, theirs) in [(short, long), (long, short)] {
-      (our_fewest, our_most) = turn_range(plain.checkers_of(ours.counts), edit known)
-      (their_fewest, their_most) = turn_range(plain.checkers_of(theirs.counts), edit known)
+      (our_fewest, our_most) = plain.turn_range(plain.checkers_of(ours.counts), edit known)
+      (their_fewest, their_most) = plain.turn_range(plain.checkers_of(theirs.counts), edit known)
       expect (winner([ours], theirs) == :player) == (our_most < their_fewest)
       expect (winner([ours], theirs) == :opponent) == (their_most <= our_fewest)
     }

@@ -1,5 +1,5 @@
 import ./cups { BlockCups }
-import ./fixtures { number_in }
+import ./fixtures { number_in, roll_in }
 import ./planes { Lane }
 
 type FewestPairs = Int where 1 <= it <= 8
@@ -10,9 +10,8 @@ data Dealt { high: Int, low: Int, turn: Int }
 fn plain_pairs(turns: [Rolls], lane: Lane) -> List<Dealt> {
   var pairs = List<Dealt>()
   for i, rolls in turns {
-    (first, second) = (number_in(rolls.first, lane), number_in(rolls.second, lane))
-    pair = Dealt { high: max(first, second), low: min(first, second), turn: i + 1 }
-    pairs.grow_by(if first == second { 2 } else { 1 }, pair)
+    (high, low) = roll_in(rolls, lane)
+    pairs.grow_by(if high == low { 2 } else { 1 }, Dealt { high, low, turn: i + 1 })
   }
 
   pairs
@@ -41,7 +40,7 @@ test "a lane gets its own rolls in order, each double twice, and knows its turn"
     }
 
     pair = dealer.deal()
-    expect number_in(pair.high, lane) == 1 << expected.high
-    expect number_in(pair.low, lane) == 1 << expected.low
+    expect number_in(pair.high, lane) == 1 << (expected.high - 1)
+    expect number_in(pair.low, lane) == 1 << (expected.low - 1)
   }
 }

@@ -67,6 +67,21 @@ pub fn player_wins(player: Side, opponent: Side, roll: fn(Int) -> (Int, Int)) ->
 // No game is this long: a side has at most 90 pips, and each roll uses two or more.
 pub const most_turns = 90
 
+// Returns the fewest and the most turns that a side can take to finish.
+pub fn turn_range(checkers: Checkers, edit known: Map<Checkers, (Int, Int)>) -> (Int, Int) {
+  if checkers.is_empty() { return (0, 0) }
+  if known.get(checkers) is some(range) { return range }
+
+  var fewest = most_turns, most = 0
+  for pair in 0..36 {
+    (low, high) = turn_range(after_roll(checkers, pair / 6 + 1, pair % 6 + 1), edit known)
+    (fewest, most) = (min(fewest, low + 1), max(most, high + 1))
+  }
+
+  known[checkers] = (fewest, most)
+  (fewest, most)
+}
+
 // Plays a batch's games one at a time, and returns whether the player won each.
 pub fn batch_wins(player: Side, opponent: Side, turns: [Rolls]) -> List<Bool> {
   List.filled_by(64, game => {

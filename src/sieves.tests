@@ -1,19 +1,5 @@
-import ./fixtures { Placing, number_in, placed, side }
+import ./fixtures { Placing, placed, roll_in, side }
 import ./plain
-
-// Returns the most turns that the plain version can take.
-fn most_turns(checkers: plain.Checkers, edit known: Map<plain.Checkers, Int>) -> Int {
-  if checkers.is_empty() { return 0 }
-  if known.get(checkers) is some(turns) { return turns }
-
-  var most = 0
-  for roll in all_rolls {
-    most = max(most, 1 + most_turns(plain.after_roll(checkers, roll.high, roll.low), edit known))
-  }
-
-  known[checkers] = most
-  most
-}
 
 type Turns = Int where 1 <= it <= 4
 type FewCheckers = Placing where it.size <= 5
@@ -25,7 +11,7 @@ test "a game is in doubt exactly if some side could still miss the target" (
   seed: u64,
 ) {
   sides = placings.map(placing => placed(placing))
-  var known = Map<plain.Checkers, Int>()
+  var known = Map<plain.Checkers, (Int, Int)>()
   for throws in 1..=min(turns, most_throws) {
     sieve = Sieve.new(Target { seat, sides, turns }, throws)
     var cups = BlockCups.new(seed, 0), again = BlockCups.new(seed, 0), scratch = sieve.scratch()
@@ -36,11 +22,12 @@ test "a game is in doubt exactly if some side could still miss the target" (
       could_miss = sides.any(side => {
         var checkers = plain.checkers_of(side.counts)
         for rolls in thrown {
-          (first, second) = (number_in(rolls.first, lane) + 1, number_in(rolls.second, lane) + 1)
-          checkers = plain.after_roll(checkers, first, second)
+          (high, low) = roll_in(rolls, lane)
+          checkers = plain.after_roll(checkers, high, low)
         }
 
-        throws + most_turns(checkers, edit known) > turns
+        (_, most) = plain.turn_range(checkers, edit known)
+        throws + most > turns
       })
 
       expect planes.has(doubtful, lane) == could_miss
