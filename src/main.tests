@@ -29,6 +29,7 @@ test "the help describes --played" with scenarios {
 
 table Refusal | arguments: Str                           | message: Str {
   too_many    | "9,9,0,0,0,0 1,0,0,0,0,0 6-5"            | "PLAYER has more than fifteen checkers"
+  sixteen     | "9,7,0,0,0,0 1,0,0,0,0,0 6-5"            | "PLAYER has more than fifteen checkers"
   game_over   | "1,0,0,0,0,0 0,0,0,0,0,0 6-5"            | "OPPONENT has no checkers left"
   too_short   | "1,0,0 1,0,0,0,0,0 6-5"                  | "PLAYER must be six counts"
   bad_die     | "1,0,0,0,0,0 1,0,0,0,0,0 7-5"            | "ROLL must be two dice"
@@ -55,6 +56,7 @@ table BadPlay   | arguments: Str           | message: Str {
   no_roll       | "--played '4/off 1/off'" | "--played needs a ROLL"
   no_roll_first | "--played ''"            | "--played needs a ROLL"
   roll_first    | "7-1 --played ''"        | "ROLL must be two dice from 1 to 6, such as 6-5 or 65"
+  empty_roll    | "'' --played 6/1"        | "ROLL must be two dice from 1 to 6, such as 6-5 or 65"
 }
 
 test "a bad --played is refused for the first thing that's wrong" with scenarios {

@@ -78,3 +78,47 @@ test "an only play in a race that's too close comes with the warning" with scena
     """
   expect_report("0,6,0,0,0,0 2,3,1,0,0,0 6-5", expected)
 }
+
+test "with 16 trials, even a certain win is too close to separate from a certain loss"
+    with scenarios {
+  expected = """
+    Point     1  2  3  4  5  6  Off  Pips
+    Player    1  0  0  0  0  1   13     7
+    Opponent  0  1  0  0  0  0   14     2
+
+    The player rolled 6-1, and has 2 legal plays.
+
+    #  Play            Wins   Margin  Games   Behind  Too close to separate from
+    1  6/off 1/off  100.00%  certain     16           2
+    2  6/5 5/off      0.00%  ±19.37%     16  100.00%  1
+
+    These games use a simple policy. Perfect play could reverse a close verdict.
+    Too close to separate: 6/off 1/off and 6/5 5/off.
+    The player is ahead, and wins 100.00% of the games.
+
+    """
+  expect_report("1,0,0,0,0,1 0,1,0,0,0,0 1-6 --trials 16", expected)
+}
+
+test "a race that's all but won doesn't read as certain" with scenarios {
+  expected = """
+    Point     1  2  3  4  5  6  Off  Pips
+    Player    0  1  0  0  1  2   11    19
+    Opponent  2  1  4  1  3  4    0    59
+
+    The player rolled 4-2, and has 5 legal plays.
+
+    #  Play          Wins  Margin      Games  Behind  Too close to separate from
+    1  6/2 2/off  >99.99%  ±0.01%  1,000,000          2-5
+    2  5/1 6/4    >99.99%  ±0.01%  1,000,000   0.00%  1, 3-5
+    3  5/1 2/off  >99.99%  ±0.01%  1,000,000   0.00%  1, 2, 4, 5
+    4  6/2 6/4    >99.99%  ±0.01%  1,000,000  <0.01%  1-3, 5
+    5  6/2 5/3    >99.99%  ±0.01%  1,000,000  <0.01%  1-4
+
+    These games use a simple policy. Perfect play could reverse a close verdict.
+    Too close to separate: 6/2 2/off and 4 others (2-5).
+    The player is ahead, and wins >99.99% of the games.
+
+    """
+  expect_report("0,1,0,0,1,2 2,1,4,1,3,4 4-2", expected)
+}

@@ -161,3 +161,98 @@ test "plays that are too close to separate come with the warning" with scenarios
     """
   expect_report("0,1,0,1,0,1 1,1,0,0,1,0 2-1 --played '2/off 6/5'", expected)
 }
+
+test "a top play that ties with all the others isn't called the best" with scenarios {
+  expected = """
+    Point     1  2  3  4  5   6  Off  Pips
+    Player    0  0  0  0  1   2   12    17
+    Opponent  0  0  0  0  0  15    0    90
+
+    The player rolled 2-1, and has 4 legal plays.
+
+    #  Play        Wins  Margin  Games  Behind  Too close to separate from
+    1  6/4 6/5  100.00%  ±0.39%  1,000          2-4
+    2  6/4 5/4  100.00%  ±0.39%  1,000   0.00%  1, 3, 4
+    3  6/4 4/3  100.00%  ±0.39%  1,000   0.00%  1, 2, 4
+    4  5/3 3/2  100.00%  ±0.39%  1,000   0.00%  1-3
+
+    These games use a simple policy. Perfect play could reverse a close verdict.
+    Too close to separate: 6/4 6/5 and 3 others (2-4).
+    The player is ahead, and wins 100.00% of the games.
+    The player played 6/4 6/5, which was too close to separate from 3 other plays.
+
+    """
+  expect_report("0,0,0,0,1,2 0,0,0,0,0,15 12 --trials 1000 --played '6/5 6/4'", expected)
+}
+
+test "a top play that's too close to one other isn't called the best" with scenarios {
+  expected = """
+    Point     1  2  3  4  5  6  Off  Pips
+    Player    0  1  0  1  0  1   12    12
+    Opponent  1  1  0  0  1  0   12     8
+
+    The player rolled 2-1, and has 6 legal plays.
+
+    #  Play         Wins  Margin  Games  Behind  Too close to separate from
+    1  2/off 6/5  28.12%  ±7.43%    160          2
+    2  2/off 4/3  26.88%  ±7.36%    160   1.25%  1
+    3  6/4 4/3    14.38%  ±6.28%    160  13.75%  4-6
+    4  4/2 6/5    14.38%  ±6.28%    160  13.75%  3, 5, 6
+    5  4/2 2/1    14.38%  ±6.28%    160  13.75%  3, 4, 6
+    6  6/4 2/1    11.88%  ±5.94%    160  16.25%  3-5
+
+    These games use a simple policy. Perfect play could reverse a close verdict.
+    Too close to separate: 2/off 6/5 and 2/off 4/3.
+    The opponent is ahead, and wins 71.88% of the games.
+    The player played 2/off 6/5, which was too close to separate from 1 other play.
+
+    """
+  expect_report("0,1,0,1,0,1 1,1,0,0,1,0 2-1 --trials 160 --seed 2 --played '6/5 2/off'", expected)
+}
+
+test "a mistake's cost is on the games that it shared with the top play" with scenarios {
+  expected = """
+    Point     1  2  3  4  5  6  Off  Pips
+    Player    0  0  2  2  1  5    5    49
+    Opponent  0  7  3  0  3  2    0    50
+
+    The player rolled 2-2, and has 28 legal plays.
+
+     #  Play                 Wins  Margin    Games  Behind  Too close to separate from
+     1  6/4(2) 4/2 2/off   88.01%  ±0.19%  128,000
+     2  4/2(2) 2/off(2)    87.76%  ±0.19%  128,000   0.25%  4, 6
+     3  6/4 4/2(2) 2/off   87.62%  ±0.27%   64,000   0.23%  4, 6
+     4  6/4 4/2 3/1 2/off  87.55%  ±0.37%   32,000   0.43%  2, 3, 5, 6
+     5  6/4(2) 4/2(2)      87.49%  ±0.53%   16,000   0.52%  4, 6
+     6  6/4(2) 4/2 3/1     87.44%  ±0.53%   16,000   0.57%  2-5
+     7  6/4(3) 4/2         86.79%  ±0.54%   16,000   1.22%  8-10
+     8  4/2(2) 3/1 2/off   86.57%  ±0.54%   16,000   1.44%  7, 9
+     9  6/4 5/3 4/2 2/off  86.46%  ±0.55%   16,000   1.56%  7, 8, 10, 13
+    10  6/4 4/2(2) 3/1     86.36%  ±0.55%   16,000   1.65%  7, 9, 11-13
+    11  6/4(2) 5/3 4/2     85.91%  ±0.56%   16,000   2.10%  10, 12-15
+    12  6/4 5/3 4/2 3/1    85.90%  ±0.55%   16,000   2.11%  10, 11, 13, 14
+    13  6/4(3) 3/1         85.84%  ±0.56%   16,000   2.18%  9-12, 14-16
+    14  6/4 4/2 3/1(2)     85.74%  ±0.56%   16,000   2.28%  11-13, 15, 17
+    15  5/3 4/2 3/1 2/off  85.40%  ±0.56%   16,000   2.61%  11, 13, 14, 16-19
+    16  4/2 3/1(2) 2/off   85.24%  ±0.57%   16,000   2.78%  13, 15, 17-20
+    17  6/4(2) 5/3 3/1     85.17%  ±0.57%   16,000   2.84%  14-16, 18, 19
+    18  5/3 4/2(2) 2/off   85.02%  ±0.57%   16,000   2.99%  15-17, 19, 20
+    19  6/4 5/3 4/2(2)     84.92%  ±0.57%   16,000   3.09%  15-18, 20, 21
+    20  6/4(2) 3/1(2)      84.66%  ±0.57%   16,000   3.35%  16, 18, 19, 21
+    21  6/4(3) 5/3         84.25%  ±0.58%   16,000   3.76%  19, 20, 22
+    22  6/4(4)             83.89%  ±0.59%   16,000   4.12%  21
+    23  6/4 5/3 3/1(2)     83.02%  ±0.60%   16,000   4.99%  24
+    24  6/4 4/2(3)         82.92%  ±0.60%   16,000   5.09%  23, 25
+    25  5/3 4/2 3/1(2)     82.41%  ±0.61%   16,000   5.61%  24, 26, 27
+    26  5/3 4/2(2) 3/1     82.05%  ±0.61%   16,000   5.96%  25, 27
+    27  4/2(2) 3/1(2)      82.04%  ±0.61%   16,000   5.98%  25, 26
+    28  5/3 3/1(3)         78.28%  ±0.66%   16,000   9.74%
+
+    These games use a simple policy. Perfect play could reverse a close verdict.
+    The best play is 6/4(2) 4/2 2/off.
+    The player is ahead, and wins 88.01% of the games.
+    The player played 6/4 4/2(2) 2/off, which was a mistake and cost 0.23%.
+
+    """
+  expect_report("0,0,2,2,1,5 0,7,3,0,3,2 2-2 --played '6/2 4/off'", expected)
+}
