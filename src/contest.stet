@@ -4,7 +4,8 @@ import ./cups { batch_size }
 import ./games { counts_join, player_wins }
 import ./model { board_of }
 import ./rounds { Match }
-import ./tally { Count, Record, Scores, Tally, Verdict, are_distinct, entry_of, verdict_on }
+import ./statistics { Count, Verdict, verdict_on }
+import ./tally { Record, Scores, Tally, are_distinct, entry_of }
 
 part proofs/contest
 
@@ -36,7 +37,7 @@ pub fn Outcome.race(self) -> Verdict {
   claim result == @race_verdict()
 
   best = @scores.records[@leader]
-  tally.judge(best.wins, best.losses())
+  statistics.judge(best.wins, best.losses())
 }
 
 // Returns the plays that the leader hasn't been shown to beat, including itself. The leader can

@@ -6,7 +6,8 @@ import ./plain_dice { Cup, Rolls, batch_size }
 import ./plain
 import ./planes { Lane, Plane }
 import ./plays
-import ./tally { Duel, Scores, Tally }
+import ./statistics { Duel }
+import ./tally { Scores, Tally }
 
 pub fn side(points: [u8; 6]) -> Side { Side.of(points) else panic("more than fifteen checkers") }
 

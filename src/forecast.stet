@@ -4,7 +4,8 @@ import ./contest { Outcome, Plan, Trials, finished_side_wins, is_win, pair_count
 import ./games { counts_join }
 import ./plays { Play }
 import ./rounds { Match }
-import ./tally { Count, Tally, Verdict, verdict_on_weighted }
+import ./statistics { Count, Verdict, verdict_on_weighted }
+import ./tally { Tally }
 
 // The play that a roll's own report lists first, and how many others it can't be separated from.
 pub data Choice { roll: Roll, play: Play, rivals: Size }
@@ -46,7 +47,7 @@ pub fn Forecast.weighted_games(self) -> i128 { i128(@games) * throws }
 
 pub fn Forecast.chance(self) -> F64 { F64(@weighted_wins()) / F64(@weighted_games()) }
 
-pub fn Forecast.margin(self) -> F64 { tally.margin_of(@chance(), @games) }
+pub fn Forecast.margin(self) -> F64 { statistics.margin_of(@chance(), @games) }
 
 // Says whether every roll's play takes off the last checker.
 pub fn Forecast.is_certain(self) -> Bool {
@@ -66,7 +67,7 @@ pub spec fn Forecast.race_verdict(self) -> Verdict {
 pub fn Forecast.race(self) -> Verdict {
   claim result == @race_verdict()
 
-  tally.judge_weighted(@weighted_wins(), @games)
+  statistics.judge_weighted(@weighted_wins(), @games)
 }
 
 // Gives every roll's best play the same games, until it's clear who's ahead or they've had the most

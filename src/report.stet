@@ -5,7 +5,8 @@ import ./contest { Outcome }
 import ./forecast { Choice, Forecast, Prospect }
 import ./notation
 import ./plays { Play }
-import ./tally { Count, Duel, Record, Scores, Verdict }
+import ./statistics { Duel, Verdict }
+import ./tally { Record, Scores }
 
 const policy_warning =
   "These games use a simple policy. Perfect play could reverse a close verdict."
