@@ -4,7 +4,7 @@ import ./cups { batch_size }
 import ./games { counts_join, player_wins }
 import ./model { board_of }
 import ./rounds { Match }
-import ./statistics { Count, Verdict, verdict_on }
+import ./statistics { Count, Share, Verdict, verdict_on }
 import ./tally { Record, Scores, Tally, are_distinct, entry_of }
 
 part proofs/contest
@@ -32,12 +32,14 @@ pub spec fn Outcome.race_verdict(self) -> Verdict {
   verdict_on(best.wins, best.games - best.wins)
 }
 
+// Returns the player's share of the games after the leading play.
+pub fn Outcome.share(self) -> Share { @scores.records[@leader].share() }
+
 // Says whether the player is ahead in the race, after the leading play.
 pub fn Outcome.race(self) -> Verdict {
   claim result == @race_verdict()
 
-  best = @scores.records[@leader]
-  statistics.judge(best.wins, best.losses())
+  @share().verdict()
 }
 
 // Returns the plays that the leader hasn't been shown to beat, including itself. The leader can

@@ -143,8 +143,8 @@ test "the chance that's found is near the exact one" {
   }
 
   plan = Plan { seed: 1, most_games: 16_000 }
-  record = run([side([0, 0, 1, 0, 1, 0])], side([2, 2, 0, 1, 0, 0]), plan).scores.records[0]
-  expect (record.chance() - exact).abs() < record.margin() < 0.008
+  share = run([side([0, 0, 1, 0, 1, 0])], side([2, 2, 0, 1, 0, 0]), plan).share()
+  expect (share.chance() - exact).abs() < share.margin() < 0.008
 }
 
 test "two equally good plays aren't separated, though they win different games" {

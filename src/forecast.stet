@@ -1,10 +1,10 @@
 // Works out who's ahead before the roll, from the best play of each of the 21 rolls.
-import ./board { Die, Roll, Side, all_rolls, throws }
+import ./board { Die, Roll, Side, all_rolls }
 import ./contest { Outcome, Plan, Trials, finished_side_wins, is_win, pair_counts_games }
 import ./games { counts_join }
 import ./plays { Play }
 import ./rounds { Match }
-import ./statistics { Count, Verdict, verdict_on_weighted }
+import ./statistics { Count, Share, Verdict, verdict_on_weighted }
 import ./tally { Tally }
 
 // The play that a roll's own report lists first, and how many others it can't be separated from.
@@ -35,19 +35,13 @@ pub spec fn Forecast.wins_of_all_throws(self) -> Int {
   range_list(0, 36).sum(throw => @wins_after(Die(throw / 6 + 1), Die(throw % 6 + 1)))
 }
 
-// Returns the wins before the roll in 36ths of a game, so that nothing is rounded.
-pub fn Forecast.weighted_wins(self) -> i128 {
-  claim result == @wins_of_all_throws()
+// Returns the player's share of the games before the roll.
+pub fn Forecast.share(self) -> Share {
+  claim result.won_36ths == @wins_of_all_throws() and result.games == @games
 
-  @prospects.sum(prospect => i128(prospect.wins) * prospect.choice.roll.ways())
+  won_36ths = @prospects.sum(prospect => i128(prospect.wins) * prospect.choice.roll.ways())
+  Share { won_36ths, games: @games }
 }
-
-// Returns the games in 36ths too.
-pub fn Forecast.weighted_games(self) -> i128 { i128(@games) * throws }
-
-pub fn Forecast.chance(self) -> F64 { F64(@weighted_wins()) / F64(@weighted_games()) }
-
-pub fn Forecast.margin(self) -> F64 { statistics.margin_of(@chance(), @games) }
 
 // Says whether every roll's play takes off the last checker.
 pub fn Forecast.is_certain(self) -> Bool {
@@ -67,7 +61,7 @@ pub spec fn Forecast.race_verdict(self) -> Verdict {
 pub fn Forecast.race(self) -> Verdict {
   claim result == @race_verdict()
 
-  statistics.judge_weighted(@weighted_wins(), @games)
+  @share().verdict()
 }
 
 // Gives every roll's best play the same games, until it's clear who's ahead or they've had the most

@@ -19,11 +19,11 @@ test "when every play loses, the choice is too close to all the others" {
 }
 
 test "a double counts once, and any other roll twice" {
-  expect forecast_of(100, roll => if roll == Roll.of(3, 3) { 7 } else { 0 }).weighted_wins() == 7
-  expect forecast_of(100, roll => if roll == Roll.of(3, 4) { 7 } else { 0 }).weighted_wins() == 14
+  expect forecast_of(100, roll => if roll == Roll.of(3, 3) { 7 } else { 0 }).share().won_36ths == 7
+  expect forecast_of(100, roll => if roll == Roll.of(3, 4) { 7 } else { 0 }).share().won_36ths == 14
 
   most = Int.max_value()
-  expect forecast_of(most, _ => most).weighted_wins() == i128(most) * 36
+  expect forecast_of(most, _ => most).share().won_36ths == i128(most) * 36
 }
 
 test "a fraction of a win can decide who's ahead" {
@@ -80,7 +80,7 @@ test "the games double until the race is clear, and never go past the trials" {
 
   forecast = run(player, opponent, Plan { seed: 1, most_games, first_round: 64 })
   expect forecast.games == games and forecast.race() == verdict
-  expect forecast.weighted_wins() == 19 * games
+  expect forecast.share().won_36ths == 19 * games
 }
 
 test "each roll's wins are the plain version's, over several rounds and a partly used batch" {

@@ -5,7 +5,7 @@ import ./contest { Outcome }
 import ./forecast { Choice, Forecast, Prospect }
 import ./notation
 import ./plays { Play }
-import ./statistics { Duel, Verdict }
+import ./statistics { Duel, Share, Verdict }
 import ./tally { Record, Scores }
 
 const policy_warning =
@@ -193,8 +193,8 @@ fn standings_table(standings: [Standing], scores: Scores) -> Text {
     rows.push([
       "{i + 1}",
       notation.play_text(standing.play.moves),
-      percent(record.wins, record.games),
-      play_margin(standing.play, record),
+      share_text(record.share()),
+      margin_cell(record.share(), standing.play.position.has_finished()),
       record.games.with_commas(),
       if i == 0 { "" } else { behind_text(duel) },
       places_text(rivals(standings, scores, i)),
@@ -250,9 +250,8 @@ fn race_text(plays: [Play], outcome: Outcome) -> Text {
 
   claim result.starts_with("The race is too close") or gives_over_half(result)
 
-  best = outcome.scores.records[outcome.leader]
   verdict = if plays.any(play => play.position.has_finished()) { :ahead } else { outcome.race() }
-  verdict_text(verdict, best.wins, best.games)
+  verdict_text(verdict, outcome.share())
 }
 
 // Returns the line about `plays[at]`, the play that was made. Like the advice, it doesn't choose
@@ -316,27 +315,23 @@ fn rolls_table(forecast: Forecast) -> Text {
     ["Roll", "Ways", "Play", "Wins", "Margin", "Luck", "Too close to separate from"],
   ]
 
-  (wins, whole) = (forecast.weighted_wins(), forecast.weighted_games())
+  overall = forecast.share()
   for prospect in luckiest_first(forecast.prospects) {
     Choice { roll, play, rivals } = prospect.choice
+    share = Share.of(prospect.wins, forecast.games)
     rows.push([
       "{roll.high}-{roll.low}",
       "{roll.ways()}",
       notation.play_text(play.moves),
-      percent(prospect.wins, forecast.games),
-      play_margin(play, Record { games: forecast.games, wins: prospect.wins }),
-      signed_percent(i128(prospect.wins) * throws - wins, whole),
+      share_text(share),
+      margin_cell(share, play.position.has_finished()),
+      signed_percent(share.won_36ths - overall.won_36ths, overall.all_36ths()),
       if rivals == 0 { "" } else { rivals.with_noun("other play") },
     ])
   }
 
-  margin: Text = if forecast.is_certain() {
-    "certain"
-  } else {
-    rounded_margin(hundredths(wins, whole), forecast.chance(), forecast.margin())
-  }
-
-  rows.push(["All", "{throws}", "", percent(wins, whole), margin])
+  margin = margin_cell(overall, forecast.is_certain())
+  rows.push(["All", "{throws}", "", share_text(overall), margin])
   unicode.format_table(rows, [:left, :right, :left, :right, :right, :right, :left])
 }
 
@@ -359,7 +354,7 @@ fn forecast_text(forecast: Forecast) -> Text {
   claim result.starts_with("The race is too close") or gives_over_half(result)
 
   verdict = if forecast.is_certain() { :ahead } else { forecast.race() }
-  verdict_text(verdict, forecast.weighted_wins(), forecast.weighted_games())
+  verdict_text(verdict, forecast.share())
 }
 
 // Says that a line ends by giving a side a share that anyone would read as more than half.
@@ -371,15 +366,15 @@ spec fn gives_over_half(line: Str) -> Bool {
     }
 }
 
-// The player's share is `wins` out of `whole`.
-fn verdict_text(verdict: Verdict, wins: i128, whole: i128) -> Text {
-  proved require if verdict == :ahead { 2 * wins > whole }
-  proved require if verdict == :behind { 2 * wins < whole }
+// `share` is the player's.
+fn verdict_text(verdict: Verdict, share: Share) -> Text {
+  proved require if verdict == :ahead { share.won_36ths > 18 * share.games }
+  proved require if verdict == :behind { share.won_36ths < 18 * share.games }
   claim verdict == :too_close or gives_over_half(result)
 
   match verdict {
-    :ahead => "The player is ahead, and wins {lead_percent(wins, whole)} of the games."
-    :behind => "The opponent is ahead, and wins {lead_percent(whole - wins, whole)} of the games."
+    :ahead => "The player is ahead, and wins {lead_text(share)} of the games."
+    :behind => "The opponent is ahead, and wins {lead_text(share.rest())} of the games."
     :too_close => "The race is too close to say who's ahead."
   }
 }
@@ -403,11 +398,13 @@ fn percent(part: i128, whole: i128) -> Text {
 
 fn is_sliver(part: i128, whole: i128) -> Bool { 0 < part * 10_000 < whole }
 
-// Writes the share of a side that's ahead. It never rounds to 50%, which would read as a tie.
-fn lead_percent(part: i128, whole: i128) -> Text {
-  proved require 2 * part > whole
+fn share_text(share: Share) -> Text { percent(share.won_36ths, share.all_36ths()) }
 
-  if hundredths(part, whole) == 5000 { ">50.00%" } else { percent(part, whole) }
+// Writes the share of a side that's ahead. It never rounds to 50%, which would read as a tie.
+fn lead_text(share: Share) -> Text {
+  proved require share.won_36ths > 18 * share.games
+
+  if hundredths(share.won_36ths, share.all_36ths()) == 5000 { ">50.00%" } else { share_text(share) }
 }
 
 fn signed_percent(part: i128, whole: i128) -> Text {
@@ -415,19 +412,16 @@ fn signed_percent(part: i128, whole: i128) -> Text {
   "{sign}{percent(part.abs(), whole)}"
 }
 
-fn play_margin(play: Play, record: Record) -> Text {
-  if play.position.has_finished() { "certain" } else { margin_text(record) }
-}
-
-fn margin_text(record: Record) -> Text {
-  rounded_margin(hundredths(record.wins, record.games), record.chance(), record.margin())
+fn margin_cell(share: Share, is_certain: Bool) -> Text {
+  if is_certain { "certain" } else { margin_text(share) }
 }
 
 // A margin is read from the share that's printed, so it takes in that share's rounding. It's
 // rounded up, so that it's never understated.
-fn rounded_margin(printed_hundredths: Int, chance: F64, margin: F64) -> Text {
-  rounding = (F64(printed_hundredths) - 10_000.0 * chance).abs()
-  "±{((10_000.0 * margin + rounding).ceil() / 100.0).to_fixed(2)}%"
+fn margin_text(share: Share) -> Text {
+  printed = hundredths(share.won_36ths, share.all_36ths())
+  rounding = (F64(printed) - 10_000.0 * share.chance()).abs()
+  "±{((10_000.0 * share.margin() + rounding).ceil() / 100.0).to_fixed(2)}%"
 }
 
 // Writes rising numbers as in "1, 2, 4-7".

@@ -102,14 +102,13 @@ test "no play is a mistake if they all tie" {
 test "a share is only shown as 0% or 100% if it's exactly that" {
   expect [0, 4, 9, 10, 50_000, 99_990, 99_991, 99_996, 100_000].map(wins => percent(wins, 100_000))
     == ["0.00%", "<0.01%", "<0.01%", "0.01%", "50.00%", "99.99%", ">99.99%", ">99.99%", "100.00%"]
-  expect margin_text(Record { games: 100_000_000, wins: 0 }) == "±0.01%"
+  expect margin_text(Share.of(0, 100_000_000)) == "±0.01%"
 }
 
 test "a share of 36ths of a game is written as the same share of whole games is" (
   drawn: AnyRecord,
 ) {
-  (part, whole) = (i128(drawn.wins) * 36, i128(drawn.games) * 36)
-  expect percent(part, whole) == percent(drawn.wins, drawn.games)
+  expect share_text(Share.of(drawn.wins, drawn.games)) == percent(drawn.wins, drawn.games)
 }
 
 // What's printed of a roll's only play, in hundredths of a percent.
@@ -149,7 +148,7 @@ fn expect_true_shares(record: Record) {
   error = (i128(figures.wins) * record.games - i128(record.wins) * 10_000).abs()
   expect 2 * error <= record.games or (figures.wins is 1 | 9999 and error < record.games)
   expect (figures.wins == 0) == (record.wins == 0)
-  expect (figures.wins == 10_000) == (record.losses() == 0)
+  expect (figures.wins == 10_000) == (record.wins == record.games)
 }
 
 test "every share of a round is rounded to the nearest, and the two sides' total 100%" {
@@ -196,7 +195,7 @@ fn expect_true_margin(record: Record) {
   expect margin > 0 and is_ruled_out(record, wins - margin) and is_ruled_out(record, wins + margin)
 
   // Rounding is all that it may be widened for.
-  expect F64(margin) < 10_000.0 * record.margin() + 1.5
+  expect F64(margin) < 10_000.0 * record.share().margin() + 1.5
 }
 
 test "a printed margin takes in every chance that a round's games leave open" {

@@ -3,13 +3,50 @@ import ./board { throws }
 
 pub type Count = Int where it >= 0
 
+// The part of some games that one side won. The wins before the roll are an average over the 36
+// throws, so a share counts in 36ths of a game, and nothing is rounded.
+pub data Share { won_36ths: i128, games: Count } where 0 <= won_36ths <= i128(games) * throws
+
+pub fn Share.of(wins: Count, games: Count) -> Share {
+  Share { won_36ths: i128(wins) * throws, games }
+}
+
+pub fn Share.all_36ths(self) -> i128 { i128(@games) * throws }
+
+// Returns the other side's share of the same games.
+pub fn Share.rest(self) -> Share {
+  Share { won_36ths: @all_36ths() - @won_36ths, games: @games }
+}
+
+pub fn Share.chance(self) -> F64 {
+  require @games > 0
+
+  F64(@won_36ths) / F64(@all_36ths())
+}
+
 // Returns the distance to the farther end of Wilson's 95% interval. Unlike the textbook margin, it
 // isn't 0 just because every game so far went the same way.
-pub fn margin_of(chance: F64, games: Count) -> F64 {
-  spread = 1.96 * 1.96 / F64(games)
+pub fn Share.margin(self) -> F64 {
+  chance = @chance()
+  spread = 1.96 * 1.96 / F64(@games)
   center = (chance + spread / 2.0) / (1.0 + spread)
   half_width = (spread * chance * (1.0 - chance) + spread * spread / 4.0).sqrt() / (1.0 + spread)
   (center - chance).abs() + half_width
+}
+
+// Says whether the games show this side to be ahead of the other.
+pub fn Share.verdict(self) -> Verdict {
+  spec won = @won_36ths
+  claim result == verdict_on_weighted(won, @games)
+
+  // A whole number of wins is judged just as two plays are.
+  claim if won % 36 == 0 { result == verdict_on(won / 36, @games - won / 36) }
+
+  // It never favors the side that won less, or decides on a handful of games.
+  claim if result == :ahead { won > 18 * @games and @games > 16 }
+  claim if result == :behind { won < 18 * @games and @games > 16 }
+
+  judge(@won_36ths, @rest().won_36ths)
 }
 
 // Two plays on the games that both played. Those that both won or both lost don't tell them apart.
@@ -22,10 +59,18 @@ pub fn Duel.gap(self) -> F64 {
   F64(@only_first - @only_second) / F64(@games)
 }
 
+// Says whether the games show the first play to be ahead of the second.
 pub fn Duel.verdict(self) -> Verdict {
-  claim result == verdict_on(@only_first, @only_second)
+  spec ours = @only_first
+  spec theirs = @only_second
+  claim result == verdict_on(ours, theirs)
+  claim (result == :too_close) == ((ours - theirs) * (ours - theirs) <= 16 * (ours + theirs))
 
-  judge(@only_first, @only_second)
+  // It never favors the play that won less, or decides on a handful of games.
+  claim if result == :ahead { ours > theirs + 16 }
+  claim if result == :behind { theirs > ours + 16 }
+
+  judge(i128(@only_first) * throws, i128(@only_second) * throws)
 }
 
 pub type Verdict = ahead | behind | too_close
@@ -42,24 +87,6 @@ pub spec fn verdict_on(ours: Int, theirs: Int) -> Verdict {
   if ours > theirs { :ahead } else { :behind }
 }
 
-// A lead has to be this many standard deviations. The usual two would be too few, since many pairs
-// are compared, and again after every round. Luck gives four about once in 16,000 comparisons.
-const deviations = 4
-
-// Says whether one count is further from the other than tosses of a fair coin would explain.
-pub fn judge(ours: Count, theirs: Count) -> Verdict {
-  claim result == verdict_on(ours, theirs)
-  claim (result == :too_close) == ((ours - theirs) * (ours - theirs) <= 16 * (ours + theirs))
-
-  // It never favors the side that won less, or decides on a handful of games.
-  claim if result == :ahead { ours > theirs + 16 }
-  claim if result == :behind { theirs > ours + 16 }
-
-  lead = i128(ours) - theirs
-  if lead * lead <= (i128(ours) + theirs) * deviations * deviations { return :too_close }
-  if lead > 0 { :ahead } else { :behind }
-}
-
 // The same rule for the race before the roll, whose wins are counted in 36ths of a game.
 pub spec fn verdict_on_weighted(wins: Int, games: Int) -> Verdict {
   opaque
@@ -69,19 +96,15 @@ pub spec fn verdict_on_weighted(wins: Int, games: Int) -> Verdict {
   if wins > losses { :ahead } else { :behind }
 }
 
-pub fn judge_weighted(wins: i128, games: Count) -> Verdict {
-  require 0 <= wins <= i128(games) * throws
-  claim result == verdict_on_weighted(wins, games)
+// A lead has to be this many standard deviations. The usual two would be too few, since many pairs
+// are compared, and again after every round. Luck gives four about once in 16,000 comparisons.
+const deviations = 4
 
-  // A whole number of wins is judged just as a play's is.
-  claim if wins % 36 == 0 { result == verdict_on(wins / 36, games - wins / 36) }
-
-  // It never favors the side that won less, or decides on a handful of games.
-  claim if result == :ahead { wins > 18 * games and games > 16 }
-  claim if result == :behind { wins < 18 * games and games > 16 }
-
-  lead = 2 * wins - i128(games) * throws
-  limit = i128(games) * deviations * deviations * throws * throws
+// Says whether one count of wins is further from the other than tosses of a fair coin would
+// explain. Both are in 36ths of a game.
+fn judge(ours: i128, theirs: i128) -> Verdict {
+  lead = ours - theirs
+  limit = (ours + theirs) * throws * deviations * deviations
 
   // A square that's too large for an i128 is far over the limit.
   if lead.checked_mul(lead) is some(square) and square <= limit { return :too_close }

@@ -1,7 +1,7 @@
 // Counts the plays' results.
 import ./cups { Seat }
 import ./planes { Lane, Plane, both, either, is_set, lane_count, no_lanes, without }
-import ./statistics { Count, Duel, Verdict, verdict_on }
+import ./statistics { Count, Duel, Share, Verdict, verdict_on }
 
 part proofs/tally
 
@@ -296,15 +296,7 @@ pub fn Scores.duel(self, first: Size, second: Size) -> Duel {
 
 pub data Record { games: Count, wins: Count }
 
-pub fn Record.losses(self) -> Count { @games - @wins }
-
-pub fn Record.chance(self) -> F64 {
-  require @games > 0
-
-  F64(@wins) / F64(@games)
-}
-
-pub fn Record.margin(self) -> F64 { statistics.margin_of(@chance(), @games) }
+pub fn Record.share(self) -> Share { Share.of(@wins, @games) }
 
 // What the games that two plays shared say of the first.
 pub spec fn Scores.verdict(self, first: Int, second: Int) -> Verdict {

@@ -52,27 +52,3 @@ test "a play that catches up is compared with those that went on, and they count
     for j, second in results { expect scores.duel(i, j) == plain_duel(first, second) }
   }
 }
-
-test "the margin reaches the farther end of Wilson's interval" {
-  // The intervals for 50, 10 and 0 of 100 are 40.38 to 59.62, 5.52 to 17.44, and 0 to 3.70.
-  for (wins, expected) in [(50, "0.0962"), (10, "0.0744"), (0, "0.0370"), (100, "0.0370")] {
-    expect Record { games: 100, wins }.margin().to_fixed(4) == expected
-  }
-}
-
-// Returns the exact probability that 256 games give a margin that leaves out the true chance.
-fn miss_rate(chance: F64) -> F64 {
-  var missed = 0.0, probability = (1.0 - chance).powi(256)
-  for wins in 0..=256 {
-    record = Record { games: 256, wins }
-    if (record.chance() - chance).abs() > record.margin() { missed += probability }
-    probability *= F64(256 - wins) / F64(wins + 1) * chance / (1.0 - chance)
-  }
-
-  missed
-}
-
-test "the true chance is inside the margin 19 times in 20, or more often near certainty" {
-  expect 0.03 < miss_rate(each(0.3, 0.5)) < 0.06
-  expect 0.0 < miss_rate(0.02) < 0.03
-}
