@@ -90,6 +90,9 @@ pub fn scores_of(words: [List<u64>]) -> Scores {
   scores
 }
 
+// Tests generate these to get any share of any number of games.
+pub data AnyRecord { games: Int, wins: Int } where 0 <= wins <= games and games > 0
+
 // Makes up a forecast with these wins, in which no roll ends the game.
 pub fn forecast_of(games: Int, wins: fn(Roll) -> Int) -> Forecast {
   prospects = all_rolls().map(roll => {

@@ -2,11 +2,13 @@
 import unicode
 import ./board { Roll, Side, throws }
 import ./contest { Outcome }
+import ./figures { behind_text, lead_text, luck_text, margin_text, places_text, share_text }
 import ./forecast { Choice, Forecast, Prospect }
 import ./notation
 import ./plays { Play }
-import ./statistics { Duel, Share, Verdict }
-import ./tally { Record, Scores }
+import ./ranking { Standing, is_ranking, rank, rival_places }
+import ./statistics { Share, Verdict }
+import ./tally { Scores }
 
 const policy_warning =
   "These games use a simple policy. Perfect play could reverse a close verdict."
@@ -21,41 +23,6 @@ fn side_row(name: Str, side: Side) -> List<Text> {
   var row: List<Text> = [name]
   for count in side.counts[1..] { row.push("{count}") }
   row + ["{side.counts[0]}", "{side.pips()}"]
-}
-
-// A play's line in the table. `duel` compares the leader with it, on the games that both played.
-type Standing { index: Size, play: read Play, record: Record, duel: Duel }
-
-// Says that every play has one line, with its own counts, and that the leader's is the first.
-spec fn is_ranking(standings: [Standing], plays: [Play], outcome: Outcome) -> Bool {
-  plays.size == outcome.scores.records.size == standings.size
-    and standings[0].index == outcome.leader
-    and (every standing in standings { standing.is_of(plays, outcome) })
-    and (every i in 0..plays.size {
-      any standing in standings { standing.index == i }
-    })
-    and every b in 0..standings.size {
-      every a in 0..b { standings[a].index != standings[b].index }
-    }
-}
-
-spec fn Standing.is_of(self, plays: [Play], outcome: Outcome) -> Bool {
-  @index < plays.size == outcome.scores.records.size
-    and @play == plays[@index]
-    and @record == outcome.scores.records[@index]
-}
-
-// Says that one of the `others` has been shown to beat this play.
-spec fn Standing.is_beaten(self, others: [Standing], scores: Scores) -> Bool {
-  any other in others { scores.verdict(other.index, @index) == :ahead }
-}
-
-// Says that the first of these plays hasn't been beaten by another, unless they all have. Pairs are
-// compared on different numbers of games, so luck could make plays beat each other in a circle.
-spec fn starts_unbeaten(standings: [Standing], scores: Scores) -> Bool {
-  standings.is_empty()
-    or not standings[0].is_beaten(standings, scores)
-    or every standing in standings { standing.is_beaten(standings, scores) }
 }
 
 // Says that a line of the report tells the reader what its verdicts rest on.
@@ -95,94 +62,6 @@ fn lay_out(heading: Str, rows: Str, is_certain: Bool, verdicts: Str) -> Text {
   text
 }
 
-// Plays are ranked by their gaps and not their own chances, since one that stopped early may have
-// had a lucky run of dice that the leader shared. Two gaps may be over different games, so where
-// two plays' own games show which is better, that comes first.
-fn rank(plays: [Play], outcome: Outcome) -> List<Standing> {
-  proved require plays.size == outcome.scores.records.size, outcome.is_led()
-  claim is_ranking(result, plays, outcome)
-
-  // No play is listed above one that has been shown to beat it, if any could take its place.
-  claim every at in 0..result.size { starts_unbeaten(result[at..], outcome.scores) }
-
-  var standings = List<Standing>()
-  for i, record in outcome.scores.records {
-    invariant standings.size == i
-    invariant every at, standing in standings {
-      standing.index == at and standing.is_of(plays, outcome)
-    }
-
-    duel = outcome.scores.duel(outcome.leader, i)
-    standings.push(Standing { index: i, play: plays[i], record, duel })
-  }
-
-  leading = standings.remove(outcome.leader)
-  prove every i in 0..plays.size {
-    i == outcome.leader or standings[i - Int(i > outcome.leader)].index == i
-  }
-
-  standings.sort_by(standing => standing.duel.gap())
-  [leading] + winners_first(standings, outcome.scores)
-}
-
-// Holds each play back until those that have beaten it are listed, and otherwise keeps their order.
-fn winners_first(take standings: List<Standing>, scores: Scores) -> List<Standing> {
-  decreases standings.size
-  claim is_permutation(result, old standings)
-  claim every at in 0..result.size { starts_unbeaten(result[at..], scores) }
-
-  if standings.is_empty() { return [] }
-
-  first = standings.remove(first_unbeaten(standings, scores))
-  ordered = [first] + winners_first(standings, scores)
-  proof order_is_ignored(ordered, old standings, scores)
-  ordered
-}
-
-proof fn order_is_ignored(a: [Standing], b: [Standing], scores: Scores) {
-  require is_permutation(a, b)
-  claim every standing in a {
-    standing.is_beaten(a, scores) == standing.is_beaten(b, scores)
-  }
-
-  claim if every standing in b { standing.is_beaten(b, scores) } {
-    every standing in a { standing.is_beaten(a, scores) }
-  }
-}
-
-// Returns where the first play is that none of the others has beaten. In a circle, it's the first.
-fn first_unbeaten(standings: [Standing], scores: Scores) -> Size {
-  proved require standings.size > 0
-  claim result < standings.size
-  claim not standings[result].is_beaten(standings, scores)
-    or every standing in standings { standing.is_beaten(standings, scores) }
-
-  standings.find_where(standing => {
-    standings.all(other => scores.duel(other.index, standing.index).verdict() != :ahead)
-  }) else 0
-}
-
-// Returns the places, counting from 1, of the other plays that this one can't be separated from.
-fn rivals(standings: [Standing], scores: Scores, at: Size) -> List<Int> {
-  proved require at < standings.size
-  claim every place in result { 1 <= place <= standings.size }
-  claim every i, other in standings {
-    result.has(i + 1)
-      == (i != at and scores.verdict(standings[at].index, other.index) == :too_close)
-  }
-
-  var places = List<Int>()
-  for i, other in standings {
-    invariant every place in places { 1 <= place <= i }
-
-    if i != at and scores.duel(standings[at].index, other.index).verdict() == :too_close {
-      places.push(i + 1)
-    }
-  }
-
-  places
-}
-
 fn standings_table(standings: [Standing], scores: Scores) -> Text {
   var rows: List<List<Text>> = [
     ["#", "Play", "Wins", "Margin", "Games", "Behind", "Too close to separate from"],
@@ -197,14 +76,12 @@ fn standings_table(standings: [Standing], scores: Scores) -> Text {
       margin_cell(record.share(), standing.play.position.has_finished()),
       record.games.with_commas(),
       if i == 0 { "" } else { behind_text(duel) },
-      places_text(rivals(standings, scores, i)),
+      places_text(rival_places(standings, scores, i)),
     ])
   }
 
   unicode.format_table(rows, [:right, :left, :right, :right, :right, :right, :left])
 }
-
-fn behind_text(duel: Duel) -> Text { percent(duel.only_first - duel.only_second, duel.games) }
 
 fn advice(standings: [Standing], plays: [Play], outcome: Outcome) -> Text {
   spec leading = notation.play_text(plays[outcome.leader].moves)
@@ -222,7 +99,7 @@ fn advice(standings: [Standing], plays: [Play], outcome: Outcome) -> Text {
   best = notation.play_text(plays[outcome.leader].moves)
   if standings.size == 1 { return "The only play is {best}." }
 
-  close = rivals(standings, outcome.scores, 0)
+  close = rival_places(standings, outcome.scores, 0)
   prove close.is_empty()
     or (close.has(close[0])
       and outcome.scores.verdict(outcome.leader, standings[close[0] - 1].index) == :too_close)
@@ -325,7 +202,7 @@ fn rolls_table(forecast: Forecast) -> Text {
       notation.play_text(play.moves),
       share_text(share),
       margin_cell(share, play.position.has_finished()),
-      signed_percent(share.won_36ths - overall.won_36ths, overall.all_36ths()),
+      luck_text(share, overall),
       if rivals == 0 { "" } else { rivals.with_noun("other play") },
     ])
   }
@@ -333,6 +210,10 @@ fn rolls_table(forecast: Forecast) -> Text {
   margin = margin_cell(overall, forecast.is_certain())
   rows.push(["All", "{throws}", "", share_text(overall), margin])
   unicode.format_table(rows, [:left, :right, :left, :right, :right, :right, :left])
+}
+
+fn margin_cell(share: Share, is_certain: Bool) -> Text {
+  if is_certain { "certain" } else { margin_text(share) }
 }
 
 fn luckiest_first(prospects: [Prospect]) -> List<Prospect> {
@@ -377,67 +258,4 @@ fn verdict_text(verdict: Verdict, share: Share) -> Text {
     :behind => "The opponent is ahead, and wins {lead_text(share.rest())} of the games."
     :too_close => "The race is too close to say who's ahead."
   }
-}
-
-// Rounds a share to hundredths of a percent. A tie goes to the even one, so that a share and the
-// rest of its games always total 100%.
-fn hundredths(part: i128, whole: i128) -> Int {
-  require 0 <= part <= whole, whole > 0
-
-  Int((part * 10_000).div_round(whole, :half_even) else never)
-}
-
-// It never rounds to 0% or 100%, which would read as a certainty.
-fn percent(part: i128, whole: i128) -> Text {
-  if is_sliver(part, whole) { return "<0.01%" }
-  if is_sliver(whole - part, whole) { return ">99.99%" }
-
-  rounded = hundredths(part, whole)
-  "{rounded / 100}.{(rounded % 100).zero_pad(2)}%"
-}
-
-fn is_sliver(part: i128, whole: i128) -> Bool { 0 < part * 10_000 < whole }
-
-fn share_text(share: Share) -> Text { percent(share.won_36ths, share.all_36ths()) }
-
-// Writes the share of a side that's ahead. It never rounds to 50%, which would read as a tie.
-fn lead_text(share: Share) -> Text {
-  proved require share.won_36ths > 18 * share.games
-
-  if hundredths(share.won_36ths, share.all_36ths()) == 5000 { ">50.00%" } else { share_text(share) }
-}
-
-fn signed_percent(part: i128, whole: i128) -> Text {
-  sign = if part > 0 { "+" } else if part < 0 { "-" } else { "" }
-  "{sign}{percent(part.abs(), whole)}"
-}
-
-fn margin_cell(share: Share, is_certain: Bool) -> Text {
-  if is_certain { "certain" } else { margin_text(share) }
-}
-
-// A margin is read from the share that's printed, so it takes in that share's rounding. It's
-// rounded up, so that it's never understated.
-fn margin_text(share: Share) -> Text {
-  printed = hundredths(share.won_36ths, share.all_36ths())
-  rounding = (F64(printed) - 10_000.0 * share.chance()).abs()
-  "±{((10_000.0 * share.margin() + rounding).ceil() / 100.0).to_fixed(2)}%"
-}
-
-// Writes rising numbers as in "1, 2, 4-7".
-fn places_text(places: [Int]) -> Text {
-  var words = List<Text>(), start = 0
-  for i, place in places {
-    if places.get(i + 1) == place + 1 { continue }
-
-    if i - start >= 2 {
-      words.push("{places[start]}-{place}")
-    } else {
-      for each_place in places[start..i + 1] { words.push("{each_place}") }
-    }
-
-    start = i + 1
-  }
-
-  words.join(", ")
 }

@@ -1,7 +1,7 @@
-import ./fixtures { forecast_of, scores_of, side }
+import ./fixtures { AnyRecord, forecast_of, scores_of, side }
 import ./plays
 import ./printed { RollRow, play_rows, roll_row, roll_rows }
-import ./tally { Tally }
+import ./tally { Record, Tally }
 
 // Reports on the plays of 2-1 from the 6-point and the 5-point, given the games that each won.
 fn results_of(records: [List<u64>], leader: Size) -> Text {
@@ -32,15 +32,6 @@ test "plays are ranked on their shared games, and each names those that it's too
 
     """
   expect results_of(records, 2) == expected
-}
-
-test "plays that beat each other in a circle are all listed, from the one that's least behind" {
-  // Play 2 beats 1, 1 beats 3, and 3 beats 2.
-  all = u64.max_value()
-  scores = scores_of([[all, all, all], [all, 0, 0], [0, all, all], [0xffff_ffff]])
-  choices = plays.legal_plays(side([0, 1, 1, 0, 1, 0]), Roll.of(3, 1))
-  standings = rank(choices, Outcome { scores, leader: 0 })
-  expect standings.map(standing => standing.index) == [0, 2, 1, 3]
 }
 
 test "several equal plays are all too close, and so is an even race" {
@@ -99,18 +90,6 @@ test "no play is a mistake if they all tie" {
   ]
 }
 
-test "a share is only shown as 0% or 100% if it's exactly that" {
-  expect [0, 4, 9, 10, 50_000, 99_990, 99_991, 99_996, 100_000].map(wins => percent(wins, 100_000))
-    == ["0.00%", "<0.01%", "<0.01%", "0.01%", "50.00%", "99.99%", ">99.99%", ">99.99%", "100.00%"]
-  expect margin_text(Share.of(0, 100_000_000)) == "±0.01%"
-}
-
-test "a share of 36ths of a game is written as the same share of whole games is" (
-  drawn: AnyRecord,
-) {
-  expect share_text(Share.of(drawn.wins, drawn.games)) == percent(drawn.wins, drawn.games)
-}
-
 // What's printed of a roll's only play, in hundredths of a percent.
 data Figures { wins: Int, margin: Int, opponent_wins: Int? }
 
@@ -155,8 +134,6 @@ test "every share of a round is rounded to the nearest, and the two sides' total
   games = each(1, 3, 32, 800, 16_000)
   for wins in 0..=games { expect_true_shares(Record { games, wins }) }
 }
-
-data AnyRecord { games: Int, wins: Int } where 0 <= wins <= games and games > 0
 
 test "any share is rounded to the nearest, and the two sides' total 100%" (drawn: AnyRecord) {
   expect_true_shares(Record { games: drawn.games, wins: drawn.wins })
@@ -216,20 +193,10 @@ test "a margin allows for the rounding of its share" {
   expect figures.wins == 5285 and figures.margin == 2
 }
 
-test "runs of three or more places are shortened" {
-  expect places_text([]) == ""
-  expect places_text([1, 2, 4, 5, 6, 7, 9, 11, 12, 13]) == "1, 2, 4-7, 9, 11-13"
-}
-
 test "rolls are listed by their wins, then their large die, and then their small die" {
   text = before_roll(forecast_of(100, roll => if roll.low == 2 { 60 } else { 50 }))
   expect roll_rows(text).map(row => row.roll).join(" ")
     == "6-2 5-2 4-2 3-2 2-2 6-6 6-5 6-4 6-3 6-1 5-5 5-4 5-3 5-1 4-4 4-3 4-1 3-3 3-1 2-1 1-1 All"
-}
-
-test "luck has a sign unless there's exactly none" {
-  expect [-50_000, -10, -9, 0, 1, 15, 25].map(part => signed_percent(part, 100_000))
-    == ["-50.00%", "-0.01%", "-<0.01%", "0.00%", "+<0.01%", "+0.02%", "+0.02%"]
 }
 
 test "luck comes from the counts, and not from the shares that are printed" {
