@@ -27,19 +27,17 @@ pub fn Plan.games_after(self, start: Count) -> Count {
 
 pub data Outcome { scores: Scores, leader: Size } where leader < scores.records.size
 
+// What the leader's games show of the player's lead in the race.
 pub spec fn Outcome.race_verdict(self) -> Verdict {
   best = @scores.records[@leader]
   verdict_on(best.wins, best.games - best.wins)
 }
 
 // Returns the player's share of the games after the leading play.
-pub fn Outcome.share(self) -> Share { @scores.records[@leader].share() }
+pub fn Outcome.share(self) -> Share {
+  claim result.verdict() == @race_verdict()
 
-// Says whether the player is ahead in the race, after the leading play.
-pub fn Outcome.race(self) -> Verdict {
-  claim result == @race_verdict()
-
-  @share().verdict()
+  @scores.records[@leader].share()
 }
 
 // Returns the plays that the leader hasn't been shown to beat, including itself. The leader can
@@ -206,7 +204,7 @@ fn next_entrants(outcome: Outcome, plan: Plan) -> List<Size> {
   contenders = outcome.contenders()
   fewest =
     contenders.map(i => outcome.scores.records[i].games).min() else panic("the leader contends")
-  is_settled = contenders.size == 1 and outcome.race() != :too_close
+  is_settled = contenders.size == 1 and outcome.share().verdict() != :too_close
   if is_settled or fewest == plan.most_games { return [] }
   contenders.filter(i => outcome.scores.records[i].games == fewest)
 }

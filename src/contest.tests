@@ -10,7 +10,7 @@ fn positions_after(start: Side, roll: Roll) -> List<Side> {
 fn expect_fair(outcome: Outcome, plan: Plan) {
   best = outcome.scores.records[outcome.leader]
   expect min(plan.first_round, plan.most_games) <= best.games <= plan.most_games
-  if outcome.race() == :too_close { expect best.games == plan.most_games }
+  if outcome.share().verdict() == :too_close { expect best.games == plan.most_games }
 
   for i, record in outcome.scores.records {
     if i == outcome.leader { continue }
@@ -78,14 +78,14 @@ test "a clear best play in a clear race needs only one round" {
   plan = Plan { seed: 1, most_games: 1000, first_round: 128 }
   outcome = run(positions, side([3, 0, 0, 0, 0, 0]), plan)
   expect outcome.scores.records.map(record => record.games) == [128, 128]
-  expect outcome.leader == 1 and outcome.race() == :ahead
+  expect outcome.leader == 1 and outcome.share().verdict() == :ahead
 }
 
 test "a close race gets extra games even if the play is forced" {
   // The opponent misses with 17 rolls in 36.
   plan = Plan { seed: 1, most_games: 500, first_round: 64 }
   outcome = run([side([1, 0, 0, 0, 0, 0])], side([0, 1, 0, 0, 1, 0]), plan)
-  expect outcome.scores.records[0].games == 500 and outcome.race() == :too_close
+  expect outcome.scores.records[0].games == 500 and outcome.share().verdict() == :too_close
 }
 
 test "a play that dropped out catches up if the new leader never beat it" {

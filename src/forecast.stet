@@ -38,30 +38,23 @@ pub spec fn Forecast.wins_of_all_throws(self) -> Int {
 // Returns the player's share of the games before the roll.
 pub fn Forecast.share(self) -> Share {
   claim result.won_36ths == @wins_of_all_throws() and result.games == @games
+  claim result.verdict() == @race_verdict()
+  claim if every it in @prospects { it.wins == @games } { result.won_36ths == 36 * @games }
 
   won_36ths = @prospects.sum(prospect => i128(prospect.wins) * prospect.choice.roll.ways())
   Share { won_36ths, games: @games }
 }
 
-// Says whether every roll's play takes off the last checker.
-pub fn Forecast.is_certain(self) -> Bool {
-  @prospects.all(prospect => prospect.choice.play.position.has_finished())
-}
+pub fn Forecast.plays(self) -> List<Play> { @prospects.map(prospect => prospect.choice.play) }
 
 // Says that a roll whose play takes off the last checker won all of its games.
 pub spec fn Forecast.wins_when_finished(self) -> Bool {
   every it in @prospects { it.choice.play.position.counts[0] < 15 or it.wins == @games }
 }
 
+// What the games show of the player's lead before the roll.
 pub spec fn Forecast.race_verdict(self) -> Verdict {
   verdict_on_weighted(@wins_of_all_throws(), @games)
-}
-
-// Says whether the games show the player to be ahead before the roll.
-pub fn Forecast.race(self) -> Verdict {
-  claim result == @race_verdict()
-
-  @share().verdict()
 }
 
 // Gives every roll's best play the same games, until it's clear who's ahead or they've had the most
@@ -117,7 +110,7 @@ pub fn run(player: Side, opponent: Side, plan: Plan) -> Forecast {
     prospects =
       List.filled_by(choices.size, i => Prospect { choice: choices[i], wins: total.wins(i) })
     forecast = Forecast { games, prospects }
-    if games == plan.most_games or forecast.race() != :too_close { return forecast }
+    if games == plan.most_games or forecast.share().verdict() != :too_close { return forecast }
   }
 }
 

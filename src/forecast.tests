@@ -27,9 +27,9 @@ test "a double counts once, and any other roll twice" {
 }
 
 test "a fraction of a win can decide who's ahead" {
-  expect forecast_of(10_000, _ => 5200).race() == :too_close
-  expect forecast_of(10_000, roll => 5200 + Int(roll == Roll.of(1, 1))).race() == :ahead
-  expect forecast_of(10_000, roll => 4800 - Int(roll == Roll.of(1, 1))).race() == :behind
+  expect forecast_of(10_000, _ => 5200).share().verdict() == :too_close
+  expect forecast_of(10_000, roll => 5200 + Int(roll == Roll.of(1, 1))).share().verdict() == :ahead
+  expect forecast_of(10_000, roll => 4800 - Int(roll == Roll.of(1, 1))).share().verdict() == :behind
 }
 
 // Works out the games and the verdict again, from the plain version's results.
@@ -48,7 +48,7 @@ fn expect_plain_forecast(player: Side, opponent: Side, plan: Plan) -> Forecast {
     games = min(2 * games, plan.most_games)
   }
 
-  expect forecast.games == games and forecast.race() == plain_verdict(results, games)
+  expect forecast.games == games and forecast.share().verdict() == plain_verdict(results, games)
   forecast
 }
 
@@ -79,14 +79,14 @@ test "the games double until the race is clear, and never go past the trials" {
   )
 
   forecast = run(player, opponent, Plan { seed: 1, most_games, first_round: 64 })
-  expect forecast.games == games and forecast.race() == verdict
+  expect forecast.games == games and forecast.share().verdict() == verdict
   expect forecast.share().won_36ths == 19 * games
 }
 
 test "each roll's wins are the plain version's, over several rounds and a partly used batch" {
   plan = Plan { seed: 3, most_games: 601, first_round: 64 }
   forecast = expect_plain_forecast(side([0, 0, 0, 1, 2, 1]), side([2, 0, 0, 0, 1, 1]), plan)
-  expect forecast.games == 601 and forecast.race() == :too_close
+  expect forecast.games == 601 and forecast.share().verdict() == :too_close
 }
 
 type Racing = Placing where it.size > 0

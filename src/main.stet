@@ -6,6 +6,7 @@ import ./forecast
 import ./notation
 import ./plays { Play }
 import ./report
+import ./wording
 
 // Settles a backgammon race in which both sides are bearing off.
 data Options {
@@ -43,14 +44,14 @@ fn main() -> u8 {
     choices = plays.legal_plays(player, roll)
     played = read_played(options.played, player, choices) catch e { return refuse("--played", e) }
     outcome = contest.run(choices.map(play => play.position), opponent, plan)
-    verdict = played.map(at => report.played(choices, outcome, at)) else ""
-    report.results(roll, choices, outcome) + verdict
+    last_line = played.map(at => wording.played_line(choices, outcome, at)) else ""
+    report.after_roll(roll, choices, outcome) + last_line
   } else {
     if options.played is not none { return refuse("--played", :no_roll) }
     report.before_roll(forecast.run(player, opponent, plan))
   }
 
-  text = "{report.position(player, opponent)}\n{results}"
+  text = "{report.position_table(player, opponent)}\n{results}"
   io.write_stdout(text) catch e { return io.report(1, "bearoff: the output was lost: {e}") }
   0
 }

@@ -4,10 +4,10 @@ import ./printed { RollRow, play_rows, roll_row, roll_rows }
 import ./tally { Record, Tally }
 
 // Reports on the plays of 2-1 from the 6-point and the 5-point, given the games that each won.
-fn results_of(records: [List<u64>], leader: Size) -> Text {
+fn report_on(records: [List<u64>], leader: Size) -> Text {
   roll = Roll.of(2, 1)
   outcome = Outcome { scores: scores_of(records), leader }
-  results(roll, plays.legal_plays(side([0, 0, 0, 0, 1, 1]), roll), outcome)
+  after_roll(roll, plays.legal_plays(side([0, 0, 0, 0, 1, 1]), roll), outcome)
 }
 
 test "plays are ranked on their shared games, and each names those that it's too close to" {
@@ -31,63 +31,28 @@ test "plays are ranked on their shared games, and each names those that it's too
     The opponent is ahead, and wins 66.15% of the games.
 
     """
-  expect results_of(records, 2) == expected
+  expect report_on(records, 2) == expected
 }
 
 test "several equal plays are all too close, and so is an even race" {
-  text = results_of([[0xffff_ffff], [0xffff_ffff], [0xffff_ffff]], 0)
+  text = report_on([[0xffff_ffff], [0xffff_ffff], [0xffff_ffff]], 0)
   expect text.contains("Too close to separate: 6/4 5/4 and 2 others (2, 3).")
   expect text.contains("The race is too close to say who's ahead.")
 }
 
-test "the advice names the play that's too close, even if it isn't second" {
+test "the top play's line names the play that's too close, even if it isn't second" {
   // The second wins 20 fewer of the leader's games, and the third wins 100 others instead.
   all = u64.max_value()
-  text = results_of([[all, all, 0, 0], [all, all >> 20, 0, 0], [0, 0, all, all >> 28]], 0)
+  text = report_on([[all, all, 0, 0], [all, all >> 20, 0, 0], [0, 0, all, all >> 28]], 0)
   expect text.contains("\n3  5/3 3/2 ")
   expect text.contains("Too close to separate: 6/4 5/4 and 5/3 3/2.")
 }
 
-test "the advice only counts the plays that are too close" {
+test "the top play's line only counts the plays that are too close" {
   scores = scores_of([[0xffff_ffff], [0xffff_ffff], [0], [0xffff_ffff]])
   roll = Roll.of(3, 1)
   choices = plays.legal_plays(side([0, 1, 1, 0, 1, 0]), roll)
-  expect results(roll, choices, Outcome { scores, leader: 0 }).contains(" and 2 others (2, 3).")
-}
-
-// Returns the line about each of the plays of 2-1 from the 6-point and the 5-point.
-fn played_lines(records: [List<u64>], leader: Size) -> List<Text> {
-  outcome = Outcome { scores: scores_of(records), leader }
-  choices = plays.legal_plays(side([0, 0, 0, 0, 1, 1]), Roll.of(2, 1))
-  List.filled_by(choices.size, at => played(choices, outcome, at))
-}
-
-test "a mistake's cost is on the games that it shared with the best play" {
-  // The first has the highest chance, but the leader won all of its games.
-  all = u64.max_value()
-  expect played_lines([[0xffff_ffff], [all, 0, 0], [all, 0x1_ffff, 0]], 2) == [
-    "The player played 6/4 5/4, which was a mistake and cost 50.00%.\n",
-    "The player played 6/4 4/3, which was a mistake and cost 8.85%.\n",
-    "The player played 5/3 3/2, which was the best play.\n",
-  ]
-}
-
-test "a play that's too close to separate is neither the best nor a mistake" {
-  // A lead of 16 games to none is one short of clear.
-  all = u64.max_value()
-  expect played_lines([[0xffff_ffff], [all, 0, 0], [all, 0xffff, 0]], 2) == [
-    "The player played 6/4 5/4, which was a mistake and cost 50.00%.\n",
-    "The player played 6/4 4/3, which was too close to separate from 5/3 3/2.\n",
-    "The player played 5/3 3/2, which was too close to separate from 1 other play.\n",
-  ]
-}
-
-test "no play is a mistake if they all tie" {
-  expect played_lines([[0xffff_ffff], [0xffff_ffff], [0xffff_ffff]], 0) == [
-    "The player played 6/4 5/4, which was too close to separate from 2 other plays.\n",
-    "The player played 6/4 4/3, which was too close to separate from 6/4 5/4.\n",
-    "The player played 5/3 3/2, which was too close to separate from 6/4 5/4.\n",
-  ]
+  expect after_roll(roll, choices, Outcome { scores, leader: 0 }).contains(" and 2 others (2, 3).")
 }
 
 // What's printed of a roll's only play, in hundredths of a percent.
@@ -105,7 +70,7 @@ fn only_play_report(record: Record) -> Text {
 
   roll = Roll.of(6, 6)
   only = plays.legal_plays(side([0, 0, 0, 0, 0, 5]), roll)
-  results(roll, only, Outcome { scores, leader: 0 })
+  after_roll(roll, only, Outcome { scores, leader: 0 })
 }
 
 fn figures_for(record: Record) -> Figures {
