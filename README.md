@@ -32,7 +32,7 @@ The opponent is ahead, and wins 73.67% of the games.
 - Every play gets 16,000 **games**. Those that are too close to the leader get more, doubling each round, until the best play and the race are both clear or they've had a million.
 - The **warning** above the verdicts is about [the policy's limits](#how-the-games-are-played). With or without a ROLL, it's only left out if every row's margin is "certain", since nothing is then left to play.
 
-`--trials N` changes that million, and `--seed N` gives other dice. The same command always prints the same answer. A mistake in the command exits with 2.
+`--trials N` changes that million, and `--seed N` gives other dice. The same command always prints the same answer. A bad command exits with 2.
 
 ## What the play that was made cost
 Add `--played PLAY` to a command with a ROLL, and the same report ends with one more line.

@@ -1,10 +1,9 @@
 import cli
 import io
-import ./board { Side }
 import ./contest
 import ./forecast
 import ./notation
-import ./plays { Play }
+import ./plays
 import ./report
 import ./wording
 
@@ -22,32 +21,32 @@ Options is cli.Cli {
   player as "PLAYER", opponent as "OPPONENT", roll as "ROLL", played as "--played PLAY"
 }
 
-fn refuse(operand: LogLine, mistake: notation.Mistake) -> u8 {
-  cli.report(cli.invalid("bearoff", "{operand} {mistake.message}"))
-}
-
-// Returns which of the choices --played names, or none if it was left out.
-fn read_played(option: Text?, player: Side, choices: [Play]) -> Size? {
-  moves = notation.parse_play(try option)
-  at = plays.find_played(player, moves, choices) else fail notation.Mistake.not_legal
-  at
+fn refuse(operand: LogLine, reason: LogLine) -> u8 {
+  cli.report(cli.invalid("bearoff", "{operand} {reason}"))
 }
 
 fn main() -> u8 {
   options = cli.read<Options>("bearoff") catch e { return cli.report(e) }
-  player = notation.parse_side(options.player) catch e { return refuse("PLAYER", e) }
-  opponent = notation.parse_side(options.opponent) catch e { return refuse("OPPONENT", e) }
+  player = notation.parse_side(options.player) catch e { return refuse("PLAYER", e.message) }
+  opponent = notation.parse_side(options.opponent) catch e { return refuse("OPPONENT", e.message) }
   plan = contest.Plan { seed: options.seed, most_games: options.trials }
 
   results = if options.roll is some(dice) {
-    roll = notation.parse_roll(dice) catch e { return refuse("ROLL", e) }
+    roll = notation.parse_roll(dice) catch e { return refuse("ROLL", e.message) }
     choices = plays.legal_plays(player, roll)
-    played = read_played(options.played, player, choices) catch e { return refuse("--played", e) }
+    played: Size? = if options.played is some(written) {
+      moves = notation.parse_play(written) catch e { return refuse("--played", e.message) }
+      plays.find_played(player, moves, choices)
+        else return refuse("--played", "isn't a legal play of this roll")
+    } else {
+      none
+    }
+
     outcome = contest.run(choices.map(play => play.position), opponent, plan)
     last_line = played.map(at => wording.played_line(choices, outcome, at)) else ""
     report.after_roll(roll, choices, outcome) + last_line
   } else {
-    if options.played is not none { return refuse("--played", :no_roll) }
+    if options.played is not none { return refuse("--played", "needs a ROLL") }
     report.before_roll(forecast.run(player, opponent, plan))
   }
 

@@ -38,7 +38,7 @@ table Refusal | arguments: Str                           | message: Str {
   one_side    | "1,0,0,0,0,0"                            | "too few arguments"
 }
 
-test "a mistake is named, and exits with 2" with scenarios {
+test "a bad command is refused with its reason, and exits with 2" with scenarios {
   refusal = each(Refusal.all)
   with_tool(() => {
     run = run_command(refusal.arguments)

@@ -1,42 +1,40 @@
 // Reads positions, rolls and plays, and writes plays, as the players do.
 import ./board { Die, Move, Point, Roll, Side }
 
-pub table Mistake | message: LogLine {
-  not_six_counts  | "must be six counts, from the 1-point to the 6-point, such as 2,0,3,1,0,4"
-  too_many        | "has more than fifteen checkers"
-  game_over       | "has no checkers left, so the game is over"
-  not_two_dice    | "must be two dice from 1 to 6, such as 6-5 or 65"
-  not_moves       | "must be moves such as 6/2 4/off(2)"
-  not_legal       | "isn't a legal play of this roll"
-  no_roll         | "needs a ROLL"
+pub table ParseError | message: LogLine {
+  not_six_counts     | "must be six counts, from the 1-point to the 6-point, such as 2,0,3,1,0,4"
+  too_many           | "has more than fifteen checkers"
+  game_over          | "has no checkers left, so the game is over"
+  not_two_dice       | "must be two dice from 1 to 6, such as 6-5 or 65"
+  not_moves          | "must be moves such as 6/2 4/off(2)"
 }
 
 pub fn parse_side(text: Str) -> Side {
   claim if succeeds { not result.has_finished() }
 
   counts = text.split(',').list()
-  if counts.size != 6 { fail Mistake.not_six_counts }
+  if counts.size != 6 { fail ParseError.not_six_counts }
 
   var points = [u8(0); 6]
   for i, digits in counts {
-    count = digits.trim().parse_digits(10) else fail Mistake.not_six_counts
-    points[i] = u8.of(count) else fail Mistake.too_many
+    count = digits.trim().parse_digits(10) else fail ParseError.not_six_counts
+    points[i] = u8.of(count) else fail ParseError.too_many
   }
 
-  side = Side.of(points) else fail Mistake.too_many
-  if side.has_finished() { fail Mistake.game_over }
+  side = Side.of(points) else fail ParseError.too_many
+  if side.has_finished() { fail ParseError.game_over }
   side
 }
 
 pub fn parse_roll(text: Str) -> Roll {
   match text.bytes {
     [first, '-', second] | [first, second] => Roll.of(parse_die(first), parse_die(second))
-    else => fail Mistake.not_two_dice
+    else => fail ParseError.not_two_dice
   }
 }
 
 fn parse_die(digit: u8) -> Die {
-  if digit is not '1'..='6' { fail Mistake.not_two_dice }
+  if digit is not '1'..='6' { fail ParseError.not_two_dice }
   digit - '0'
 }
 
@@ -54,7 +52,7 @@ pub fn parse_play(text: Str) -> List<Move> {
     }
   }
 
-  if moves.is_empty() { fail Mistake.not_moves }
+  if moves.is_empty() { fail ParseError.not_moves }
   moves
 }
 
@@ -62,15 +60,15 @@ fn parse_move(word: [u8]) -> Move {
   (from, to) = match word {
     [start, '/', 'o', 'f', 'f'] => (parse_point(start), u8(0))
     [start, '/', end] => (parse_point(start), u8(parse_point(end)))
-    else => fail Mistake.not_moves
+    else => fail ParseError.not_moves
   }
 
-  if to >= from { fail Mistake.not_moves }
+  if to >= from { fail ParseError.not_moves }
   Move { from, die: from - to }
 }
 
 fn parse_point(digit: u8) -> Point {
-  if digit is not '1'..='6' { fail Mistake.not_moves }
+  if digit is not '1'..='6' { fail ParseError.not_moves }
   digit - '0'
 }
 
