@@ -120,7 +120,7 @@ A game is only played until its winner is certain, which never changes a count:
 On four cores with AVX-512, a usual position takes under 1 ms, over half of which is starting the program. Plays that tie take 0.02 to 0.3 s for a hundred million games, or about twice that with only AVX2. It needs 2 to 4 MB, however many games there are. `python3 bench/load.py PROGRAM` times 1,200 varied endings.
 
 ## What's proved, and what's tested
-The proofs refer to a plain version that plays one game at a time. It's in src/model.stet (a side and the policy) and src/games.stet (the dice and a game). The claims on `contest.run`, `forecast.run` and `plays.legal_plays` are the ones to read first, and the longer lemmas are in src/proofs/.
+The proofs refer to a model that plays one game at a time. It's in src/model.stet (a side and the policy) and src/games.stet (the dice and a game). The claims on `contest.run`, `forecast.run` and `plays.legal_plays` are the ones to read first, and the longer lemmas are in src/proofs/.
 
 **What's proved is that the answers follow from the games that were played.** Those use the simple policy above, so a play that's called a mistake may be the best with perfect play, and the other side may be ahead.
 
@@ -130,7 +130,7 @@ Proved, for every position, roll, seed and number of trials:
 - **Fifteen checkers.** A side's checkers, on and off the board, total fifteen at the start, after each listed play, and after every simulated move.
 - **Legal moves.** Each simulated die moves exactly one checker, legally, unless that side has finished.
 - **The list of plays.** Every position that the roll can legally lead to is listed, once. Each play's moves are legal, use the roll's dice, and lead to its position.
-- **Win counts.** Each play wins exactly as many games as in the plain version with the same dice. The same goes for the games that one play won and another lost. Nothing under Speed changes a count.
+- **Win counts.** Each play wins exactly as many games as in the model with the same dice. The same goes for the games that one play won and another lost. Nothing under Speed changes a count.
 - **Extra games.** A play gets all the trials unless the top play has beaten it. The top play gets them all unless it has beaten every other and it's clear who's ahead.
 - **The order.** No play gets more games than the top play, or wins more of the games that they both played. No play is listed above one that has beaten it, unless plays beat each other in a circle.
 - **Too close to separate.** Two plays are called that exactly when neither has beaten the other. The top play is called the best of several exactly when it has beaten all the others.
@@ -141,7 +141,7 @@ Proved, for every position, roll, seed and number of trials:
   - "a mistake" exactly when the top play has beaten it
   - "too close to separate" otherwise
 - **Each roll's play, before the roll.** It's that roll's top play with the same trials and seed, and the count of plays that are too close to it is exact.
-- **The chance before the roll.** Each roll wins exactly as many games as in the plain version, and the total counts each of the 36 throws once.
+- **The chance before the roll.** Each roll wins exactly as many games as in the model, and the total counts each of the 36 throws once.
 - **Who's ahead before the roll.** The player is called ahead if all 21 plays take off the last checker. Otherwise a side is called ahead exactly when it has a clear lead. The games never go past the trials, and only stop short of them if the lead is clear.
 - **The share of the side that's ahead.** With or without a roll, the line that calls a side ahead gives it `>50.00%`, `>99.99%`, or a figure from 50.01% to 100.00%. That it's the right one is only tested.
 - **The warning.** With or without a roll, the report has the line about the simple policy if any play in its table leaves a checker on the board.
@@ -149,8 +149,8 @@ Proved, for every position, roll, seed and number of trials:
 The proofs are about runs that finish. They don't rule out a panic: some indexes, sums and preconditions are checked as the program runs. Nor is the command as a whole proved to end.
 
 Only tested:
-- The plain version's dice are fair. It seeds its generators with the same library call as the program.
-- The plain version follows the rules of the game, and the policy that's described above. The tests compare the program with a second version, which shares no code with it (src/plain.tests and src/plain_dice.tests).
+- The model's dice are fair. It seeds its generators with the same library call as the program.
+- The model follows the rules of the game, and the policy that's described above. The tests compare the program with a plain version, which shares no code with it (src/plain.tests and src/plain_dice.tests).
 - Reading the command, including PLAY, and so that each play is accepted as the table writes it.
 - `main` passes the right positions, plays and counts from one step to the next.
 - Every figure that's worked out from the counts: Wins, Margin, Behind, Luck, and what a mistake cost.

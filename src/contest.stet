@@ -137,14 +137,13 @@ pub fn run(positions: [Side], opponent: Side, plan: Plan) -> Outcome {
   spec whole = Match { positions, opponent, seed: plan.seed }
   var outcome = Outcome { scores: Scores.new(positions.size), leader: 0 }
   loop {
-    // The counts so far are the plain version's, and every play's rounds have ended at the same
-    // games.
-    invariant is_plain(outcome.scores, whole) and plan.is_followed(outcome.scores.records)
+    // The counts so far are the model's, and every play's rounds have ended at the same games.
+    invariant matches_model(outcome.scores, whole) and plan.is_followed(outcome.scores.records)
     decreases games_left(outcome.scores.records, plan)
 
     entrants = next_entrants(outcome, plan)
     if entrants.is_empty() {
-      proof plain_scores_are_counts(outcome.scores, whole)
+      proof model_scores_are_counts(outcome.scores, whole)
       proof leader_is_unbeaten(outcome, whole, plan)
       prove every i, record in outcome.scores.records {
         positions[i].counts[0] < 15 or record.wins == record.games
@@ -164,7 +163,7 @@ pub fn run(positions: [Side], opponent: Side, plan: Plan) -> Outcome {
     spec before = outcome.scores
     var scores = take outcome.scores
     scores.add(playing, start, end, round)
-    proof round_keeps_scores_plain(before, scores, whole, plan, playing, start, next, round)
+    proof round_matches_model(before, scores, whole, plan, playing, start, next, round)
     outcome = Outcome { leader: find_leader(scores.records), scores }
   }
 }

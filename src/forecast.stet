@@ -81,7 +81,7 @@ pub fn run(player: Side, opponent: Side, plan: Plan) -> Forecast {
 
   choices = all_rolls.map(roll => choose(player, opponent, roll, plan))
   positions = choices.map(choice => choice.play.position)
-  whole = Match { positions, opponent, seed: plan.seed }
+  chosen = Match { positions, opponent, seed: plan.seed }
 
   // The games that chose the plays aren't added in, so this starts again from the seed's first.
   var total = Tally.new(choices.size), games = 0
@@ -89,17 +89,17 @@ pub fn run(player: Side, opponent: Side, plan: Plan) -> Forecast {
     decreases plan.most_games - games
 
     end = plan.games_after(games)
-    total.join(whole.play(games, end))
+    total.join(chosen.play(games, end))
     prove every i in 0..choices.size {
       total.together(i, i)
-        == whole.won_by_both(i, i).count(0, end)
-        == range_list(0, end).count(game => is_win(whole.positions[i], opponent, plan.seed, game))
+        == chosen.won_by_both(i, i).count(0, end)
+        == range_list(0, end).count(game => is_win(chosen.positions[i], opponent, plan.seed, game))
     } by {
-      counts_join(whole.won_by_both(i, i), 0, games, end)
-      pair_counts_games(whole, i, i, end)
+      counts_join(chosen.won_by_both(i, i), 0, games, end)
+      pair_counts_games(chosen, i, i, end)
     }
 
-    prove every i, position in whole.positions {
+    prove every i, position in chosen.positions {
       position.counts[0] < 15 or total.together(i, i) == end
     } by {
       finished_side_wins(position, opponent, plan.seed, end)

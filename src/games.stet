@@ -1,4 +1,4 @@
-// The plain version of a game and its dice, for claims to refer to. Nothing here runs.
+// The model of a game and its dice, for claims to refer to. Nothing here runs.
 import random
 import ./board { Die, Roll, Side }
 import ./cups { Seat }

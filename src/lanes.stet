@@ -21,7 +21,7 @@ data Finish { open: Plane, turn: Turns }
 // Closes the lanes that aren't `still_open`, and moves the turn on in those that `go_on`.
 inline fn Finish.update(edit self, go_on: Plane, still_open: Plane, soonest: Turns) {
   claim every lane: Lane {
-    @at(lane) == Standing {
+    @at(lane) == LaneState {
       is_open: is_set(still_open, lane),
       turn: if is_set(go_on, lane) { value_in(soonest, lane) } else { (old self).at(lane).turn },
     }
@@ -245,7 +245,7 @@ inline fn catch_up_all<points, bits>(
   }
 
   claim every lane: Lane {
-    slowest.at(lane) == Standing {
+    slowest.at(lane) == LaneState {
       is_open: any i in 0..runners.size { runners[i].finish.at(lane).is_open },
       turn: if any i in 0..runners.size {
         (old runners)[i].at(points, bits, lane).goes_on(unplayed, lane)
@@ -297,7 +297,7 @@ inline fn Team.add(edit self, rolls: Rolls) {
   claim @slowest == old @slowest
   claim every lane: Lane {
     @is_supplied(lane)
-      and every i in 0..@starts.size { @standing(i, lane) == (old self).standing(i, lane) }
+      and every i in 0..@starts.size { @state(i, lane) == (old self).state(i, lane) }
   }
 
   claim every lane: Lane {
@@ -312,8 +312,7 @@ inline fn Team.add(edit self, rolls: Rolls) {
   @dealer.add(rolls)
   prove every lane: Lane {
     every i in 0..@starts.size {
-      @standing(i, lane) == (old self).standing(i, lane)
-        and @run(i, lane) == (old self).run(i, lane)
+      @state(i, lane) == (old self).state(i, lane) and @run(i, lane) == (old self).run(i, lane)
     }
   }
 
@@ -355,7 +354,7 @@ pub inline fn Race.finish(edit self, games: Plane, spare: Size, edit cups: any C
     if is_set(result, lane) { is_set(games, lane) and spare > 0 }
   }
 
-  // Each decided game has the plain version's winner, from every position.
+  // Each decided game has the model's winner, from every position.
   claim every lane: Lane {
     every i in 0..@wins.size {
       if is_set(games, lane) and not is_set(result, lane) {
@@ -381,7 +380,7 @@ pub inline fn Race.finish(edit self, games: Plane, spare: Size, edit cups: any C
   } by {
     unfold is_sound(@ours, @theirs, lineup, lane)
     unfold @ours.is_coherent(lane)
-    unfold @ours.standing(i, lane)
+    unfold @ours.state(i, lane)
   }
 
   undecided
@@ -468,7 +467,7 @@ inline fn find_wins(edit wins: [Plane], ours: Team, their_turn: Turns) {
   claim every i in 0..wins.size {
     every lane: Lane {
       is_set(wins[i], lane)
-        == (ours.is_set_up and ours.standing(i, lane).turn < value_in(their_turn, lane))
+        == (ours.is_set_up and ours.state(i, lane).turn < value_in(their_turn, lane))
     }
   }
 

@@ -1,5 +1,5 @@
-// The plain version of one side and its policy, for claims to refer to. Nothing here runs, and it
-// calls none of the code that it judges.
+// The model of one side and its policy, for claims to refer to. src/games.stet has the rest of the
+// model. Nothing here runs, and it calls none of the code that it judges.
 import ./board { Counts, Roll, has_moved, is_legal, total }
 
 // One side's checkers on points 1 to 6.

@@ -1,5 +1,5 @@
-// The plain version, written from the rules of the game. It keeps a list of where each checker
-// stands, and calls none of the program's code.
+// The plain version, which the tests compare the program with. It's written from the rules of the
+// game, keeps a list of where each checker stands, and calls neither the program nor its model.
 import ./board { Side }
 import ./plain_dice { Rolls }
 

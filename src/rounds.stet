@@ -15,7 +15,7 @@ part proofs/rounds
 // The games are from each of `positions`, with the opponent to roll.
 pub data Match { positions: List<Side>, opponent: Side, seed: u64 }
 
-// The games that the plain version wins from both of two positions.
+// The games that the model wins from both of two positions.
 pub spec fn Match.won_by_both(self, a: Int, b: Int) -> Sample {
   require 0 <= a < @positions.size, 0 <= b < @positions.size
 
@@ -27,7 +27,7 @@ pub spec fn Match.won_by_both(self, a: Int, b: Int) -> Sample {
   })
 }
 
-// Says that a tally has exactly the plain version's counts for games `start..end`.
+// Says that a tally has exactly the model's counts for games `start..end`.
 pub spec fn Match.is_tallied(self, round: Tally, start: Int, end: Int) -> Bool {
   round.plays == @positions.size and every a in 0..@positions.size {
     every b in 0..@positions.size { round.together(a, b) == @won_by_both(a, b).count(start, end) }

@@ -12,9 +12,9 @@ fn tally_of(results: [List<Bool>], start: Size, end: Size) -> Tally {
     parts[first / 64 % 2].add(wins, planes.first_lanes(count))
   }
 
-  var whole = parts[0]
-  whole.join(parts[1])
-  whole
+  var joined = parts[0]
+  joined.join(parts[1])
+  joined
 }
 
 fn tosses(edit rng: random.Rng, count: Size) -> List<Bool> {

@@ -49,7 +49,7 @@ spec fn Outcome.is_over(self, plan: Plan) -> Bool {
   }
 }
 
-spec fn is_plain_pair(scores: Scores, whole: Match, i: Int, j: Int) -> Bool {
+spec fn pair_matches_model(scores: Scores, whole: Match, i: Int, j: Int) -> Bool {
   opaque
 
   require scores.records.size == whole.positions.size,
@@ -61,17 +61,17 @@ spec fn is_plain_pair(scores: Scores, whole: Match, i: Int, j: Int) -> Bool {
     == whole.won_by_both(i, i).count(0, shared) - whole.won_by_both(i, j).count(0, shared)
 }
 
-spec fn is_plain(scores: Scores, whole: Match) -> Bool {
+spec fn matches_model(scores: Scores, whole: Match) -> Bool {
   scores.records.size == whole.positions.size
     and (every i, record in scores.records {
       record.wins == whole.won_by_both(i, i).count(0, record.games)
     })
     and every i in 0..whole.positions.size {
-      every j in 0..whole.positions.size { is_plain_pair(scores, whole, i, j) }
+      every j in 0..whole.positions.size { pair_matches_model(scores, whole, i, j) }
     }
 }
 
-proof fn round_keeps_scores_plain(
+proof fn round_matches_model(
   before: Scores,
   after: Scores,
   whole: Match,
@@ -83,7 +83,7 @@ proof fn round_keeps_scores_plain(
 ) {
   spec end = plan.round_end(start)
 
-  require is_plain(before, whole),
+  require matches_model(before, whole),
     plan.is_followed(before.records),
     plan.leads_to(0, start),
     start < plan.most_games
@@ -95,7 +95,7 @@ proof fn round_keeps_scores_plain(
   require every a, i in playing { next.positions[a] == whole.positions[i] }
   require next.is_tallied(round, start, end), after.has_added(before, playing, start, end, round)
 
-  claim is_plain(after, whole) and plan.is_followed(after.records)
+  claim matches_model(after, whole) and plan.is_followed(after.records)
 
   next_round_follows(plan, 0, start)
   prove every record in before.records { record.games <= start or record.games >= end } by {
@@ -109,7 +109,7 @@ proof fn round_keeps_scores_plain(
   }
 
   prove every i in 0..whole.positions.size {
-    every j in 0..whole.positions.size { is_plain_pair(after, whole, i, j) }
+    every j in 0..whole.positions.size { pair_matches_model(after, whole, i, j) }
   } by {
     counts_join(whole.won_by_both(i, i), 0, start, end)
     counts_join(whole.won_by_both(i, j), 0, start, end)
@@ -133,8 +133,8 @@ pub proof fn pair_counts_games(whole: Match, i: Int, j: Int, end: Int) {
   unfold whole.won_by_both(j, i).count(0, end)
 }
 
-proof fn plain_scores_are_counts(scores: Scores, whole: Match) {
-  require is_plain(scores, whole)
+proof fn model_scores_are_counts(scores: Scores, whole: Match) {
+  require matches_model(scores, whole)
   claim every i, record in scores.records {
     record.wins == range_list(0, record.games)
       .count(game => is_win(whole.positions[i], whole.opponent, whole.seed, game))
@@ -158,7 +158,7 @@ proof fn plain_scores_are_counts(scores: Scores, whole: Match) {
 proof fn leader_is_unbeaten(outcome: Outcome, whole: Match, plan: Plan) {
   spec (scores, leader) = (outcome.scores, outcome.leader)
 
-  require is_plain(scores, whole),
+  require matches_model(scores, whole),
     plan.is_followed(scores.records),
     leads(scores.records, leader),
     outcome.is_over(plan)
@@ -166,7 +166,7 @@ proof fn leader_is_unbeaten(outcome: Outcome, whole: Match, plan: Plan) {
   claim every i, record in scores.records {
     record.games > 0 and scores.alone(i, leader) <= scores.alone(leader, i)
   } by {
-    unfold is_plain_pair(scores, whole, i, leader)
+    unfold pair_matches_model(scores, whole, i, leader)
     pair_counts_games(whole, i, leader, record.games)
   }
 }

@@ -1,22 +1,22 @@
 part of lanes
 
 // One lane of a `Finish`.
-spec data Standing { is_open: Bool, turn: Int }
+spec data LaneState { is_open: Bool, turn: Int }
 
-spec fn Finish.at(self, lane: Lane) -> Standing {
-  Standing { is_open: is_set(@open, lane), turn: value_in(@turn, lane) }
+spec fn Finish.at(self, lane: Lane) -> LaneState {
+  LaneState { is_open: is_set(@open, lane), turn: value_in(@turn, lane) }
 }
 
 // A closed lane stays as it is, and no turn goes back.
-spec fn Standing.comes_after(self, before: Standing) -> Bool {
+spec fn LaneState.comes_after(self, before: LaneState) -> Bool {
   if before.is_open { @turn >= before.turn } else { self == before }
 }
 
 // One lane of a `Runner`.
-spec data Run { side: model.Board, standing: Standing }
+spec data Run { side: model.Board, state: LaneState }
 
 spec fn Runner.at(self, points: Int, bits: Int, lane: Lane) -> Run {
-  Run { side: @boards.in_lane(points, bits, lane), standing: @finish.at(lane) }
+  Run { side: @boards.in_lane(points, bits, lane), state: @finish.at(lane) }
 }
 
 spec fn after_dealt(side: model.Board, dice: [Pair], lane: Lane) -> model.Board {
@@ -33,7 +33,7 @@ spec fn after_dealt(side: model.Board, dice: [Pair], lane: Lane) -> model.Board 
 
 spec fn Run.goes_on(self, unplayed: [Pair], lane: Lane) -> Bool {
   opaque
-  @standing.is_open and after_dealt(@side, unplayed, lane).checkers() > 0
+  @state.is_open and after_dealt(@side, unplayed, lane).checkers() > 0
 }
 
 spec fn Run.caught_up(
@@ -47,9 +47,9 @@ spec fn Run.caught_up(
   could_miss = side.checkers() > 2 or side.pips() > 3 or is_mid_double
   Run {
     side,
-    standing: Standing {
+    state: LaneState {
       is_open: @goes_on(unplayed, lane) and could_miss,
-      turn: if @goes_on(unplayed, lane) { soonest } else { @standing.turn },
+      turn: if @goes_on(unplayed, lane) { soonest } else { @state.turn },
     },
   }
 }
@@ -61,7 +61,7 @@ spec fn Runner.is_fresh(self, points: Int, bits: Int, start: Side) -> Bool {
 }
 
 spec fn fresh_run(start: Side) -> Run {
-  Run { side: board_of(start.counts), standing: Standing { is_open: true, turn: 0 } }
+  Run { side: board_of(start.counts), state: LaneState { is_open: true, turn: 0 } }
 }
 
 spec fn Runner.has_caught_up(
@@ -86,7 +86,7 @@ spec fn suits(start: Side, circuit: Circuit, fewest_pairs: Int) -> Bool {
 }
 
 // How a runner stands, as far as the race can see.
-spec fn Team.standing(self, i: Int, lane: Lane) -> Standing {
+spec fn Team.state(self, i: Int, lane: Lane) -> LaneState {
   opaque
   if @is_set_up and 0 <= i < @runners.size {
     @runners[i].finish.at(lane)
@@ -121,11 +121,11 @@ spec fn Team.is_coherent(self, lane: Lane) -> Bool {
   slowest.turn <= @dealer.soonest(lane)
     and (@is_set_up or slowest.is_open)
     and (every i in 0..@starts.size {
-      @standing(i, lane).turn <= slowest.turn
-        and (not @standing(i, lane).is_open or @standing(i, lane) == slowest)
+      @state(i, lane).turn <= slowest.turn
+        and (not @state(i, lane).is_open or @state(i, lane) == slowest)
     })
-    and (not slowest.is_open or any i in 0..@starts.size { @standing(i, lane).is_open })
-    and (@starts.size > 1 or not @start(0).is_racing() or @standing(0, lane) == slowest)
+    and (not slowest.is_open or any i in 0..@starts.size { @state(i, lane).is_open })
+    and (@starts.size > 1 or not @start(0).is_racing() or @state(0, lane) == slowest)
 }
 
 spec fn Team.is_dealt(self) -> Bool {
@@ -149,7 +149,7 @@ spec fn Team.is_running(self) -> Bool {
 spec fn Team.comes_after(self, before: Team, lane: Lane) -> Bool {
   opaque
   @slowest.at(lane).comes_after(before.slowest.at(lane))
-    and every i in 0..@starts.size { @standing(i, lane).comes_after(before.standing(i, lane)) }
+    and every i in 0..@starts.size { @state(i, lane).comes_after(before.state(i, lane)) }
 }
 
 spec fn Team.is_supplied(self, lane: Lane) -> Bool {
@@ -163,10 +163,9 @@ spec fn Team.runner_follows(self, i: Int, lane: Lane, dice: Dice) -> Bool {
   require 0 <= i < @starts.size
 
   (run, turns) = (@run(i, lane), turns_taken(@start(i), dice))
-  if not run.standing.is_open { return run.standing.turn == turns }
+  if not run.state.is_open { return run.state.turn == turns }
   side = after_pairs(@start(i), dice, @dealer.dealt)
-  after_dealt(run.side, @unplayed, lane) == side
-    and (side.is_racing() or run.standing.turn == turns)
+  after_dealt(run.side, @unplayed, lane) == side and (side.is_racing() or run.state.turn == turns)
 }
 
 spec fn Team.follows_unplayed(self, lane: Lane, dice: Dice) -> Bool {
@@ -182,11 +181,11 @@ spec fn Team.runner_is_ready(self, i: Int, lane: Lane, dice: Dice) -> Bool {
   require 0 <= i < @starts.size
 
   turns = turns_taken(@start(i), dice)
-  not @standing(i, lane).is_open
+  not @state(i, lane).is_open
     or (after_pairs(@start(i), dice, @dealer.dealt).is_racing()
-      and @standing(i, lane).turn <= turns
+      and @state(i, lane).turn <= turns
       and (after_pairs(@start(i), dice, @dealer.dealt + 1).is_racing()
-        or @run(i, lane).standing.turn == turns))
+        or @run(i, lane).state.turn == turns))
 }
 
 // Says that a lane has been played with just these dice, for as long as it was open.
@@ -225,8 +224,8 @@ spec fn Team.has_caught_up(self, before: Team, lane: Lane) -> Bool {
       @run(i, lane) == before.run(i, lane)
         .caught_up(before.unplayed, lane, is_set(before.dealer.mid_double, lane), soonest)
     })
-    and @slowest.at(lane) == Standing {
-      is_open: any i in 0..@starts.size { @run(i, lane).standing.is_open },
+    and @slowest.at(lane) == LaneState {
+      is_open: any i in 0..@starts.size { @run(i, lane).state.is_open },
       turn: if any i in 0..@starts.size { before.run(i, lane).goes_on(before.unplayed, lane) } {
         soonest
       } else {
@@ -235,15 +234,14 @@ spec fn Team.has_caught_up(self, before: Team, lane: Lane) -> Bool {
     }
 }
 
-proof fn standing_of_run(team: Team, i: Int, lane: Lane) {
+proof fn state_of_run(team: Team, i: Int, lane: Lane) {
   require 0 <= i < team.starts.size
 
   about team.run(i, lane)
   claim if team.is_set_up {
-    team.standing(i, lane) == team.run(i, lane).standing
+    team.state(i, lane) == team.run(i, lane).state
   } else {
-    team.standing(i, lane) == team.slowest.at(lane)
-      and team.run(i, lane) == fresh_run(team.starts[i])
+    team.state(i, lane) == team.slowest.at(lane) and team.run(i, lane) == fresh_run(team.starts[i])
   }
 }
 
@@ -258,7 +256,7 @@ proof fn caught_up_lane_is_coherent(before: Team, after: Team, lane: Lane) {
       or before.run(i, lane).goes_on(before.unplayed, lane)
   }
 
-  prove every i in 0..after.starts.size { after.standing(i, lane) == after.run(i, lane).standing }
+  prove every i in 0..after.starts.size { after.state(i, lane) == after.run(i, lane).state }
 }
 
 proof fn caught_up_runner_follows(before: Team, after: Team, i: Int, lane: Lane, dice: Dice) {
@@ -266,7 +264,7 @@ proof fn caught_up_runner_follows(before: Team, after: Team, i: Int, lane: Lane,
     before.dealer.dealt + 1 >= before.fewest_pairs,
     before.dealer.fewest_pairs == before.fewest_pairs
   require after.has_caught_up(before, lane), before.runner_follows(i, lane, dice)
-  require not before.run(i, lane).standing.is_open or before.dealer.follows(lane, dice)
+  require not before.run(i, lane).state.is_open or before.dealer.follows(lane, dice)
   claim after.runner_follows(i, lane, dice) and after.runner_is_ready(i, lane, dice)
 
   if before.run(i, lane).goes_on(before.unplayed, lane) {
@@ -314,7 +312,7 @@ proof fn waiting_lane_follows(team: Team, lane: Lane, dice: Dice) {
   require not team.is_set_up,
     team.dealer.dealt + 1 < team.fewest_pairs,
     team.dealer.fewest_pairs == team.fewest_pairs
-  require team.slowest.at(lane) == Standing { is_open: true, turn: team.dealer.soonest(lane) }
+  require team.slowest.at(lane) == LaneState { is_open: true, turn: team.dealer.soonest(lane) }
   require team.follows_unplayed(lane, dice)
   claim team.follows(lane, dice)
 
@@ -333,8 +331,8 @@ proof fn followed_lane_is_true(team: Team, lane: Lane, dice: Dice) {
   require team.is_coherent(lane), team.follows(lane, dice)
   claim not is_set(team.slowest.open, lane) or team.dealer.dealt < most_pairs
   claim every i in 0..team.starts.size {
-    (standing, turns) = (team.standing(i, lane), turns_taken(team.start(i), dice))
-    if standing.is_open { standing.turn <= turns } else { standing.turn == turns }
+    (state, turns) = (team.state(i, lane), turns_taken(team.start(i), dice))
+    if state.is_open { state.turn <= turns } else { state.turn == turns }
   }
 }
 
@@ -352,7 +350,7 @@ spec fn is_sound(ours: Team, theirs: Team, lineup: Lineup, lane: Lane) -> Bool {
 
   if is_decided(ours, theirs, lane) {
     every i in 0..ours.starts.size {
-      (ours.standing(i, lane).turn < theirs.slowest.at(lane).turn)
+      (ours.state(i, lane).turn < theirs.slowest.at(lane).turn)
         == player_wins(ours.start(i), theirs.start(0), lineup.seed, lineup.game(lane))
     }
   } else {
