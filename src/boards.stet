@@ -323,7 +323,8 @@ pub data Remaining {
   could_miss: Plane,  // The lanes in which some roll would leave a checker on the board.
 }
 
-// Every roll takes off one or two checkers that have three pips between them, and nothing more.
+// A side is only sure to finish with its next roll if it has at most two checkers, with at most
+// three pips between them. That's all that the worst roll, 2-1, can take off.
 pub inline fn Boards.remaining<points, bits>(self) -> Remaining {
   claim every lane: Lane {
     side = @in_lane(points, bits, lane)

@@ -28,6 +28,9 @@ pub type Turns = [Plane; 6]
 
 pub const most_pairs = 45
 
+// A pair takes off at most two checkers, so all fifteen need at least this many.
+const pairs_for_fifteen = 8
+
 // A turn's rolls, and the lanes that will take their next pair from them.
 type Waiting { rolls: Rolls, lanes: Plane }
 
@@ -54,7 +57,10 @@ pub type Dealer {
     any place: Int { @is_at(lane, place) }
   }
   claim every turn in @thrown { turn.rolls.is_valid() }
-  claim every lane: Lane { value_in(@half_turns, lane) <= 2 * @dealt + 9 }
+  // `restart` sets a clock to one more than the fewest pairs, and each pair adds at most two.
+  claim every lane: Lane {
+    value_in(@half_turns, lane) <= pairs_for_fifteen + 1 + 2 * @dealt
+  }
 
 spec fn Dealer.is_at(self, lane: Lane, place: Int) -> Bool {
   waits_at(@thrown, lane, place) and is_set(@unthrown, lane) == (place == @thrown.size)
@@ -94,7 +100,7 @@ pub fn Dealer.new() -> Dealer {
 
 // Starts new games, for a side that can't finish with fewer pairs than this.
 pub inline fn Dealer.restart(edit self, fewest_pairs: Size) {
-  require 1 <= fewest_pairs <= 8
+  require 1 <= fewest_pairs <= pairs_for_fifteen
   claim @dealt == 0 and @fewest_pairs == fewest_pairs and @turns_thrown() == 0
   claim every lane: Lane {
     every dice: Dice { @follows(lane, dice) }

@@ -102,20 +102,35 @@ fn Match.share_out(self, sieve: Sieve?, start: Game, end: Game, blocks: Int) -> 
   round
 }
 
+// An average roll moves just over this many.
+const pips_per_turn = 8
+
+// The work that's worth starting the threads for is cut in four, so that four cores, which is what
+// this was tuned on, get equally many parts.
+const parts_per_share = 4
+
+// More parts keep the cores busy to the end, but each has a count for every pair of plays. With
+// more plays than this, those counts take over 6 KB a part, so there are fewer parts.
+const many_plays = 40
+
 // Returns how many parts to share a round out in. It doesn't affect any result.
 fn Match.parts_for(self, games: Game, least_shared_work: Int) -> Int {
-  turns = min(@positions[0].pips(), @opponent.pips()) / 8 + 1
+  turns = min(@positions[0].pips(), @opponent.pips()) / pips_per_turn + 1
   boards = @positions.size + 5  // The opponent and the dice take about as long as five.
   shares = games / (least_shared_work / (turns * boards))
 
-  // More parts keep the cores busy to the end, but each has a count for every pair of plays.
-  most_shares = if @positions.size > 40 { 2 } else { 8 }
-  if shares == 0 { 1 } else { 4 * min(shares, most_shares) }
+  // Four cores get up to eight parts each, or only two if the parts are large.
+  most_shares = if @positions.size > many_plays { 2 } else { 8 }
+  if shares == 0 { 1 } else { parts_per_share * min(shares, most_shares) }
 }
 
 // A block's last few games would each cost a whole vector's work. So once this few are undecided,
 // they're set aside, and played from the start with those of other blocks.
 const most_stragglers = 24
+
+// Playing any stragglers at all costs about as much as four blocks, since each lane needs a
+// generator of its own. A part with fewer games than this would gain little, so it sets none aside.
+const least_games_for_stragglers = 64 * lane_count
 
 // One core's work. Its methods are told the `whole` match that it's part of, for their claims.
 type Part { seed: u64, race: Race, stragglers: Stragglers, tally: Tally }
@@ -133,7 +148,7 @@ simd fn Match.play_part(self, sieve: Sieve?, start: Game, end: Game) -> Tally {
   }
 
   var scratch = sieve.map(it => it.scratch()) else []
-  spare = if end - start >= 64 * lane_count { most_stragglers } else { 0 }
+  spare = if end - start >= least_games_for_stragglers { most_stragglers } else { 0 }
   for block in 0..(end - start).ceil_div(lane_count) {
     invariant part.is_for(self) and part.stragglers.size < lane_count
 

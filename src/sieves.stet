@@ -15,7 +15,7 @@ part proofs/sieves
 // with all the lanes, then has those that got each roll in each turn, and then each test's result.
 type Slot = Size
 
-const in_doubt: Slot = 0
+const every_lane: Slot = 0
 const most_throws = 3
 const first_test: Slot = 1 + most_throws * all_rolls.size
 
@@ -72,7 +72,8 @@ fn Builder.doubt(edit self, side: Side, turn: Size) -> Slot? {
     return none
   }
 
-  if turn == @throws { return in_doubt }
+  // The sieve sees no more rolls, so every game that has come this way stays in doubt.
+  if turn == @throws { return every_lane }
   if @known.get((side, turn)) is some(slot) { return slot }
 
   var branches = List<Branch>()
@@ -133,14 +134,17 @@ fn Sieve.new(target: Target, throws: Size) -> Sieve {
       }
     }
 
-    if builder.doubt(side, 0) is some(then) { from_any_side.push(Branch { roll: in_doubt, then }) }
+    // One side's doubt is enough, whatever was rolled, so this branch asks for no particular roll.
+    if builder.doubt(side, 0) is some(then) {
+      from_any_side.push(Branch { roll: every_lane, then })
+    }
   }
 
   tests = builder.slots.keys() + [from_any_side]
   Sieve { favorite: target.seat, throws, tests, target: proof_only(target) }
 }
 
-pub spec fn is_scratch(slots: [Plane]) -> Bool { slots.size > 0 and slots[in_doubt] == all_lanes }
+pub spec fn is_scratch(slots: [Plane]) -> Bool { slots.size > 0 and slots[every_lane] == all_lanes }
 
 pub fn Sieve.scratch(self) -> List<Plane> {
   claim is_scratch(result)

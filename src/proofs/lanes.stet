@@ -405,7 +405,8 @@ proof fn game_stays_sound(
   )
   claim is_sound(our_next, their_next, lineup, lane)
 
-  if is_decided(ours, theirs, lane) {} else {
+  // A decided game needs no help, since a closed lane stays as it is, and no turn goes back.
+  if not is_decided(ours, theirs, lane) {
     followed_game_is_sound(our_next, their_next, lineup, lane)
   }
 }

@@ -30,7 +30,7 @@ spec fn Reading.has(self, slot: Int) -> Bool { is_in(@slots, @lane, slot) }
 spec fn Reading.passes(self, branches: [Branch]) -> Bool { passes_in(@slots, @lane, branches) }
 
 spec fn Reading.has_rolls(self, throws: Int) -> Bool {
-  @has(in_doubt) and every turn in 0..throws { @has(1 + 21 * turn + @dice.roll(turn).index()) }
+  @has(every_lane) and every turn in 0..throws { @has(1 + 21 * turn + @dice.roll(turn).index()) }
 }
 
 // Says that the slots hold the game's first rolls, and each of these tests that it passes.
