@@ -178,6 +178,15 @@ pub fn find_played(side: Side, moves: [Move], plays: [Play]) -> Size? {
     }
   }
 
+  // A listed play is found from its own moves, though the table doesn't say which dice they used.
+  claim every play in plays {
+    if leads_to(side, play.moves, play.position) and have_exact_dice(moves, play.moves) {
+      result is some(at) and plays[at].position == play.position
+    }
+  } by {
+    exact_dice_will_do(side, play.moves, moves, play.position)
+  }
+
   end = try after_moves(side, moves)
   plays.find_where(play => play.position == end)
 }
@@ -209,14 +218,16 @@ proof fn dead_end(start: Side, moves: [Move], count: Size) {
   if count < moves.size { dead_end(start, moves[..moves.size - 1], count) }
 }
 
-// A move is read with the die that goes exactly as far, which may be smaller than the one that took
-// its checker off. A listed play's moves still lead to its position, so `find_played` finds it.
-pub proof fn exact_dice_will_do(start: Side, moves: [Move], written: [Move], end: Side) {
-  require leads_to(start, moves, end), written.size == moves.size
-  require every i, move in moves {
+// Says that `written` has the same moves, each with the die that goes exactly as far. That's how a
+// move is read, and it may be smaller than the die that took its checker off.
+spec fn have_exact_dice(written: [Move], moves: [Move]) -> Bool {
+  written.size == moves.size and every i, move in moves {
     written[i].from == move.from and written[i].die == min(move.die, move.from)
   }
+}
 
+proof fn exact_dice_will_do(start: Side, moves: [Move], written: [Move], end: Side) {
+  require leads_to(start, moves, end), have_exact_dice(written, moves)
   decreases moves.size
   claim leads_to(start, written, end)
 
