@@ -1,5 +1,5 @@
 // These tests run the real main, and check what it prints against rules that any report follows.
-// Those that compare a whole report with a known one are in src/sample_reports/.
+// Those that compare a whole report with a known one are in src/reports_*.tests.
 import server/scenarios { CommandResult, run_command }
 import ./board { Roll, Side }
 import ./command { with_tool, written }

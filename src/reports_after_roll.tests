@@ -1,6 +1,6 @@
 // Whole reports of commands that have a ROLL.
 import server/scenarios
-import ../command { expect_report }
+import ./command { expect_report }
 
 test "a roll that ends the game" with scenarios {
   expected = """

@@ -1,6 +1,6 @@
 // Whole reports of commands that have --played.
 import server/scenarios
-import ../command { expect_report }
+import ./command { expect_report }
 
 // This is the report on 2,0,3,1,0,4 1,2,2,2,1,2 4-1 with no --played.
 const eight_plays = """

@@ -1,6 +1,6 @@
 // Whole reports of commands that have no ROLL.
 import server/scenarios
-import ../command { expect_report }
+import ./command { expect_report }
 
 test "before the roll, a close race gets more games until it's clear" with scenarios {
   expected = """
