@@ -1,8 +1,11 @@
 # bearoff
 
-Settles a backgammon race in which both sides have all their checkers on their last six points. Give it the position and the roll. It lists the legal plays, finishes the game from each one thousands of times, and says which play is best and who's ahead. Leave the roll out, and it says who was ahead before it.
+bearoff settles arguments about backgammon endings in which both sides have all their checkers on their last six points, and are racing to take them off. You give it the position and the roll. It lists the legal plays, finishes the game from each one thousands of times, and says which play is best and who's ahead. It can also say what the play that was made cost, or who was ahead before the roll.
 
-Build it with `stet release -o out/bearoff`, and run `out/bearoff PLAYER OPPONENT ROLL`. Each side is six counts, from its own 1-point to its 6-point, and the rest of its fifteen checkers are off. The player is the side that rolled.
+## Comparing the plays of a roll
+Build the program with `stet release -o out/bearoff`, which takes a few minutes the first time. Then run `out/bearoff PLAYER OPPONENT ROLL`.
+
+The player is the side that rolled. Each side is written as six counts of checkers, from its own 1-point to its 6-point, and the rest of its fifteen are off. In this example, the player has one checker on each of the 2-, 4- and 6-points, and has rolled a 2 and a 1.
 
 ```text
 $ out/bearoff 0,1,0,1,0,1 1,1,0,0,1,0 2-1
@@ -25,17 +28,20 @@ Too close to separate: 2/off 4/3 and 2/off 6/5.
 The opponent is ahead, and wins 73.67% of the games.
 ```
 
-- Each row is one **Play**. Two ways of playing the roll that leave the same position are one play.
+- A **Play** is a list of moves, each from one point to a lower one or off the board. So `6/2 4/off(3)` moves a checker from the 6-point to the 2-point, and then takes three off from the 4-point. Two ways of playing the roll that leave the same position are one play.
 - **Wins** is the share of its games that the play won, and **Margin** is the 95% margin of error. A play that takes off the last checker has already won, so its margin reads "certain".
-- **Behind** is how far it trails the first play on the games that both played. Every play gets the same dice, so this is much surer than the margins suggest. It sets the order, except that a play is listed below any that has been shown to beat it.
-- Two plays are **too close to separate** unless one leads by over four standard deviations on those games. Saying who's ahead takes the same lead, which is about twice the margin, unless the roll takes off the last checker. If that side's share rounds to 50.00%, the line that says so gives `>50.00%`, with or without a ROLL.
-- Every play gets 16,000 **games**. Those that are too close to the leader get more, doubling each round, until the best play and the race are both clear or they've had a million.
-- The **warning** above the verdicts is about [the policy's limits](#how-the-games-are-played). With or without a ROLL, it's only left out if every row's margin is "certain", since nothing is then left to play.
+- **Games** is how often the play was tried. Every play gets 16,000 games. Those that are too close to the top play get more, doubling each round, until the best play and the race are both clear or they've had a million.
+- **Behind** is how far the play trails the top one, on the games that both played. Every play gets the same dice, so this is much surer than the margins suggest. It sets the order, except that a play is listed below any that has beaten it.
+- One play has *beaten* another if it has a *clear* lead on the games that both played, which means a lead of over four standard deviations. If neither has, the two are **too close to separate**, and each one's row gives the other's number.
 
-`--trials N` changes that million, and `--seed N` gives other dice. The same command always prints the same answer. A bad command exits with 2.
+The last two lines are the verdicts. The player is called ahead if a play takes off the last checker. Otherwise a side is called ahead only when it has a clear lead in the top play's games, which takes about twice the margin. If that side's share rounds to 50.00%, the line gives `>50.00%`.
+
+The line above the verdicts warns of [the policy's limits](#how-the-games-are-played). It's only left out if every row's margin is "certain", since nothing is then left to play.
+
+`--trials N` changes the limit of a million games, and `--seed N` gives other dice. The same command always prints the same answer. A bad command is refused, and exits with 2.
 
 ## What the play that was made cost
-Add `--played PLAY` to a command with a ROLL, and the same report ends with one more line.
+Add `--played PLAY` to a command with a ROLL, and the same report ends with one more line. This example leaves out the tables.
 
 ```text
 $ out/bearoff 2,0,3,1,0,4 1,2,2,2,1,2 4-1 --played 6/1
@@ -46,11 +52,11 @@ The opponent is ahead, and wins 62.34% of the games.
 The player played 6/2 2/1, which was a mistake and cost 13.92%.
 ```
 
-PLAY is one or more moves, separated by spaces, as in `--played "6/2 4/off(3)"`. Each goes from a point to a lower point or `off`, and `(2)`, `(3)` or `(4)` repeats it. They're made in the order written, and each needs a checker on its point. A move may stand for several dice. PLAY names the listed play that leaves the same position, and the line writes it as the table does. It says that the play was:
-- **the only play**
-- **the best play**, if it has been shown to beat all the others
-- **a mistake**, if the top play has been shown to beat it. The cost is its Behind figure.
-- **too close to separate**, otherwise. The line names the top play, as in `which was too close to separate from 2/off 4/3`. For the top play itself, it counts the others, as in `from 1 other play`.
+Write PLAY as the table does, in quotes if it has several moves, as in `--played "6/2 4/off(3)"`. A move may be repeated with `(2)`, `(3)` or `(4)`, and may stand for several dice, as `6/1` does above. The moves are made in the order written, and each needs a checker on its point. PLAY names the listed play that leaves the same position, and the line says one of four things about it:
+- It was **the only play**, if there's no other.
+- It was **the best play**, if it has beaten all the others.
+- It was **a mistake**, if the top play has beaten it. The cost is its Behind figure.
+- Otherwise it was **too close to separate**. The line names the top play, as in `which was too close to separate from 2/off 4/3`. For the top play itself, it counts the others, as in `from 1 other play`.
 
 These verdicts rest on the simple policy, so a play that's called a mistake may be the best with perfect play. [The policy's limits](#how-the-games-are-played) say how often.
 
@@ -100,7 +106,7 @@ The player is ahead, and wins 50.61% of the games.
 - **All** is the chance before the roll. It weighs each roll's wins by its **Ways** of coming up, out of 36. Its margin, and who's ahead, are worked out as for a play. It's only "certain" if all 21 plays take off the last checker, and the player is then ahead however few the games.
 - **Luck** is the roll's share less the share before the roll.
 
-The limits of the policy, below, apply here too.
+The warning and the line that says who's ahead follow the same rules as with a roll.
 
 ## How the games are played
 After the first play, both sides follow one policy. They play the larger die first. With each die, they take a checker off that die's point if they can, or else move the farthest checker that lands on an empty point, or else move the farthest checker. A win is a win: the doubling cube and gammons aren't counted.
@@ -120,43 +126,31 @@ A game is only played until its winner is certain, which never changes a count:
 On four cores with AVX-512, a usual position takes under 1 ms, over half of which is starting the program. Plays that tie take 0.02 to 0.3 s for a hundred million games, or about twice that with only AVX2. It needs 2 to 4 MB, however many games there are. `python3 bench/load.py PROGRAM` times 1,200 varied endings.
 
 ## What's proved, and what's tested
-The proofs refer to a model that plays one game at a time. It's in src/model.stet (a side and the policy) and src/games.stet (the dice and a game). The claims on `contest.run`, `forecast.run` and `plays.legal_plays` are the ones to read first, and the longer lemmas are in src/proofs/.
+**It's proved that the verdicts follow from the games that were played.** Those games use the simple policy, so nothing is proved about perfect play. The proofs compare the program with a *model* that plays one game at a time (src/model.stet and src/games.stet).
 
-**What's proved is that the answers follow from the games that were played.** Those use the simple policy above, so a play that's called a mistake may be the best with perfect play, and the other side may be ahead.
+These hold for every position, roll, seed and number of trials:
+- Each side's checkers always total fifteen, and every listed or simulated move is legal. Every position that the roll can lead to is listed once.
+- The win counts are exactly the model's for the same dice, whatever shortcuts were taken, and so are the counts of games that one play won and another lost.
+- The chance before the roll counts each of the 36 throws once, each with the top play of that roll's own report, and the same count of plays that are too close to it.
+- A play gets all the trials unless it has been beaten, or is the best in a clear race. A race that's too close gets them all too.
+- The top play has had the most games, and no play won more of those that it shared with it. No play is listed above one that has beaten it, unless plays beat each other in a circle.
+- A play is called the only one, the best, a mistake or too close to separate, and a side is called ahead, exactly when the rules above say so.
+- The moves that were read from PLAY name a listed play exactly when they lead to its position. A listed play's own moves always name it, even if a checker came off with a larger die than it needed.
+- A side that's called ahead is given a share that reads as over half, and the warning is there whenever a play in the table leaves a checker on the board.
 
-Below, a lead is *clear* if it's over four standard deviations. One play has *beaten* another if it has a clear lead on the games that both played. The *top play* is the one that's listed first.
+The proofs are about runs that finish. They don't rule out a panic, since some indexes, sums and preconditions are checked as the program runs.
 
-Proved, for every position, roll, seed and number of trials:
-- **Fifteen checkers.** A side's checkers, on and off the board, total fifteen at the start, after each listed play, and after every simulated move.
-- **Legal moves.** Each simulated die moves exactly one checker, legally, unless that side has finished.
-- **The list of plays.** Every position that the roll can legally lead to is listed, once. Each play's moves are legal, use the roll's dice, and lead to its position.
-- **Win counts.** Each play wins exactly as many games as in the model with the same dice. The same goes for the games that one play won and another lost. Nothing under Speed changes a count.
-- **Extra games.** A play gets all the trials unless the top play has beaten it. The top play gets them all unless it has beaten every other and it's clear who's ahead.
-- **The order.** No play gets more games than the top play, or wins more of the games that they both played. No play is listed above one that has beaten it, unless plays beat each other in a circle.
-- **Too close to separate.** Two plays are called that exactly when neither has beaten the other. The top play is called the best of several exactly when it has beaten all the others.
-- **Who's ahead.** The player is called ahead if a play takes off the last checker. Otherwise a side is called ahead exactly when it has a clear lead in the top play's games.
-- **The play that was made.** The moves that were read from PLAY name a listed play exactly when each has a checker and they leave that play's position. It's called:
-  - "the only play" exactly when there's no other
-  - "the best play" exactly when it's the top play of several, and has beaten all the others
-  - "a mistake" exactly when the top play has beaten it
-  - "too close to separate" otherwise
-- **Each roll's play, before the roll.** It's that roll's top play with the same trials and seed, and the count of plays that are too close to it is exact.
-- **The chance before the roll.** Each roll wins exactly as many games as in the model, and the total counts each of the 36 throws once.
-- **Who's ahead before the roll.** The player is called ahead if all 21 plays take off the last checker. Otherwise a side is called ahead exactly when it has a clear lead. The games never go past the trials, and only stop short of them if the lead is clear.
-- **The share of the side that's ahead.** With or without a roll, the line that calls a side ahead gives it `>50.00%`, `>99.99%`, or a figure from 50.01% to 100.00%. That it's the right one is only tested.
-- **The warning.** With or without a roll, the report has the line about the simple policy if any play in its table leaves a checker on the board.
-
-The proofs are about runs that finish. They don't rule out a panic: some indexes, sums and preconditions are checked as the program runs. Nor is the command as a whole proved to end.
-
-Only tested:
-- The model's dice are fair. It seeds its generators with the same library call as the program.
-- The model follows the rules of the game, and the policy that's described above. The tests compare the program with a plain version, which shares no code with it (src/plain.tests and src/plain_dice.tests).
-- Reading the command, including PLAY, and so that each play is accepted as the table writes it.
-- `main` passes the right positions, plays and counts from one step to the next.
-- Every figure that's worked out from the counts: Wins, Margin, Behind, Luck, and what a mistake cost.
-- The rest of what's printed: how moves and tables are written, the order of the rolls and of plays that are too close to separate, and which other plays a verdict names. Tests read what the command prints, and check its wins and verdicts against the plain version's games, and each roll's row against that roll's own report.
-- `--played` changes nothing above its line.
-- The warning is printed once, straight above the verdicts, and is left out if every row is certain.
-- Every play gets the whole first round. A clear result needs no more, the games before the roll double just until the race is clear, and a forced race isn't played. The proofs would also hold of a program that always played every game.
+The rest is only tested:
+- Tests check that the dice are fair, and that the games follow the rules and the policy. They compare the program with the *plain version* (src/plain.tests and src/plain_dice.tests), which is written apart from both the program and the model.
+- Tests check how the command is read, and that each step is passed the right positions, plays and counts.
+- Tests check every printed figure, how the tables and lines are laid out, and which other plays a verdict names. They also check that `--played` changes nothing above its line, and that the warning is left out if every row is certain.
+- Tests check that every play gets the whole first round, and that the games stop once the result is clear.
 
 Only bench/load.py would notice if long rounds were no longer sifted or shared among the cores, or stragglers no longer set aside.
+
+## Finding your way in the code
+src/main.stet reads the command, with src/notation.stet, and src/plays.stet lists the plays. src/contest.stet decides how many games each play gets, and src/forecast.stet does that before the roll. src/rounds.stet plays those games in SIMD lanes, and src/tally.stet counts them.
+
+src/statistics.stet says what the counts show, src/ranking.stet orders the plays, and src/verdicts.stet decides what's said of them. src/figures.stet, src/wording.stet and src/report.stet then write the numbers, the closing lines and the tables.
+
+The claims to read first are on `plays.legal_plays`, `contest.run` and `forecast.run`, and in src/verdicts.stet. The longer lemmas are in src/proofs/. `stet prove` checks the claims, and `stet test --scripts` runs the tests.
