@@ -27,8 +27,8 @@
   percent, or the even one if it's halfway, so the two sides' total 100%. It's only printed as 0.00%
   or 100.00% if it's exactly that. Luck is printed as a share is, after + or -, and has no sign if
   there's exactly none. A margin is measured from the share as it's printed, and rounded up.
-- Plays that tie exactly are listed with the larger die and the farthest checker first. If luck makes
-  plays beat each other in a circle, the one that's least behind is listed first.
+- Plays that tie exactly are listed with the larger die and the farthest checker first. If luck
+  makes plays beat each other in a circle, the one that's least behind is listed first.
 - Rolls with equally many wins are listed by the higher large die, and then the higher small die.
 - With 16 trials or fewer, even a race that no dice can change is too close, unless the last checker
   comes off.
